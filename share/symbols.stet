@@ -1,0 +1,38 @@
+// What an operator's symbol may be.
+import unicode
+
+pub const max_symbol_length = 8
+
+pub type Symbol = Text
+  where is_symbol(it),
+    "Use a word such as “and” or punctuation such as “|>”, of up to 8 characters, with no spaces, brackets or quotes."
+
+// A symbol is all of one kind, so that an expression can be read even if it has no spaces.
+pub fn is_symbol(text: Str) -> Bool {
+  chars = text.chars.list()
+  first = chars.first() else return false
+  is_word = unicode.is_letter(first) and chars.all(is_word_char)
+  chars.size <= max_symbol_length and (is_word or chars.all(is_punctuation))
+}
+
+pub fn is_word_char(char: Char) -> Bool {
+  char == '_' or (unicode.is_word_char(char) and not unicode.is_default_ignorable(char))
+}
+
+pub fn is_punctuation(char: Char) -> Bool {
+  unicode.is_punctuation_or_symbol(char)
+    and not is_word_char(char)
+    and not is_bracket(char)
+    and char is not '"' | '\''
+}
+
+pub fn is_bracket(char: Char) -> Bool { char is '(' | ')' | '[' | ']' | '{' | '}' }
+
+test "a symbol is a short word or a short run of punctuation" {
+  expect is_symbol(each("+", "|>", "<=>", "..", "∘", "and", "is_not", "größer", "********"))
+}
+
+test "anything else isn't a symbol" {
+  expect not is_symbol(each("", " ", "+ ", "not in", "a+", "2", "_", "(", "+]", "'", "*********"))
+  expect not is_symbol(each("a\u{200d}", "\u{202e}", "+\n"))
+}

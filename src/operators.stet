@@ -1,0 +1,33 @@
+// The language's operators. Everyone sees the list, and the inventor keeps it.
+import calls
+import server/backend { Tx, User }
+import ../share/symbols { Symbol }
+import ./access
+import ./state { State }
+
+pub type Meaning = state.Meaning
+
+pub data Operator { key symbol: Text, meaning: Meaning }
+
+const max_operators = 24
+
+pub fn in_order(db: State) -> List<Operator> {
+  rows = db.operators.all().to_list().sorted_by(((_, saved)) => saved.position)
+  rows.map(((symbol, saved)) => Operator { symbol, meaning: saved.meaning })
+}
+
+export query list(_: User, db: State) -> List<Operator> { in_order(db) }
+
+export mutation add(edit db: State, edit tx: Tx, symbol: Symbol, meaning: Meaning) {
+  access.check_inventor(tx)
+  if db.operators.has(symbol) {
+    fail calls.invalid("{symbol} is already on the list.", field: "symbol")
+  }
+
+  if db.operators.size() >= max_operators {
+    fail calls.invalid("A language can have up to {max_operators} operators.")
+  }
+
+  last_position = db.operators.all().map(row => row.value().position).max() else 0
+  db.operators.insert(symbol, state.Operator { meaning, position: last_position + 1 })
+}
