@@ -1,0 +1,48 @@
+const listed: List<Text> = ["+", "-", "*", "**", "..", "|>", "and", "∘"]
+
+fn mistake_in(typed: Str) -> Text {
+  _ = parse(typed, listed) catch mistake { return mistake.message }
+  "none"
+}
+
+test "an expression is split into its values and its operators" {
+  expect parse("price + 1.5 * tax_rate", listed)
+    == Expression { values: ["price", "1.5", "tax_rate"], operators: ["+", "*"] }
+}
+
+test "spacing makes no difference" {
+  expect parse(each("a**b*c", " a ** b\t* c ", "a\u{a0}**b *c"), listed).text() == "a ** b * c"
+  expect parse("1..2.5|>sum", listed).text() == "1 .. 2.5 |> sum"
+  expect parse("f∘g and android", listed).text() == "f ∘ g and android"
+}
+
+test "each mistake is explained" {
+  expect mistake_in("a / b + c") == "“/” isn't one of the language's operators."
+  expect mistake_in("a b + c") == "“b” isn't one of the language's operators."
+  expect mistake_in("a + b *") == "Put a value after “*”."
+  expect mistake_in("a + -b * c") == "Put a value before “-”."
+  expect mistake_in("and + b * c") == "Put a value before “and”."
+  expect mistake_in("a + ? * c") == "Put a value before “?”."
+  expect mistake_in("(a + b) * c") == "Leave out the brackets. Readers put those in."
+  expect mistake_in(`"a" + b * c`) == "Use only names, numbers and the language's operators."
+  expect mistake_in("a + b * {"c".repeat(17)}") == "Keep each value to 16 characters."
+  expect mistake_in("a + b * {"c".repeat(16)}") == "none"
+}
+
+test "an expression has 2 to 5 operators" {
+  expect mistake_in(each("", "a", "a + b", "a+b+c+d+e+f+g")) == "Use 2 to 5 operators."
+  expect mistake_in(each("a+b+c", "a+b+c+d+e+f")) == "none"
+}
+
+test "whatever is accepted reads back the same from its own text" (picks: List<(u8, u8)>) {
+  values: [Str] = ["x", "7", "2.5", "n_1", "é"]
+  var typed = "1"
+  for (operator, value) in picks[..min(picks.size, max_operators)] {
+    typed.add("{listed[operator % listed.size]}{values[value % values.size]}")
+  }
+
+  parsed = parse(typed, listed) catch _ { return }
+  expect parse(parsed.text(), listed) == parsed
+}
+
+test "no text makes the reader panic" (typed: Text) { _ = mistake_in(typed) }
