@@ -4,6 +4,8 @@ import server/two_worlds
 import ./account { joined, signed_in }
 import ./main { play }
 import ./people { invited }
+import ./operators
+import ./expressions
 
 // This fails if a user can see or change what's another's, or use what's only for staff. It finds
 // each export by itself. What the app is meant to share is listed here.
@@ -13,6 +15,7 @@ test "each route keeps users apart" with scenarios {
     :shared("/_calls/account/join"),
     :shared("/_calls/reset/*"),
     :shared("/_calls/operators/list"),
+    :shared("/_calls/expressions/list"),
   ])
 }
 
@@ -44,10 +47,15 @@ fn set_up_users(name: Str) -> Customer {
   expect signed_out.post("/_calls/sign_out", "").status() == 204
   ((clerk, _), (leaver, leaver_id)) =
     (invited("clerk-{name}", :moderator), invited("left-{name}", :moderator))
+  admin.send(Server.operators.add(name, "an operator"))
+  _ = admin.send(Server.expressions.post("a {name} b {name} c"))
   Customer {
     people: [user],
     staff: [copy admin, copy clerk],  // They may see every user's data.
-    staff_only: ["/_calls/people/*", "/_calls/operators/add"],
+    staff_only: [
+      "/_calls/people/*",
+      "/_calls/operators/* /_calls/expressions/* except /_calls/operators/list /_calls/expressions/list",
+    ],
     refused: [(signed_out, "/_calls/account/my_name"), (clerk, only_for_the_inventor)],
     leavers: [(leaver, admin.new_call(Server.people.set_disabled(leaver_id, true)))],
   }

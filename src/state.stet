@@ -3,6 +3,7 @@
 import server/members
 import server/saved_state
 import server/store
+import ../share/expression { Expression }
 import ./roles { Role }
 
 // A form shows the message that follows each `where`.
@@ -15,10 +16,22 @@ pub type Meaning = Text
 // `position` keeps the operators in the order that they were listed.
 pub data Operator { meaning: Meaning, position: Int }
 
+pub data Posted { expression: Expression, at: Moment }
+
+pub data PostedIndexes { text: store.Index<Text>, operator: store.Index<Text> }
+
+pub PostedIndexes is store.Indexes<Text, Posted> {
+  fn add_keys(edit self, _id: Text, posted: Posted) {
+    @text.add_unique(posted.expression.text())
+    for symbol in posted.expression.operators { @operator.add(symbol) }
+  }
+}
+
 pub type State {
   // By user id. Show these to others, and not email addresses.
   pub names: store.Table<Text, UserName> = store.Table(),
   pub operators: store.Table<Text, Operator> = store.Table(),  // by symbol
+  pub expressions: store.Table<Text, Posted, store.InMemory, PostedIndexes> = store.Table(),
 }
 
 pub State is store.Tables
@@ -44,7 +57,7 @@ pub State is saved_state.Stored {
   // also has `stet prove` show that no mutation can break its rule.
   fn rules(before: State, after: State, edit tx: saved_state.Tx) {
     // A new table won't compile until it's listed here.
-    State { names, operators } = after
+    State { names, operators, expressions } = after
     is_inventor = tx.role >= Role.inventor.rank()
 
     only_own_name = names.all_changes(before.names, (member_id, _, _) => member_id == tx.user_id)
@@ -54,7 +67,34 @@ pub State is saved_state.Stored {
     )
 
     by_inventor = operators.all_changes(before.operators, (_, _, _) => is_inventor)
+      and expressions.all_changes(before.expressions, (_, _, _) => is_inventor)
     kept_by_inventor = tx.keeps_rule("only the inventor changes the language", by_inventor)
     proved require kept_by_inventor
+
+    never_edited =
+      expressions.all_changes(before.expressions, (_, was, now) => was is none or now is none)
+    kept_never_edited = tx.keeps_rule("an expression never changes", never_edited)
+    proved require kept_never_edited
   }
+
+  // These are proved too, and a new release tests them on all the rows that it starts with.
+  fn invariants(before: State, after: State, edit checks: saved_state.Checks) {
+    State { operators, expressions, .. } = after
+
+    are_listed = expressions.all_new_values(
+      before.expressions,
+      posted => posted.expression.operators,
+      symbols => symbols.all(symbol => operators.has(symbol)),
+    )
+      and operators.all_changes(
+        before.operators,
+        (symbol, _, _) => operators.has(symbol) or not after.is_in_use(symbol),
+      )
+    kept_are_listed = checks.keeps_rule("an expression's operators are listed", are_listed)
+    proved require kept_are_listed
+  }
+}
+
+pub fn State.is_in_use(self, symbol: Str) -> Bool {
+  @expressions.count_by(it => it.operator, symbol) > 0
 }

@@ -7,7 +7,13 @@ fn sample_state() -> State {
     sample.operators.insert(symbol, Operator { meaning: "arithmetic", position })
   }
 
+  sample.expressions.insert("sum", written("+", "*"))
   sample
+}
+
+fn written(first: Str, second: Str) -> Posted {
+  expression = Expression { values: ["a", "b", "c"], operators: [first, second] }
+  Posted { expression, at: Moment.epoch() }
 }
 
 // Returns whether the rules let this person make this edit to the sample.
@@ -31,4 +37,16 @@ test "only the inventor changes the language" {
   expect is_allowed("ann", role, db => db.operators.put(each("+", "-"), operator))
     == (role is :inventor)
   expect is_allowed("ann", role, db => db.operators.remove("^")) == (role is :inventor)
+  expect is_allowed("ann", role, db => db.expressions.put("new", written("+", "+")))
+    == (role is :inventor)
+  expect is_allowed("ann", role, db => db.expressions.remove("sum")) == (role is :inventor)
+}
+
+test "an expression never changes" {
+  expect not is_allowed("ann", :inventor, db => db.expressions.put("sum", written("*", "+")))
+}
+
+test "an expression's operators are listed" {
+  expect not is_allowed("ann", :inventor, db => db.expressions.put("new", written("+", "/")))
+  expect not is_allowed("ann", :inventor, db => db.operators.remove(each("+", "*")))
 }

@@ -2,6 +2,7 @@
 import avatar { Avatar }
 import icons { Icon }
 import router
+import widgets/toasts
 import ../../src/account
 import ./sign_in { SignInAgain }
 
@@ -33,6 +34,9 @@ pub view Shell(children: view()) in Layout {
         <span class="wide-only">"Where the Brackets Go"</span>
       </a>
       <nav>
+        <a href="/expressions" aria-current={current("expressions")}>
+          <Icon name={icons.parentheses}/>"Expressions"
+        </a>
         <a href="/" aria-current={current("")}><Icon name={icons.diff}/>"Operators"</a>
       </nav>
       <div class="row">
@@ -42,6 +46,7 @@ pub view Shell(children: view()) in Layout {
     </header>
     <main class="flow">children()</main>
   </div>
+  <toasts.ToastList/>
 }
 
 fn current(section: Str) -> Literal? {

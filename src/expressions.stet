@@ -1,0 +1,42 @@
+// The expressions that the inventor posts for everyone to read.
+import calls
+import server/backend { Tx, User }
+import ../share/expression { Expression }
+import ./access
+import ./state { Posted, State }
+
+pub data Listed { key id: Text, expression: Expression }
+
+const max_expressions = 300
+const max_typed_bytes = 1_000
+
+// Gives the oldest first.
+export query list(_: User, db: State) -> List<Listed> {
+  db.expressions.all().map(row => Listed { id: row.key(), expression: row.value().expression })
+}
+
+export mutation post(edit db: State, edit tx: Tx, text: Text) -> Text {
+  access.check_inventor(tx)
+  if text.size > max_typed_bytes { fail calls.invalid("That's too long.", field: "text") }
+  parsed = expression.parse(text, db.operators.all().keys()) catch mistake {
+    fail calls.invalid(mistake.message, field: "text")
+  }
+
+  if db.expressions.find(it => it.text, parsed.text()) is not none {
+    fail calls.invalid("That expression has already been posted.", field: "text")
+  }
+
+  if db.expressions.size() >= max_expressions {
+    fail calls.invalid("A language can have up to {max_expressions} expressions.")
+  }
+
+  id = tx.new_id()
+  db.expressions.insert(id, Posted { expression: parsed, at: tx.now })
+  id
+}
+
+// An expression never changes, so its id says all that the inventor saw.
+export mutation remove(edit db: State, edit tx: Tx, id: Text) {
+  access.check_inventor(tx)
+  db.expressions.remove(id)
+}

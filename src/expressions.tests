@@ -1,0 +1,75 @@
+import test_tabs { css }
+import server/scenarios { TestClient }
+import ./account { joined, signed_in }
+import ./main { play }
+import ./operators
+import ./people { invited }
+
+with scenarios
+
+// Signs the inventor in, and has them list + - * and ^.
+pub fn inventor_of_arithmetic() -> TestClient {
+  inventor = signed_in("admin")
+  for (symbol, meaning) in [("+", "add"), ("-", "subtract"), ("*", "multiply"), ("^", "power")] {
+    inventor.send(Server.operators.add(symbol, meaning))
+  }
+
+  inventor
+}
+
+pub fn posted(inventor: TestClient, text: Str) -> Text {
+  inventor.send(Server.expressions.post(text))
+}
+
+test "the inventor posts and removes expressions, and a contributor's list follows" with test_tabs {
+  play(() => {
+    tab = inventor_of_arithmetic().open_tab("/expressions")
+    ann = joined("ann").open_tab("/expressions")
+    expect ann.is_visible("No expressions have been posted yet.")
+    for typed in ["x^y^z", "a + b*c"] {
+      tab.type("New expression", typed)
+      tab.click("Post")
+    }
+
+    texts = css("tbody td:first-child")
+    expect scenarios.becomes_true(15s, () => ann.texts(texts) == ["x ^ y ^ z", "a + b * c"])
+    expect not ann.is_visible("Post") and not ann.is_visible("Remove a + b * c")
+    tab.click("Remove x ^ y ^ z")
+    expect scenarios.becomes_true(15s, () => ann.texts(texts) == ["a + b * c"])
+  })
+}
+
+test "a mistake or a repeat is explained, and what was typed stays" with test_tabs {
+  play(() => {
+    inventor = inventor_of_arithmetic()
+    _ = posted(inventor, "a + b * c")
+    tab = inventor.open_tab("/expressions")
+    tab.type("New expression", "a / b * c")
+    tab.click("Post")
+    expect tab.is_visible("“/” isn't one of the language's operators.")
+    expect tab.value("New expression") == "a / b * c"
+    tab.type("New expression", "a+b*c")
+    tab.click("Post")
+    expect tab.is_visible("That expression has already been posted.")
+  })
+}
+
+test "nobody else can post or remove an expression" {
+  play(() => {
+    id = posted(inventor_of_arithmetic(), "a + b * c")
+    for other in [joined("ann"), invited("mo", :moderator).0] {
+      expect other.send(Server.expressions.post("a - b - c")) fails e and e.kind is :forbidden
+      expect other.send(Server.expressions.remove(id)) fails e and e.kind is :forbidden
+    }
+  })
+}
+
+test "a language has up to 300 expressions, of a modest length" {
+  play(() => {
+    inventor = inventor_of_arithmetic()
+    expect posted(inventor, "a + b * c".pad_end(1_001)) fails e and e.message == "That's too long."
+    for number in 1..=300 { _ = posted(inventor, "a + b * {number}") }
+    expect posted(inventor, "a + b * c") fails e
+      and e.message == "A language can have up to 300 expressions."
+  })
+}
