@@ -1,5 +1,5 @@
 // The language's operators. Everyone sees the list, and the inventor keeps it.
-import calls
+import calls { Edit }
 import server/backend { Tx, User }
 import ../share/symbols { Symbol }
 import ./access
@@ -7,13 +7,17 @@ import ./state { State }
 
 pub type Meaning = state.Meaning
 
-pub data Operator { key symbol: Text, meaning: Meaning }
+pub data Operator { key symbol: Text, meaning: Meaning, is_in_use: Bool }
 
 const max_operators = 24
 
 pub fn in_order(db: State) -> List<Operator> {
   rows = db.operators.all().to_list().sorted_by(((_, saved)) => saved.position)
-  rows.map(((symbol, saved)) => Operator { symbol, meaning: saved.meaning })
+  rows.map(((symbol, saved)) => Operator {
+    symbol,
+    meaning: saved.meaning,
+    is_in_use: db.is_in_use(symbol),
+  })
 }
 
 export query list(_: User, db: State) -> List<Operator> { in_order(db) }
@@ -30,4 +34,26 @@ export mutation add(edit db: State, edit tx: Tx, symbol: Symbol, meaning: Meanin
 
   last_position = db.operators.all().map(row => row.value().position).max() else 0
   db.operators.insert(symbol, state.Operator { meaning, position: last_position + 1 })
+}
+
+export mutation reword(
+  edit db: State,
+  edit tx: Tx,
+  symbol: Text,
+  meaning: Edit<Meaning>,
+) -> Meaning {
+  access.check_inventor(tx)
+  var saved = db.operators.get(symbol) else fail calls.not_found("That operator has been removed.")
+  saved.meaning = meaning.over(saved.meaning)
+  db.operators.put(symbol, saved)
+  saved.meaning
+}
+
+export mutation remove(edit db: State, edit tx: Tx, symbol: Text) {
+  access.check_inventor(tx)
+  if db.is_in_use(symbol) {
+    fail calls.invalid("An expression uses {symbol}, so it has to stay.")
+  }
+
+  db.operators.remove(symbol)
 }

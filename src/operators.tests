@@ -1,6 +1,7 @@
 import test_tabs { css }
 import server/scenarios { anonymous }
 import ./account { joined, signed_in }
+import ./expressions { inventor_of_arithmetic, posted }
 import ./main { play }
 import ./people { invited }
 
@@ -38,11 +39,14 @@ test "a symbol that's taken or malformed is explained" with test_tabs {
   })
 }
 
-test "nobody else can list an operator, and a visitor can't see them" {
+test "nobody else can change the operators, and a visitor can't see them" {
   play(() => {
     for other in [joined("ann"), invited("mo", :moderator).0] {
       expect other.send(Server.operators.add("+", "add")) fails e
         and e.message == "Only the language's inventor can do that."
+      expect other.send(Server.operators.remove("+")) fails e and e.kind is :forbidden
+      expect other.send(Server.operators.reword("+", Edit.of("add", "join"))) fails e
+        and e.kind is :forbidden
     }
 
     expect anonymous().send(Server.operators.list()) fails e and e.kind is :signed_out
@@ -58,5 +62,35 @@ test "a language has up to 24 operators" {
 
     expect inventor.send(Server.operators.add("+", "add")) fails e
       and e.message == "A language can have up to 24 operators."
+  })
+}
+
+test "the inventor rewords an operator, and removes one that isn't in use" with test_tabs {
+  play(() => {
+    inventor = inventor_of_arithmetic()
+    _ = posted(inventor, "a - b - c")
+    tab = inventor.open_tab("/")
+    tab.click("Reword +")
+    tab.type("What + does", "add or join")
+    tab.click("Save")
+    tab.click("Remove ^")
+    tab.click("Remove")
+    expect tab.texts(css(".operators .meaning")) == ["add or join", "subtract", "multiply"]
+
+    expect not tab.is_visible("Remove -")
+    expect inventor.send(Server.operators.remove("-")) fails e
+      and e.message == "An expression uses -, so it has to stay."
+  })
+}
+
+test "rewording doesn't undo a newer change, or bring back a removed operator" {
+  play(() => {
+    inventor = inventor_of_arithmetic()
+    _ = inventor.send(Server.operators.reword("+", Edit.of("add", "plus")))
+    expect inventor.send(Server.operators.reword("+", Edit.of("add", "sum"))) fails e
+      and e.code == "changed_elsewhere"
+    inventor.send(Server.operators.remove("+"))
+    expect inventor.send(Server.operators.reword("+", Edit.of("plus", "sum"))) fails e
+      and e.message == "That operator has been removed."
   })
 }

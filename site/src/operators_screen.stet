@@ -1,4 +1,7 @@
 // The language's operators, and the inventor's form for adding one.
+import editing { Draft }
+import icons { Icon }
+import widgets/dialog
 import ../../src/account
 import ../../src/operators { Operator }
 import ./layout { Field, Shell }
@@ -20,16 +23,72 @@ view OperatorsScreen() at "/" in Shell {
     <p class="empty">"No operators have been listed yet."</p>
   }
   <ul class="operators" tabindex="-1">
-    for operator in @listed { <OperatorCard operator={operator}/> }
+    for operator in @listed {
+      <OperatorCard operator={operator} may_change={@is_inventor}/>
+    }
   </ul>
   if @is_inventor { <NewOperatorForm/> }
 }
 
-view OperatorCard(operator: Operator) {
+view OperatorCard(operator: Operator, may_change: Bool) {
+  var is_rewording = false
+
   <li>
     <code class="symbol">{operator.symbol}</code>
     <span class="meaning">{operator.meaning}</span>
+    if may_change {
+      <button
+        class="ghost icon small"
+        aria-label="Reword {operator.symbol}"
+        on.click={@is_rewording = true}
+      >
+        <Icon name={icons.pencil}/>
+      </button>
+    }
+    if may_change and not operator.is_in_use { <RemoveButton symbol={operator.symbol}/> }
+    if @is_rewording {
+      <RewordDialog operator={operator} on.close={@is_rewording = false}/>
+    }
   </li>
+}
+
+view RemoveButton(symbol: Str) {
+  <button
+    class="ghost icon small"
+    aria-label="Remove {symbol}"
+    on.click={
+      if await dialog.confirm(
+        "Remove {symbol} from the language?",
+        accept: "Remove",
+        is_destructive: true,
+      ) {
+        await Server.operators.remove(symbol)
+      }
+    }
+  >
+    <Icon name={icons.trash_2}/>
+  </button>
+}
+
+view RewordDialog(operator: Operator, on.close) {
+  var draft = Draft.of(operator.meaning)
+
+  <dialog.Dialog aria-label="Reword an operator" on.close={on.close()}>
+    <form
+      edits={edit @draft}
+      key={operator.symbol}
+      on.submit={
+        await Server.operators.reword(operator.symbol, form)
+        on.close()
+      }
+    >
+      <Field label="What {operator.symbol} does" value={edit @draft} required autofocus/>
+      <footer>
+        <button type="button" on.click={on.close()}>"Cancel"</button>
+        <button class="primary">"Save"</button>
+      </footer>
+    </form>
+  </dialog.Dialog>
 }
 
 view NewOperatorForm() {
