@@ -4,8 +4,9 @@ import server/two_worlds
 import ./account { joined, signed_in }
 import ./main { play }
 import ./people { invited }
+import ./readings { give_reading, leftward, rightward }
 import ./operators
-import ./expressions
+import ./expressions { inventor_of_arithmetic, posted }
 
 // This fails if a user can see or change what's another's, or use what's only for staff. It finds
 // each export by itself. What the app is meant to share is listed here.
@@ -16,6 +17,7 @@ test "each route keeps users apart" with scenarios {
     :shared("/_calls/reset/*"),
     :shared("/_calls/operators/list"),
     :shared("/_calls/expressions/list"),
+    :shared("/_calls/readings/*"),
   ])
 }
 
@@ -34,6 +36,27 @@ test "only staff can tell what a member's email address is" with scenarios {
   })
 }
 
+// Bo and the inventor have read another expression, but not the one that Ann reads.
+test "nothing tells someone how an expression was read until they've read it" with scenarios {
+  set_time_limit(5m)
+  two_worlds.run(play, except: ["POST /_calls/readings/give"], worlds => {
+    (inventor, ann, bo) = (inventor_of_arithmetic(), joined("ann"), joined("bo"))
+    (sum, other) = (posted(inventor, "a + b * c"), posted(inventor, "a - b - c"))
+    for reader in [copy inventor, copy ann, copy bo] { give_reading(reader, other, leftward) }
+    _ = worlds.secretly_either(
+      owner: ann,
+      outsiders: [bo, inventor, anonymous()],
+      () => ann.post_call(Server.readings.give(sum, leftward)),
+      () => ann.post_call(Server.readings.give(sum, rightward)),
+    )
+
+    // A reading that's accepted is meant to reveal the others, but one that's refused isn't.
+    expect give_reading(bo, sum, :value) fails _
+    expect give_reading(bo, other, rightward) fails _
+    _ = posted(inventor, "x + y * z")
+  })
+}
+
 // List what a lower role may use after `except`, so that a route that's added later is refused too.
 const only_for_the_inventor = """
   /_calls/people/* except /_calls/people/list /_calls/people/invite /_calls/people/withdraw
@@ -48,7 +71,8 @@ fn set_up_users(name: Str) -> Customer {
   ((clerk, _), (leaver, leaver_id)) =
     (invited("clerk-{name}", :moderator), invited("left-{name}", :moderator))
   admin.send(Server.operators.add(name, "an operator"))
-  _ = admin.send(Server.expressions.post("a {name} b {name} c"))
+  give_reading(user, posted(admin, "a {name} b {name} c"), leftward)
+  _ = posted(admin, "x {name} y {name} z")
   Customer {
     people: [user],
     staff: [copy admin, copy clerk],  // They may see every user's data.

@@ -38,5 +38,9 @@ export mutation post(edit db: State, edit tx: Tx, text: Text) -> Text {
 // An expression never changes, so its id says all that the inventor saw.
 export mutation remove(edit db: State, edit tx: Tx, id: Text) {
   access.check_inventor(tx)
+  if db.readings.count_under(id) > 0 {
+    fail calls.invalid("Someone has read that expression, so it has to stay.")
+  }
+
   db.expressions.remove(id)
 }

@@ -1,9 +1,11 @@
 // What the server saves, and the rules that it follows. Rows are held in memory, and each change is
 // synced to a log on disk before the reply is sent.
 import server/members
+import server/private_rows { Private }
 import server/saved_state
 import server/store
 import ../share/expression { Expression }
+import ../share/grouping { Grouping }
 import ./roles { Role }
 
 // A form shows the message that follows each `where`.
@@ -27,11 +29,17 @@ pub PostedIndexes is store.Indexes<Text, Posted> {
   }
 }
 
+pub data Reading { grouping: Grouping }
+
 pub type State {
   // By user id. Show these to others, and not email addresses.
   pub names: store.Table<Text, UserName> = store.Table(),
   pub operators: store.Table<Text, Operator> = store.Table(),  // by symbol
   pub expressions: store.Table<Text, Posted, store.InMemory, PostedIndexes> = store.Table(),
+
+  // The key is the expression's id and then the reader's. A row's owner is its expression, since
+  // all who have read that may see it.
+  pub readings: store.Table<(Text, Text), Private<Reading>> = store.Table(),
 }
 
 pub State is store.Tables
@@ -57,7 +65,7 @@ pub State is saved_state.Stored {
   // also has `stet prove` show that no mutation can break its rule.
   fn rules(before: State, after: State, edit tx: saved_state.Tx) {
     // A new table won't compile until it's listed here.
-    State { names, operators, expressions } = after
+    State { names, operators, expressions, readings } = after
     is_inventor = tx.role >= Role.inventor.rank()
 
     only_own_name = names.all_changes(before.names, (member_id, _, _) => member_id == tx.user_id)
@@ -75,11 +83,19 @@ pub State is saved_state.Stored {
       expressions.all_changes(before.expressions, (_, was, now) => was is none or now is none)
     kept_never_edited = tx.keeps_rule("an expression never changes", never_edited)
     proved require kept_never_edited
+
+    are_final = readings.all_old_rows(before.readings, _ => false)
+    kept_are_final = tx.keeps_rule("a reading is final", are_final)
+    proved require kept_are_final
+
+    are_own = readings.all_changes(before.readings, (key, _, _) => key.1 == tx.user_id)
+    kept_are_own = tx.keeps_rule("nobody gives a reading in someone else's name", are_own)
+    proved require kept_are_own
   }
 
   // These are proved too, and a new release tests them on all the rows that it starts with.
   fn invariants(before: State, after: State, edit checks: saved_state.Checks) {
-    State { operators, expressions, .. } = after
+    State { operators, expressions, readings, .. } = after
 
     are_listed = expressions.all_new_values(
       before.expressions,
@@ -92,6 +108,23 @@ pub State is saved_state.Stored {
       )
     kept_are_listed = checks.keeps_rule("an expression's operators are listed", are_listed)
     proved require kept_are_listed
+
+    all_fit = readings.all_changes(before.readings, (key, _, reading) => {
+      saved = reading else return true
+      posted = expressions.get(key.0) else return false
+      saved.read(private_rows.read_as(key.0)) is some(given)
+        and given.grouping.fits(posted.expression)
+    })
+
+    kept_all_fit = checks.keeps_rule("a reading brackets the whole of its expression", all_fit)
+    proved require kept_all_fit
+
+    stay_once_read = expressions.all_changes(
+      before.expressions,
+      (id, _, _) => expressions.has(id) or readings.count_under(id) == 0,
+    )
+    kept_stay_once_read = checks.keeps_rule("an expression stays once it's read", stay_once_read)
+    proved require kept_stay_once_read
   }
 }
 

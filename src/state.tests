@@ -1,6 +1,9 @@
 // These tests break each rule on purpose. The mutations never do, so nothing else would notice if a
 // rule were weakened or removed.
 
+import ./readings { leftward, rightward }
+
+// Ann has read `a + b * c`, and nobody has read `a * b * c`.
 fn sample_state() -> State {
   var sample = State {}
   for position, symbol in ["+", "*", "^"] {
@@ -8,7 +11,13 @@ fn sample_state() -> State {
   }
 
   sample.expressions.insert("sum", written("+", "*"))
+  sample.expressions.insert("product", written("*", "*"))
+  force_reading(edit sample, "sum", "ann", leftward)
   sample
+}
+
+fn force_reading(edit db: State, id: Str, reader_id: Str, grouping: Grouping) {
+  db.readings.put((id, reader_id), Private(id, Reading { grouping }))
 }
 
 fn written(first: Str, second: Str) -> Posted {
@@ -39,7 +48,7 @@ test "only the inventor changes the language" {
   expect is_allowed("ann", role, db => db.operators.remove("^")) == (role is :inventor)
   expect is_allowed("ann", role, db => db.expressions.put("new", written("+", "+")))
     == (role is :inventor)
-  expect is_allowed("ann", role, db => db.expressions.remove("sum")) == (role is :inventor)
+  expect is_allowed("ann", role, db => db.expressions.remove("product")) == (role is :inventor)
 }
 
 test "an expression never changes" {
@@ -49,4 +58,27 @@ test "an expression never changes" {
 test "an expression's operators are listed" {
   expect not is_allowed("ann", :inventor, db => db.expressions.put("new", written("+", "/")))
   expect not is_allowed("ann", :inventor, db => db.operators.remove(each("+", "*")))
+}
+
+test "a reading is final" {
+  role = each(Role.all)
+  expect not is_allowed("ann", role, db => force_reading(edit db, "sum", "ann", rightward))
+  expect not is_allowed("ann", role, db => db.readings.remove(("sum", "ann")))
+}
+
+test "nobody gives a reading in someone else's name" {
+  expect is_allowed("bo", db => force_reading(edit db, "sum", "bo", rightward))
+  expect not is_allowed("cy", each(Role.all), db => force_reading(edit db, "sum", "bo", rightward))
+}
+
+test "a reading brackets the whole of its expression" {
+  expect not is_allowed("bo", db => force_reading(edit db, "sum", "bo", :pair(:value, :value)))
+  expect not is_allowed("bo", db => force_reading(edit db, "missing", "bo", leftward))
+
+  misfiled = Private("product", Reading { grouping: leftward })
+  expect not is_allowed("bo", db => db.readings.put(("sum", "bo"), misfiled))
+}
+
+test "an expression stays once it's read" {
+  expect not is_allowed("ann", :inventor, db => db.expressions.remove("sum"))
 }

@@ -1,0 +1,50 @@
+// Giving a reading of an expression, and then seeing everyone else's.
+import calls
+import server/backend { Tx, User }
+import server/private_rows { Private }
+import ../share/expression { Expression }
+import ../share/grouping { Grouping }
+import ./access
+import ./account
+import ./state { Reading, State }
+
+// The people who read an expression in the same way.
+pub data Camp { grouping: Grouping, names: List<Text>, is_mine: Bool }
+
+// `camps` is empty until the user has given their reading, and then has the largest first.
+pub data Detail { expression: Expression, posted_at: Moment, reader_count: Int, camps: List<Camp> }
+
+export query of_expression(user: User, db: State, id: Text) -> Detail {
+  posted = access.expression(db, id)
+  Detail {
+    expression: posted.expression,
+    posted_at: posted.at,
+    reader_count: db.readings.count_under(id),
+    camps: camps(db, user, id),
+  }
+}
+
+fn camps(db: State, user: User, id: Str) -> List<Camp> {
+  var found = List<Camp>()
+  for (reader_id, grouping) in access.readings(db, user, id) else [] {
+    at = found.find_where(camp => camp.grouping == grouping) else found.size
+    if at == found.size { found.push(Camp { grouping, names: [], is_mine: false }) }
+    found[at].names.push(account.name_of(db, reader_id))
+    if reader_id == user.id { found[at].is_mine = true }
+  }
+
+  found.sorted_by(camp => -camp.names.size)
+}
+
+export mutation give(edit db: State, edit tx: Tx, id: Text, grouping: Grouping) {
+  posted = access.expression(db, id)
+  if db.readings.has((id, tx.user_id)) {
+    fail calls.invalid("You've already given your reading of this expression, and it's final.")
+  }
+
+  if not grouping.fits(posted.expression) {
+    fail calls.invalid("Those brackets don't fit this expression.")
+  }
+
+  db.readings.insert((id, tx.user_id), Private(id, Reading { grouping }))
+}
