@@ -12,6 +12,14 @@ pub fn Grouping.size(self) -> Size {
   }
 }
 
+// How many operators are on the longest way down to a value.
+pub fn Grouping.height(self) -> Size {
+  match self {
+    :value => 0
+    :pair(left, right) => max(left.height(), right.height()) + 1
+  }
+}
+
 pub fn Grouping.fits(self, bracketed: Expression) -> Bool { @size() == bracketed.operators.size }
 
 // Writes out the part of the expression that begins at the value `first`. The outermost brackets

@@ -12,7 +12,13 @@ import ./state { Reading, State }
 pub data Camp { grouping: Grouping, names: List<Text>, is_mine: Bool }
 
 // `camps` is empty until the user has given their reading, and then has the largest first.
-pub data Detail { expression: Expression, posted_at: Moment, reader_count: Int, camps: List<Camp> }
+pub data Detail {
+  expression: Expression,
+  posted_at: Moment,
+  reader_count: Int,
+  camps: List<Camp>,
+  next_unread: Text?,
+}
 
 export query of_expression(user: User, db: State, id: Text) -> Detail {
   posted = access.expression(db, id)
@@ -21,6 +27,7 @@ export query of_expression(user: User, db: State, id: Text) -> Detail {
     posted_at: posted.at,
     reader_count: db.readings.count_under(id),
     camps: camps(db, user, id),
+    next_unread: next_unread(db, user, id),
   }
 }
 
@@ -34,6 +41,13 @@ fn camps(db: State, user: User, id: Str) -> List<Camp> {
   }
 
   found.sorted_by(camp => -camp.names.size)
+}
+
+// Goes on from the expression `id`, and round to the start, so that one that was skipped comes
+// back.
+fn next_unread(db: State, user: User, id: Text) -> Text? {
+  others = db.expressions.all().after(id).keys() + db.expressions.all().before(id).keys()
+  others.first_where(other => not db.readings.has((other, user.id)))
 }
 
 export mutation give(edit db: State, edit tx: Tx, id: Text, grouping: Grouping) {

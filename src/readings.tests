@@ -1,5 +1,6 @@
 import tasks
-import server/scenarios { TestClient, anonymous, kill, start }
+import test_tabs { css }
+import server/scenarios { TestClient, anonymous, becomes_true, kill, start, wait }
 import ./account { joined }
 import ./expressions { inventor_of_arithmetic, posted }
 import ./main { play }
@@ -109,5 +110,85 @@ test "a reading is saved once, even if the server crashes or its disk fails" {
     _ = simulate(() => same_call.post_call(Server.readings.give(sum, leftward)))
     give_reading(same_call, sum, leftward)
     expect camps_seen_by(ann, sum) == ["(a + b) * c: ann"]
+  })
+}
+
+// ## Through the page
+
+test "a contributor brackets an expression, changes their mind, and then sees everyone's"
+    with test_tabs {
+  play(() => {
+    id = posted(inventor_of_arithmetic(), "a + b * c - d")
+    give_reading(joined("bo"), id, :pair(rightward, :value))
+    for name in ["di", "cy"] { give_reading(joined(name), id, :pair(leftward, :value)) }
+    give_reading(joined("ed"), id, :pair(leftward, :value))
+
+    tab = joined("ann").open_tab("/expressions/{id}")
+    expect tab.has_text(css(".bracketing"), "4 people have read this one.")
+    tab.click("Bracket c - d")
+    expect tab.is_disabled("Make it final")
+    tab.click("Undo")
+    tab.click("Bracket b * c")
+    tab.click("Bracket a + (b * c)")
+    expect tab.texts(css(".stage")) == ["(a + (b * c)) - d"] and tab.count(css(".camp")) == 0
+
+    tab.click("Make it final")
+    expect tab.texts(css(".camp h2")) == ["((a + b) * c) - d", "(a + (b * c)) - d"]
+    expect tab.texts(css(".camp .share")) == ["3 readers · 60%", "2 readers · 40%"]
+    expect tab.texts(css(".camp .names")) == ["cy, di, ed", "ann, bo"]
+    expect tab.texts(css(".camp.mine h2")) == ["(a + (b * c)) - d"]
+    expect tab.attribute(css(".camp.mine .bar div"), "style") is some(style)
+      and style.contains("40%")
+    expect tab.is_visible("1 of the 4 others read it your way.")
+    expect not tab.is_visible("Make it final")
+  })
+}
+
+test "a skipped expression comes round again, and the results follow later readers" with test_tabs {
+  play(() => {
+    inventor = inventor_of_arithmetic()
+    (first, second) = (posted(inventor, "a + b * c"), posted(inventor, "a - b - c"))
+    tab = joined("ann").open_tab("/expressions/{first}")
+    tab.click("Skip for now")
+    tab.click("Bracket a - b")
+    tab.click("Make it final")
+    expect tab.is_visible("You're the first to read this one.")
+    give_reading(inventor, second, leftward)
+    expect becomes_true(15s, () => tab.is_visible("Everyone so far reads it your way."))
+
+    give_reading(inventor, first, leftward)
+    tab.click("Next expression")
+    expect tab.is_disabled("Undo") and not tab.is_visible("Skip for now")
+    tab.click("Bracket b * c")
+    tab.click("Make it final")
+    expect tab.is_visible("Nobody else reads it your way so far.")
+    expect not tab.is_visible("Next expression")
+  })
+}
+
+test "a reading is saved once, with no complaint, whatever the network does" with test_tabs {
+  play(() => {
+    sum = posted(inventor_of_arithmetic(), "a + b * c")
+    tab = joined("ann").open_tab("/expressions/{sum}")
+    tab.click("Bracket b * c")
+    tab.set_network(each(:lost_request(1), :lost_reply(1), :repeat(5s)))
+    tab.click("Make it final")
+    wait(45s)
+    expect tab.texts(css(".camp .share")) == ["1 reader · 100%"]
+    expect not tab.screen().contains("already given")
+  })
+}
+
+test "a second device's late reading is refused, and it shows the first" with test_tabs {
+  play(() => {
+    (sum, ann) = (posted(inventor_of_arithmetic(), "a + b * c"), joined("ann"))
+    tab = ann.open_tab("/expressions/{sum}")
+    tab.click("Bracket b * c")
+    tab.set_network(:late_request(2s))
+    tab.click("Make it final")
+    give_reading(ann, sum, leftward)
+    wait(5s)
+    expect tab.screen().contains("You've already given your reading")
+    expect tab.texts(css(".camp.mine h2")) == ["(a + b) * c"]
   })
 }

@@ -3,6 +3,7 @@ import calls { CallError }
 import site
 import ./layout { Layout }
 import ./account_screen
+import ./expression_screen
 import ./expressions_screen
 import ./operators_screen
 import ./people_screen

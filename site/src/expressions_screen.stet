@@ -32,7 +32,7 @@ view ExpressionTable(listed: List<Listed>, is_inventor: Bool) {
   <data_table.Table table={@table} label="Expressions" empty="No expressions have been posted yet.">
     view cell(row, field) {
       match field {
-        "text" => <code>{row.text}</code>
+        "text" => <a href="/expressions/{row.id}"><code>{row.text}</code></a>
         else => <RemoveButton row={row}/>
       }
     }
