@@ -6,10 +6,20 @@ pub type Grouping = value | pair(Grouping, Grouping)
 
 // How many operators it joins values with.
 pub fn Grouping.size(self) -> Size {
+  claim result == operator_count(self)
+
   match self {
     :value => 0
     :pair(left, right) => left.size() + 1 + right.size()
   }
+}
+
+// The same for claims, where a sum can't overflow.
+pub spec fn operator_count(grouping: Grouping) -> Int {
+  claim result >= 0
+
+  :pair(left, right) = grouping else return 0
+  operator_count(left) + 1 + operator_count(right)
 }
 
 // How many operators are on the longest way down to a value.
