@@ -30,6 +30,8 @@ pub fn bracket(levels: [Level], operators: [Text]) -> Grouping {
 
   if operators.is_empty() { return :value }
   at = applied_last(levels, operators)
+
+  // allow(deep-input): An expression has at most five operators.
   :pair(bracket(levels, operators[..at]), bracket(levels, operators[at + 1..]))
 }
 

@@ -2,17 +2,33 @@
 import calls
 import server/backend { Tx, User }
 import ../share/expression { Expression }
+import ../share/poll { Poll, tally }
 import ./access
 import ./state { Posted, State }
-
-pub data Listed { key id: Text, expression: Expression }
 
 const max_expressions = 300
 const max_typed_bytes = 1_000
 
 // Gives the oldest first.
-export query list(_: User, db: State) -> List<Listed> {
-  db.expressions.all().map(row => Listed { id: row.key(), expression: row.value().expression })
+export query list(user: User, db: State) -> List<Poll> { polls(db, user) }
+
+pub fn polls(db: State, user: User) -> List<Poll> {
+  db.expressions.all().map(row => poll_of(db, user, row.key(), row.value().expression))
+}
+
+fn poll_of(db: State, user: User, id: Str, posted: Expression) -> Poll {
+  claim if db.readings.row((id, user.id)) is none {
+    result.tallies.is_empty() and result.mine is none
+  }
+
+  readings = access.readings(db, user, id) else []
+  Poll {
+    id,
+    expression: posted,
+    reader_count: db.readings.count_under(id),
+    mine: readings.first_where(((reader_id, _)) => reader_id == user.id)?.1,
+    tallies: tally(readings.map(((_, grouping)) => grouping)),
+  }
 }
 
 export mutation post(edit db: State, edit tx: Tx, text: Text) -> Text {

@@ -4,6 +4,7 @@ import ./account { joined, signed_in }
 import ./main { play }
 import ./operators
 import ./people { invited }
+import ./readings { give_reading, leftward, rightward }
 
 with scenarios
 
@@ -71,5 +72,26 @@ test "a language has up to 300 expressions, of a modest length" {
     for number in 1..=300 { _ = posted(inventor, "a + b * {number}") }
     expect posted(inventor, "a + b * c") fails e
       and e.message == "A language can have up to 300 expressions."
+  })
+}
+
+test "the list shows your own readings, and agreement only where you've read" with test_tabs {
+  play(() => {
+    (inventor, ann, bo) = (inventor_of_arithmetic(), joined("ann"), joined("bo"))
+    (sum, power) = (posted(inventor, "a + b * c"), posted(inventor, "a ^ b ^ c"))
+    _ = posted(inventor, "a - b - c")
+    give_reading(inventor, sum, leftward)
+    for reader in [ann, bo] {
+      for id in [copy sum, copy power] { give_reading(reader, id, rightward) }
+    }
+
+    tab = inventor.open_tab("/expressions")
+    expect tab.is_visible("You've read 1 of 3.")
+    expect tab.texts(css("td:nth-child(2)")) == ["(a + b) * c", "Not read yet", "Not read yet"]
+    expect tab.texts(css("td:nth-child(3)")) == ["3", "2", "0"]
+    expect tab.texts(css("td:nth-child(4)")) == ["67%", "Hidden", "Hidden"]
+    expect tab.is_visible("Remove a - b - c") and not tab.is_visible("Remove a ^ b ^ c")
+    tab.click("Read the next one")
+    expect tab.address() == "/expressions/{power}"
   })
 }

@@ -3,54 +3,95 @@ import fields
 import extra/data_table
 import widgets/toasts
 import ../../share/expression
+import ../../share/poll { Poll }
 import ../../src/account
-import ../../src/expressions { Listed }
+import ../../src/expressions
 import ../../src/operators
+import ./brackets { Bracketed, Unbracketed }
+import ./figures { percent }
 import ./layout { Field, Shell }
 
-data Row { id: Text, text: Text }
+// What the table sorts and searches by. `agreement` is the share of readers in the largest camp.
+data Row { position: Int, text: Text, readers: Int, agreement: Int? }
 
 Row is fields.Fields
 
 view ExpressionsScreen() at "/expressions" in Shell {
-  live listed = await Server.expressions.list()
+  live polls = await Server.expressions.list()
   live known = await Server.operators.list()
   live is_inventor = await Server.account.is_inventor()
 
   <title>"Expressions"</title>
-  <header><h1>"Expressions"</h1></header>
+  <header>
+    <hgroup>
+      <h1>"Expressions"</h1>
+      <p>"You've read {@polls.count(poll => poll.mine is not none)} of {@polls.size}."</p>
+    </hgroup>
+    if @polls.first_where(poll => poll.mine is none) is some(unread) {
+      <a class="button primary" href="/expressions/{unread.id}">"Read the next one"</a>
+    }
+  </header>
   if @is_inventor {
     <PostForm symbols={@known.map(operator => operator.symbol)}/>
   }
-  <ExpressionTable listed={@listed} is_inventor={@is_inventor}/>
+  <PollTable polls={@polls} is_inventor={@is_inventor}/>
 }
 
-view ExpressionTable(listed: List<Listed>, is_inventor: Bool) {
-  live rows = listed.map(item => Row { id: item.id, text: item.expression.text() })
-  live table = data_table.table(@rows, row => row.id, columns(is_inventor))
+view PollTable(polls: List<Poll>, is_inventor: Bool) {
+  live rows = List.filled_by(polls.size, position => row_for(polls[position], position))
+  live table = data_table.table(@rows, row => row.text, columns(is_inventor))
 
+  if polls.size > 10 { <data_table.Search table={@table}/> }
   <data_table.Table table={@table} label="Expressions" empty="No expressions have been posted yet.">
     view cell(row, field) {
-      match field {
-        "text" => <a href="/expressions/{row.id}"><code>{row.text}</code></a>
-        else => <RemoveButton row={row}/>
-      }
+      if polls.get(row.position) is some(poll) { <Cell poll={poll} row={row} field={field}/> }
     }
   </data_table.Table>
-  <data_table.Footer table={@table}/>
+  if polls.size > 10 { <data_table.Footer table={@table}/> }
+}
+
+fn row_for(poll: Poll, position: Int) -> Row {
+  agreement = poll.commonest().map(largest => percent(largest.count, poll.reader_count))
+  Row { position, text: poll.expression.text(), readers: poll.reader_count, agreement }
 }
 
 fn columns(is_inventor: Bool) -> List<data_table.Column> {
-  var shown: List<data_table.Column> = [data_table.column("text", "Expression")]
-  if is_inventor { shown.push(data_table.actions_column("Remove", width: 96)) }
+  var shown: List<data_table.Column> = [
+    data_table.column("text", "Expression", cell_class: "wrap"),
+    data_table.column("mine", "Your reading", cell_class: "wrap", has_data: false),
+    data_table.column("readers", "Readers", searchable: false),
+    data_table.column("agreement", "Most common reading", searchable: false),
+  ]
+
+  if is_inventor { shown.push(data_table.actions_column("Remove", width: 104)) }
   shown
 }
 
-view RemoveButton(row: Row) {
+view Cell(poll: Poll, row: Row, field: Str) {
+  match field {
+    "text" => <a class="row-link" href="/expressions/{poll.id}">
+      <Unbracketed expression={poll.expression}/>
+    </a>
+    "mine" => if poll.mine is some(mine) {
+      <Bracketed expression={poll.expression} grouping={mine}/>
+    } else {
+      <span class="badge warning">"Not read yet"</span>
+    }
+    "readers" => "{row.readers}"
+    "agreement" => if row.agreement is some(share) {
+      "{share}%"
+    } else {
+      <span class="muted">"Hidden"</span>
+    }
+    else => if poll.reader_count == 0 { <RemoveButton id={poll.id} text={row.text}/> }
+  }
+}
+
+view RemoveButton(id: Str, text: Str) {
   <button
     class="ghost small"
-    aria-label="Remove {row.text}"
-    on.click={await Server.expressions.remove(row.id)}
+    aria-label="Remove {text}"
+    on.click={await Server.expressions.remove(id)}
   >
     "Remove"
   </button>

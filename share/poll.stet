@@ -1,0 +1,63 @@
+// What one person may know of how an expression was read, and how tables are scored against that.
+import ./expression { Expression }
+import ./grouping { Grouping }
+import ./precedence { Level, bracket }
+
+pub data Tally { grouping: Grouping, count: Int }
+
+// Until the person has given their reading, `mine` is none and `tallies` is empty. So nothing that
+// is worked out from a poll can give away what they may not see.
+pub data Poll {
+  key id: Text,
+  expression: Expression,
+  reader_count: Int,
+  mine: Grouping?,
+  tallies: List<Tally>,
+}
+
+pub fn tally(readings: [Grouping]) -> List<Tally> {
+  claim every given: Grouping {
+    differing(result, given) == readings.count(reading => reading != given)
+  }
+
+  claim result.size <= readings.size
+
+  var tallies = List<Tally>()
+  for reading in readings {
+    if tallies.find_where(it => it.grouping == reading) is some(at) {
+      tallies[at].count += 1
+    } else {
+      tallies.push(Tally { grouping: reading, count: 1 })
+    }
+  }
+
+  tallies
+}
+
+spec fn differing(tallies: [Tally], given: Grouping) -> Int {
+  tallies.sum(it => if it.grouping != given { it.count } else { 0 })
+}
+
+pub fn Poll.grouping_under(self, levels: [Level]) -> Grouping {
+  bracket(levels, @expression.operators)
+}
+
+// How many of its readings differ from the table's grouping.
+pub fn Poll.surprised_by(self, levels: [Level]) -> Int {
+  claim result == differing(@tallies, bracket(levels, @expression.operators))
+
+  given = @grouping_under(levels)
+  @tallies.sum(it => if it.grouping != given { it.count } else { 0 })
+}
+
+pub fn score(levels: [Level], polls: [Poll]) -> Int {
+  claim result
+    == polls.sum(poll => differing(poll.tallies, bracket(levels, poll.expression.operators)))
+
+  polls.sum(poll => poll.surprised_by(levels))
+}
+
+// How many readings a score is out of.
+pub fn counted(polls: [Poll]) -> Int { polls.sum(poll => poll.tallies.sum(it => it.count)) }
+
+pub fn Poll.commonest(self) -> Tally? { @tallies.max_by(it => it.count) }

@@ -1,0 +1,44 @@
+import ./expression
+import ./grouping { all_groupings }
+import ./precedence { Pick, Side, levels_from, levels_picked }
+
+// `counts` says how many people gave each grouping, going from `a + (b + c)` to `(a + b) + c`.
+pub fn poll_of(typed: Str, counts: [Int]) -> Poll {
+  parsed = expression.parse(typed, ["+", "-", "*", "^"])
+  var readings = List<Grouping>()
+  for i, count in counts {
+    readings.grow_by(count, all_groupings(parsed.operators.size)[i])
+  }
+
+  Poll {
+    id: typed,
+    expression: parsed,
+    reader_count: readings.size,
+    mine: readings.first(),
+    tallies: tally(readings),
+  }
+}
+
+test "a score counts each reading that differs, and not each expression or each person" {
+  polls = [poll_of("a + b * c", [5, 1]), poll_of("a - b - c", [2, 4]), poll_of("a ^ b ^ c", [])]
+  expect score(levels_from("left *; left + -"), polls) == 1 + 2
+  expect score(levels_from("left + - *"), polls) == 5 + 2
+  expect score(levels_from("right + - *"), polls) == 1 + 4
+  expect counted(polls) == 12
+}
+
+test "a reading with two misplaced brackets is still one surprise" {
+  expect score(levels_from("left +"), [poll_of("a + b + c + d", [1])]) == 1
+}
+
+test "a table whose grouping nobody gave surprises everyone" {
+  expect score(levels_from("left +"), [poll_of("a + b + c + d", [1, 2, 0, 3, 0])]) == 6
+}
+
+test "a score is never below nothing, or above the number of readings" (
+  picks: List<(List<Pick>, Side)>,
+  counts: (Pick, Pick, Pick, Pick, Pick),
+) {
+  polls = [poll_of("a + b * c - d", [counts.0, counts.1, counts.2, counts.3, counts.4])]
+  expect 0 <= score(levels_picked(picks), polls) <= polls[0].reader_count
+}
