@@ -5,7 +5,7 @@ import server/backend { Tx, User }
 import server/private_rows
 import ../share/grouping { Grouping }
 import ./roles { Role }
-import ./state { Posted, State }
+import ./state { Posted, Proposal, State }
 
 pub fn check_inventor(tx: Tx) {
   if tx.role < Role.inventor.rank() {
@@ -32,4 +32,32 @@ pub fn readings(db: State, user: User, expression_id: Str) -> List<(Text, Groupi
     reading = saved.read(pass) else panic("a reading's owner is its expression")
     (key.1, reading.grouping)
   })
+}
+
+pub type ProposalAction = revise | withdraw
+
+// Returns why this person may not do that to the table, or none if they may. The standings ask this
+// too, so the page offers only what the server would allow.
+pub fn proposal_refusal(user_id: Str, rank: Int, saved: Proposal, action: ProposalAction) -> Str? {
+  proposal_rules(
+    action,
+    is_author: saved.author_id == user_id,
+    is_staff: rank >= Role.moderator.rank(),
+  )
+}
+
+table proposal_rules(action: ProposalAction, is_author: Bool, is_staff: Bool) -> Str? {
+  _         | true  | _     => none
+  :revise   | false | _     => "Only its author can revise a table."
+  :withdraw | false | true  => none
+  :withdraw | false | false => "Only its author, a moderator or the inventor can withdraw a table."
+}
+
+pub fn proposal(db: State, tx: Tx, id: Str, action: ProposalAction) -> Proposal {
+  saved = db.proposals.get(id) else fail calls.not_found("That table has been withdrawn.")
+  if proposal_refusal(tx.user_id, tx.role, saved, action) is some(reason) {
+    fail calls.forbidden(reason)
+  }
+
+  saved
 }

@@ -4,15 +4,16 @@ import server/two_worlds
 import ./account { joined, signed_in }
 import ./main { play }
 import ./people { invited }
+import ./proposals { Shown, apl, details, proposed, school }
 import ./readings { give_reading, leftward, rightward }
-import ./operators
 import ./expressions { inventor_of_arithmetic, posted }
+import ./operators
 
 // This fails if a user can see or change what's another's, or use what's only for staff. It finds
 // each export by itself. What the app is meant to share is listed here.
 test "each route keeps users apart" with scenarios {
   set_time_limit(5m)
-  access_test.run(play, set_up_users, [
+  access_test.run(play_with_operators, set_up_users, [
     :shared("/_calls/account/join"),
     :shared("/_calls/reset/*"),
     :shared("/_calls/operators/list"),
@@ -63,6 +64,13 @@ const only_for_the_inventor = """
   /_calls/people/set_disabled
   """
 
+fn play_with_operators(scene: fn()) {
+  play(() => {
+    _ = inventor_of_arithmetic()
+    scene()
+  })
+}
+
 // This is called for each of two users, on one server. If the test can't make an export work, it
 // prints a line to add here, and a release waits for that.
 fn set_up_users(name: Str) -> Customer {
@@ -70,9 +78,23 @@ fn set_up_users(name: Str) -> Customer {
   expect signed_out.post("/_calls/sign_out", "").status() == 204
   ((clerk, _), (leaver, leaver_id)) =
     (invited("clerk-{name}", :moderator), invited("left-{name}", :moderator))
-  admin.send(Server.operators.add(name, "an operator"))
-  give_reading(user, posted(admin, "a {name} b {name} c"), leftward)
-  _ = posted(admin, "x {name} y {name} z")
+  admin.send(Server.operators.add(name, "a passing idea"))
+  admin.send(Server.operators.remove(name))
+  give_reading(user, posted(admin, "{name} + b * c"), leftward)
+  _ = posted(admin, "{name} - y - z")
+  for author in [copy user, copy leaver] { _ = proposed(author, name, school) }
+  id = proposed(user, "{name} draft", school)
+  _ = user.send(
+    Server.proposals.revise(
+      id,
+      calls.Edit.of(details("{name} draft", school), details("{name} final", apl)),
+    )
+  )
+  user.send(Server.proposals.withdraw(calls.Seen.of(Shown {
+    id,
+    details: details("{name} final", apl),
+  })))
+
   Customer {
     people: [user],
     staff: [copy admin, copy clerk],  // They may see every user's data.

@@ -6,6 +6,7 @@ import ./account_mail
 import ./expressions
 import ./operators
 import ./people
+import ./proposals
 import ./readings
 import ./reset
 import ./state { database }
@@ -23,6 +24,7 @@ pub fn add(edit router: backend.Router) {
   expressions.add_routes(edit router)
   operators.add_routes(edit router)
   people.add_routes(edit router)
+  proposals.add_routes(edit router)
   readings.add_routes(edit router)
   reset.add_routes(edit router)
   backend.add_sign_out(edit router, database)

@@ -6,6 +6,7 @@ import server/saved_state
 import server/store
 import ../share/expression { Expression }
 import ../share/grouping { Grouping }
+import ../share/levels { Levels, places_just }
 import ./roles { Role }
 
 // A form shows the message that follows each `where`.
@@ -14,6 +15,11 @@ pub type UserName = Text
 
 pub type Meaning = Text
   where not it.is_blank() and it.char_count() <= 60, "Say what it does, in up to 60 characters."
+
+pub type Title = Text
+  where not it.is_blank() and it.char_count() <= 40, "Enter a name of up to 40 characters."
+
+pub type Reason = Text where it.char_count() <= 500, "Keep it to 500 characters."
 
 // `position` keeps the operators in the order that they were listed.
 pub data Operator { meaning: Meaning, position: Int }
@@ -31,6 +37,15 @@ pub PostedIndexes is store.Indexes<Text, Posted> {
 
 pub data Reading { grouping: Grouping }
 
+// A table of operators that someone has proposed.
+pub data Proposal { author_id: Text, title: Title, reason: Reason, levels: Levels }
+
+pub data ProposalIndexes { author: store.Index<Text> }
+
+pub ProposalIndexes is store.Indexes<Text, Proposal> {
+  fn add_keys(edit self, _id: Text, proposal: Proposal) { @author.add(proposal.author_id) }
+}
+
 pub type State {
   // By user id. Show these to others, and not email addresses.
   pub names: store.Table<Text, UserName> = store.Table(),
@@ -40,6 +55,7 @@ pub type State {
   // The key is the expression's id and then the reader's. A row's owner is its expression, since
   // all who have read that may see it.
   pub readings: store.Table<(Text, Text), Private<Reading>> = store.Table(),
+  pub proposals: store.Table<Text, Proposal, store.InMemory, ProposalIndexes> = store.Table(),
 }
 
 pub State is store.Tables
@@ -65,14 +81,11 @@ pub State is saved_state.Stored {
   // also has `stet prove` show that no mutation can break its rule.
   fn rules(before: State, after: State, edit tx: saved_state.Tx) {
     // A new table won't compile until it's listed here.
-    State { names, operators, expressions, readings } = after
-    is_inventor = tx.role >= Role.inventor.rank()
+    State { names, operators, expressions, readings, proposals } = after
+    (is_staff, is_inventor) = (tx.role >= Role.moderator.rank(), tx.role >= Role.inventor.rank())
 
     only_own_name = names.all_changes(before.names, (member_id, _, _) => member_id == tx.user_id)
-    tx.guard_rule(
-      "only staff can set someone else's name",
-      only_own_name or tx.role >= Role.moderator.rank(),
-    )
+    tx.guard_rule("only staff can set someone else's name", only_own_name or is_staff)
 
     by_inventor = operators.all_changes(before.operators, (_, _, _) => is_inventor)
       and expressions.all_changes(before.expressions, (_, _, _) => is_inventor)
@@ -91,6 +104,28 @@ pub State is saved_state.Stored {
     are_own = readings.all_changes(before.readings, (key, _, _) => key.1 == tx.user_id)
     kept_are_own = tx.keeps_rule("nobody gives a reading in someone else's name", are_own)
     proved require kept_are_own
+
+    by_author = proposals.all_changes(before.proposals, (_, was, now) => {
+      was_theirs = was is none or was?.author_id == tx.user_id
+      if now is some(saved) {
+        was_theirs and saved.author_id == tx.user_id
+      } else {
+        was_theirs or is_staff
+      }
+    })
+
+    kept_by_author =
+      tx.keeps_rule("only its author writes a table, though staff may withdraw it", by_author)
+    proved require kept_by_author
+
+    are_complete = proposals.all_new_values(
+      before.proposals,
+      proposal => proposal.levels,
+      saved => places_just(saved, operators.all().keys()),
+    )
+    kept_are_complete =
+      tx.keeps_rule("a table is saved with just the listed operators", are_complete)
+    proved require kept_are_complete
   }
 
   // These are proved too, and a new release tests them on all the rows that it starts with.

@@ -1,9 +1,10 @@
 // These tests break each rule on purpose. The mutations never do, so nothing else would notice if a
 // rule were weakened or removed.
 
+import ../share/precedence { levels_from }
 import ./readings { leftward, rightward }
 
-// Ann has read `a + b * c`, and nobody has read `a * b * c`.
+// Ann has read `a + b * c`, and nobody has read `a * b * c`. She has proposed one table.
 fn sample_state() -> State {
   var sample = State {}
   for position, symbol in ["+", "*", "^"] {
@@ -13,7 +14,12 @@ fn sample_state() -> State {
   sample.expressions.insert("sum", written("+", "*"))
   sample.expressions.insert("product", written("*", "*"))
   force_reading(edit sample, "sum", "ann", leftward)
+  sample.proposals.insert("flat", table_by("ann", "left + * ^"))
   sample
+}
+
+fn table_by(author_id: Str, table_text: Str) -> Proposal {
+  Proposal { author_id, title: "A table", reason: "", levels: levels_from(table_text) }
 }
 
 fn force_reading(edit db: State, id: Str, reader_id: Str, grouping: Grouping) {
@@ -81,4 +87,19 @@ test "a reading brackets the whole of its expression" {
 
 test "an expression stays once it's read" {
   expect not is_allowed("ann", :inventor, db => db.expressions.remove("sum"))
+}
+
+test "only its author writes a table, though staff may withdraw it" {
+  role = each(Role.all)
+  (anns, bos) = (table_by("ann", "right + * ^"), table_by("bo", "right + * ^"))
+  expect is_allowed("ann", role, db => db.proposals.put(each("flat", "new"), anns))
+  expect not is_allowed("bo", role, db => db.proposals.put(each("flat", "new"), anns))
+  expect not is_allowed(each("ann", "bo"), role, db => db.proposals.put("flat", bos))
+  expect is_allowed("ann", role, db => db.proposals.remove("flat"))
+  expect is_allowed("bo", role, db => db.proposals.remove("flat")) == (role is not :contributor)
+}
+
+test "a table is saved with just the listed operators" {
+  stale = table_by("ann", each("left + *", "left + * ^ /"))
+  expect not is_allowed("ann", db => db.proposals.put(each("flat", "new"), stale))
 }

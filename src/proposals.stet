@@ -1,0 +1,55 @@
+// Proposing a table, revising it and withdrawing it.
+import calls { Edit, Seen }
+import server/backend { Tx }
+import ../share/levels { Levels, places_just }
+import ./access
+import ./state { Proposal, Reason, State, Title }
+
+pub data Details { title: Title, reason: Reason, levels: Levels }
+
+// A table as someone saw it when they chose to withdraw it.
+pub data Shown { id: Text, details: Details }
+
+const max_per_author = 10
+
+pub fn details_of(saved: Proposal) -> Details {
+  Details { title: saved.title, reason: saved.reason, levels: saved.levels }
+}
+
+export mutation propose(edit db: State, edit tx: Tx, details: Details) -> Text {
+  if db.proposals.count_by(it => it.author, tx.user_id) >= max_per_author {
+    fail calls.invalid("You can have up to {max_per_author} tables. Revise or withdraw one.")
+  }
+
+  id = tx.new_id()
+  db.proposals.insert(id, checked(db, tx, details))
+  id
+}
+
+export mutation revise(edit db: State, edit tx: Tx, id: Text, change: Edit<Details>) -> Details {
+  details = change.over(details_of(access.proposal(db, tx, id, :revise)))
+  db.proposals.put(id, checked(db, tx, details))
+  details
+}
+
+fn checked(db: State, tx: Tx, details: Details) -> Proposal {
+  Details { title, reason, levels } = details
+  if not places_just(levels, db.operators.all().keys()) {
+    fail calls.invalid(
+      "The language's operators have changed. Check where each one goes, and save again."
+    )
+  }
+
+  if levels.is_empty() {
+    fail calls.invalid("There are no operators to put in order yet.")
+  }
+
+  Proposal { author_id: tx.user_id, title, reason, levels }
+}
+
+export mutation withdraw(edit db: State, edit tx: Tx, seen: Seen<Shown>) {
+  id = seen.value.id
+  saved = access.proposal(db, tx, id, :withdraw)
+  seen.check_unchanged(Shown { id, details: details_of(saved) })
+  db.proposals.remove(id)
+}
