@@ -4,7 +4,7 @@ import server/two_worlds
 import ./account { joined, signed_in }
 import ./main { play }
 import ./people { invited }
-import ./proposals { Shown, apl, details, proposed, school }
+import ./proposals { Shown, apl, details, proposed, school, smalltalk }
 import ./readings { give_reading, leftward, rightward }
 import ./expressions { inventor_of_arithmetic, posted }
 import ./operators
@@ -19,6 +19,7 @@ test "each route keeps users apart" with scenarios {
     :shared("/_calls/operators/list"),
     :shared("/_calls/expressions/list"),
     :shared("/_calls/readings/*"),
+    :shared("/_calls/standings/*"),
   ])
 }
 
@@ -37,13 +38,16 @@ test "only staff can tell what a member's email address is" with scenarios {
   })
 }
 
-// Bo and the inventor have read another expression, but not the one that Ann reads.
+// Bo and the inventor have read another expression, but not the one that Ann reads. Her reading
+// decides which of Bo's tables leads.
 test "nothing tells someone how an expression was read until they've read it" with scenarios {
   set_time_limit(5m)
   two_worlds.run(play, except: ["POST /_calls/readings/give"], worlds => {
     (inventor, ann, bo) = (inventor_of_arithmetic(), joined("ann"), joined("bo"))
     (sum, other) = (posted(inventor, "a + b * c"), posted(inventor, "a - b - c"))
     for reader in [copy inventor, copy ann, copy bo] { give_reading(reader, other, leftward) }
+    table_id = proposed(bo, "School", school)
+    _ = proposed(bo, "Smalltalk", smalltalk)
     _ = worlds.secretly_either(
       owner: ann,
       outsiders: [bo, inventor, anonymous()],
@@ -54,7 +58,9 @@ test "nothing tells someone how an expression was read until they've read it" wi
     // A reading that's accepted is meant to reveal the others, but one that's refused isn't.
     expect give_reading(bo, sum, :value) fails _
     expect give_reading(bo, other, rightward) fails _
-    _ = posted(inventor, "x + y * z")
+    _ = (posted(inventor, "x + y * z"), proposed(inventor, "APL", apl))
+    revision = calls.Edit.of(details("School", school), details("School", apl))
+    _ = bo.send(Server.proposals.revise(table_id, revision))
   })
 }
 

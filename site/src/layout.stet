@@ -38,6 +38,9 @@ pub view Shell(children: view()) in Layout {
         <a href="/expressions" aria-current={current("expressions")}>
           <Icon name={icons.parentheses}/>"Expressions"
         </a>
+        <a href="/tables" aria-current={current("tables")}>
+          <Icon name={icons.list_ordered}/>"Tables"
+        </a>
         <a href="/" aria-current={current("")}><Icon name={icons.diff}/>"Operators"</a>
       </nav>
       <div class="row">

@@ -1,0 +1,29 @@
+// Draws a table's levels.
+import ../../share/levels { fitted, unplaced }
+import ../../share/precedence { Level }
+
+// The whole table on one line, as in `^ › * › + -`.
+pub view LevelsInLine(table_levels: List<Level>, symbols: List<Text>) {
+  <p class="in-line">
+    for i, level in fitted(table_levels, symbols) key i {
+      if i > 0 {
+        <span class="muted" role="img" aria-label="tighter than">" › "</span>
+      }
+      <span class="level">
+        <code>{level.symbols.join(" ")}</code>
+        if level.side is :right { <small>" right"</small> }
+      </span>
+    }
+  </p>
+}
+
+pub view UnplacedNote(table_levels: List<Level>, symbols: List<Text>) {
+  live missing = unplaced(table_levels, symbols)
+
+  if not @missing.is_empty() {
+    <p class="unplaced warning">
+      "Not placed yet, so loosest and from the left: "
+      <code>{@missing.join(" ")}</code>
+    </p>
+  }
+}

@@ -1,0 +1,63 @@
+// The tables, in order of how few readers they surprise. A score counts only the readings that the
+// user may see, since one that counted the rest would give them away.
+import calls
+import server/backend { User }
+import ../share/poll { Poll, score }
+import ./access
+import ./account
+import ./expressions
+import ./operators
+import ./proposals { Details, details_of }
+import ./state { Proposal, State }
+
+pub data Entry {
+  key id: Text,
+  details: Details,
+  author: Text,
+  score: Int,
+  place: Int = 0,
+  may_revise: Bool,
+  may_withdraw: Bool,
+}
+
+// The page explains the scores from the same polls that they were counted from.
+pub data Standings { entries: List<Entry>, polls: List<Poll>, symbols: List<Text> }
+
+export query all(user: User, db: State) -> Standings { standings_for(db, user) }
+
+// The same, for a screen about one table, which is refused once that has been withdrawn.
+export query including(user: User, db: State, id: Text) -> Standings {
+  if not db.proposals.has(id) { fail calls.not_found("That table has been withdrawn.") }
+  standings_for(db, user)
+}
+
+fn standings_for(db: State, user: User) -> Standings {
+  polls = expressions.polls(db, user)
+  entries = db.proposals.all().map(row => entry_for(db, user, row.key(), row.value(), polls))
+  symbols = operators.in_order(db).map(operator => operator.symbol)
+  Standings { entries: ranked(entries), polls, symbols }
+}
+
+fn entry_for(db: State, user: User, id: Str, saved: Proposal, polls: [Poll]) -> Entry {
+  Entry {
+    id,
+    details: details_of(saved),
+    author: account.name_of(db, saved.author_id),
+    score: score(saved.levels, polls),
+    may_revise: access.proposal_refusal(user.id, user.role, saved, :revise) is none,
+    may_withdraw: access.proposal_refusal(user.id, user.role, saved, :withdraw) is none,
+  }
+}
+
+// Tables that tie share a place, and stay in the order that they were proposed.
+fn ranked(entries: [Entry]) -> List<Entry> {
+  claim result.size == entries.size
+  claim every i in 1..result.size { result[i - 1].score <= result[i].score }
+  claim every entry in result {
+    entry.place == 1 + entries.count(other => other.score < entry.score)
+  }
+
+  entries
+    .sorted_by(entry => entry.score)
+    .map(entry => Entry { ..entry, place: 1 + entries.count(other => other.score < entry.score) })
+}

@@ -1,0 +1,100 @@
+import test_tabs { css }
+import server/scenarios { TestClient, becomes_true }
+import ./account { joined }
+import ./expressions { inventor_of_arithmetic, posted }
+import ./main { play }
+import ./proposals { apl, proposed, school, smalltalk }
+import ./readings { give_reading, leftward, rightward }
+
+with scenarios
+
+pub data Debate {
+  inventor: TestClient,
+  ann: TestClient,
+  bo: TestClient,
+  power: Text,
+  school_id: Text,
+}
+
+// Ann has read everything, Bo hasn't read the power, and the inventor has read nothing.
+//
+//                 leftward     rightward     School    Smalltalk    APL
+//     a + b * c   bo           ann cy di     1         3            1
+//     a - b - c   ann bo cy    di            1         1            3
+//     a ^ b ^ c   ann di       cy            2         1            2
+pub fn debate() -> Debate {
+  inventor = inventor_of_arithmetic()
+  (ann, bo, cy, di) = (joined("ann"), joined("bo"), joined("cy"), joined("di"))
+  _ = posted_and_read(inventor, "a + b * c", [copy bo], [copy ann, copy cy, copy di])
+  _ = posted_and_read(inventor, "a - b - c", [copy ann, copy bo, copy cy], [copy di])
+  power = posted_and_read(inventor, "a ^ b ^ c", [copy ann, copy di], [copy cy])
+  _ = (proposed(cy, "APL", apl), proposed(bo, "Smalltalk", smalltalk))
+  school_id = proposed(ann, "School", school)
+  Debate { inventor, ann, bo, power, school_id }
+}
+
+fn posted_and_read(
+  inventor: TestClient,
+  text: Str,
+  lefts: [TestClient],
+  rights: [TestClient],
+) -> Text {
+  id = posted(inventor, text)
+  for reader in lefts { give_reading(reader, id, leftward) }
+  for reader in rights { give_reading(reader, id, rightward) }
+  id
+}
+
+test "someone who has read everything sees the full scores, lowest first" with test_tabs {
+  play(() => {
+    tab = debate().ann.open_tab("/tables")
+    expect tab.texts(css(".ranking h3")) == ["School", "Smalltalk", "APL"]
+    expect tab.texts(css(".place")) == ["1", "2", "3"]
+    expect tab.texts(css(".score")) == [4, 5, 6].map(score => "{score} of 11 readings differ")
+    expect tab.texts(css(".in-line")) == ["^ right › * › + -", "+ - * ^", "+ - * ^ right"]
+    expect tab.texts(css(".ranking .badge")) == ["Fewest surprises"] and tab.is_visible("by ann")
+    expect tab.count(css(".partial")) == 0
+  })
+}
+
+test "scores leave out what you haven't read, say so, and catch up when you have" with test_tabs {
+  play(() => {
+    Debate { bo, power, .. } = debate()
+    tab = bo.open_tab("/tables")
+    expect tab.texts(css(".ranking h3")) == ["School", "APL", "Smalltalk"]
+    expect tab.texts(css(".place")) == ["1", "2", "2"]
+    expect tab.texts(css(".score")) == [2, 4, 4].map(score => "{score} of 8 readings differ")
+    expect tab.has_text(css(".partial"), "It leaves out 3 readings of 1 expression")
+
+    give_reading(bo, power, leftward)
+    expect becomes_true(15s, () => tab.count(css(".partial")) == 0)
+    expect tab.texts(css(".score strong")) == ["5", "5", "7"]
+    expect tab.texts(css(".ranking h3")) == ["Smalltalk", "School", "APL"]
+    expect tab.count(css(".badge", text: "Tied for fewest surprises")) == 2
+  })
+}
+
+test "someone who has read nothing sees no scores and no leader" with test_tabs {
+  play(() => {
+    tab = debate().inventor.open_tab("/tables")
+    expect tab.texts(css(".ranking h3")) == ["APL", "Smalltalk", "School"]
+    expect tab.count(css(".score", text: "No score yet")) == 3 and tab.count(css(".badge")) == 0
+    expect tab.has_text(css(".partial"), "It leaves out 11 readings of 3 expressions")
+  })
+}
+
+test "an operator that's listed later is loosest in the older tables" with test_tabs {
+  play(() => {
+    (inventor, ann) = (inventor_of_arithmetic(), joined("ann"))
+    tab = ann.open_tab("/tables")
+    expect tab.is_visible("Nobody has proposed a table yet.")
+    _ = proposed(ann, "APL", apl)
+    inventor.send(Server.operators.add("|>", "pipe"))
+    inventor.send(Server.operators.remove("^"))
+    _ = posted_and_read(inventor, "a + b |> f", [ann, joined("bo")], [joined("cy")])
+    tab.reload()
+    expect tab.texts(css(".in-line")) == ["+ - * right › |>"]
+    expect tab.texts(css(".unplaced")) == ["Not placed yet, so loosest and from the left: |>"]
+    expect tab.texts(css(".score")) == ["1 of 3 readings differs"]
+  })
+}
