@@ -8,7 +8,7 @@
   --font-size: 15px;
 }
 
-h1 { font-size: 1.9rem }
+h1 { font-size: 1.9rem; overflow-wrap: anywhere }
 h2 { font-size: 1.3rem }
 
 /* Ligatures would draw an operator such as |> as something other than what's typed. */
@@ -16,6 +16,13 @@ code, input.code { font-family: var(--font-code); font-variant-ligatures: none }
 
 .logo { padding: 0; background: none; color: var(--primary-text); font-weight: 700 }
 .short-form { max-width: 28rem }
+
+/* A panel beside a wider column, which goes under it on a narrow screen. */
+.beside { display: grid; grid-template-columns: minmax(0, 1fr); align-items: start; gap: 1.5rem 2rem }
+
+@media (min-width: 60rem) {
+  .beside { grid-template-columns: var(--panel-width, 22rem) minmax(0, 1fr) }
+}
 
 .symbol {
   display: inline-block;

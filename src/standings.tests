@@ -98,3 +98,57 @@ test "an operator that's listed later is loosest in the older tables" with test_
     expect tab.texts(css(".score")) == ["1 of 3 readings differs"]
   })
 }
+
+test "every expression is bracketed under every table, side by side" with test_tabs {
+  play(() => {
+    tab = debate().ann.open_tab("/tables")
+    expect tab.texts(css("th")) == ["How most read it", "School", "Smalltalk", "APL"]
+    expect tab.texts(css("tbody code")).chunks(4).map(row => row.join(" | ")) == [
+      "a + (b * c) | a + (b * c) | (a + b) * c | a + (b * c)",
+      "(a - b) - c | (a - b) - c | (a - b) - c | a - (b - c)",
+      "(a ^ b) ^ c | a ^ (b ^ c) | (a ^ b) ^ c | a ^ (b ^ c)",
+    ]
+    expect tab.texts(css("tbody small")).chunks(4).map(row => row.join(" | ")) == [
+      "3 of 4 readers | Surprises 1 | Surprises 3, including you | Surprises 1",
+      "3 of 4 readers | Surprises 1 | Surprises 1 | Surprises 3, including you",
+      "2 of 3 readers | Surprises 2, including you | Surprises 1 | Surprises 2, including you",
+    ]
+  })
+}
+
+test "an unread expression's brackets show on request, but never its readings" with test_tabs {
+  play(() => {
+    tab = debate().bo.open_tab("/tables")
+    last_row = "tbody tr:last-child"
+    expect tab.texts(css("{last_row} code")) == ["a ^ b ^ c"]
+    tab.click("Show brackets for expressions that I haven't read")
+    expect tab.texts(css("{last_row} code"))
+      == ["a ^ b ^ c", "a ^ (b ^ c)", "a ^ (b ^ c)", "(a ^ b) ^ c"]
+    expect tab.texts(css("{last_row} small")) == ["Give your reading"]
+  })
+}
+
+test "a table's own screen has its levels, and its worst surprises first" with test_tabs {
+  play(() => {
+    tab = debate().ann.open_tab("/tables")
+    tab.click("School")
+    expect tab.is_visible("Proposed by ann · Place 1 of 3")
+    expect tab.texts(css(".score")) == ["4 of 11 readings differ"]
+    expect tab.texts(css(".ladder .symbol")) == ["^", "*", "+", "-"]
+    expect tab.texts(css(".ladder li small"))
+      == ["from the right", "from the left", "from the left"]
+    expect tab.texts(css(".outcome code")) == ["a ^ (b ^ c)", "a + (b * c)", "(a - b) - c"]
+  })
+}
+
+test "when its author withdraws a table, someone who's looking at it is told" with test_tabs {
+  play(() => {
+    Debate { ann, bo, school_id, .. } = debate()
+    (tab, onlooker) = (ann.open_tab("/tables/{school_id}"), bo.open_tab("/tables/{school_id}"))
+    expect not onlooker.is_visible("Withdraw")
+    tab.click("Withdraw")
+    tab.click("Withdraw it")
+    expect tab.texts(css(".ranking h3")) == ["Smalltalk", "APL"]
+    expect becomes_true(15s, () => onlooker.is_visible("That table has been withdrawn."))
+  })
+}

@@ -2,6 +2,23 @@
 import ../../share/levels { fitted, unplaced }
 import ../../share/precedence { Level }
 
+pub view Ladder(table_levels: List<Level>) {
+  <div class="ladder">
+    <small class="muted">"Binds tightest"</small>
+    <ol>
+      for i, level in table_levels key i {
+        <li>
+          <div class="row">
+            for symbol in level.symbols { <code class="symbol">{symbol}</code> }
+          </div>
+          <small class="muted">"from the {level.side.name}"</small>
+        </li>
+      }
+    </ol>
+    <small class="muted">"Binds loosest"</small>
+  </div>
+}
+
 // The whole table on one line, as in `^ › * › + -`.
 pub view LevelsInLine(table_levels: List<Level>, symbols: List<Text>) {
   <p class="in-line">

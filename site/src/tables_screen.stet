@@ -1,5 +1,6 @@
 // Every proposed table, with the one that surprises the fewest readers first.
-import ../../src/standings
+import ../../src/standings { Entry }
+import ./comparison { Comparison, Contender }
 import ./layout { Shell }
 import ./ranking { PartialScoreNote, Ranking }
 
@@ -15,4 +16,14 @@ view TablesScreen() at "/tables" in Shell {
   </header>
   if not @all.entries.is_empty() { <PartialScoreNote polls={@all.polls}/> }
   <Ranking standings={@all} limit={@all.entries.size}/>
+  if not @all.entries.is_empty() {
+    <section class="stack">
+      <h2>"Side by side"</h2>
+      <Comparison polls={@all.polls} contenders={@all.entries.map(as_contender)}/>
+    </section>
+  }
+}
+
+fn as_contender(entry: Entry) -> Contender {
+  Contender { id: entry.id, title: entry.details.title, levels: entry.details.levels }
 }

@@ -1,0 +1,1 @@
+blockquote { white-space: pre-line; overflow-wrap: anywhere }

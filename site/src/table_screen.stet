@@ -1,0 +1,94 @@
+// One table: its levels, its score, and where that score comes from.
+import calls
+import router
+import extra/code_view
+import widgets/dialog
+import ../../share/levels { fitted }
+import ../../share/poll { counted }
+import ../../share/precedence { Level }
+import ../../src/proposals { Shown }
+import ../../src/standings { Entry }
+import ./comparison { Comparison, Contender }
+import ./ladder { Ladder, UnplacedNote }
+import ./layout { Shell }
+import ./ranking { PartialScoreNote, Score }
+
+view TableScreen(id: Text) at "/tables/{id}" in Shell {
+  live all = await Server.standings.including(id)
+  live total = counted(@all.polls)
+
+  entry = @all.entries.first_where(it => it.id == id) else return
+  details = entry.details
+
+  <title>{details.title}</title>
+  <header>
+    <hgroup>
+      <h1>{details.title}</h1>
+      <p>
+        "Proposed by {entry.author}"
+        if @total > 0 { " · Place {entry.place} of {@all.entries.size}" }
+      </p>
+    </hgroup>
+    <div class="row">
+      if entry.may_withdraw { <WithdrawButton entry={entry}/> }
+    </div>
+  </header>
+  <PartialScoreNote polls={@all.polls}/>
+  <div class="beside">
+    <div class="card stack">
+      <Score score={entry.score} total={@total}/>
+      if not details.reason.is_blank() { <blockquote>{details.reason}</blockquote> }
+      <Ladder table_levels={fitted(details.levels, @all.symbols)}/>
+      <UnplacedNote table_levels={details.levels} symbols={@all.symbols}/>
+      <details>
+        <summary>"As declarations for Yacc or Bison"</summary>
+        <code_view.Code text={as_yacc(fitted(details.levels, @all.symbols))} line_numbers={false}/>
+      </details>
+    </div>
+    <div class="stack">
+      <h2>"Where it surprises people"</h2>
+      <Comparison
+        polls={@all.polls.sorted_by(
+          poll => (poll.mine is none, -poll.surprised_by(details.levels))
+        )}
+        contenders={[Contender { id, title: "This table", levels: details.levels }]}
+      />
+    </div>
+  </div>
+}
+
+view WithdrawButton(entry: Entry) {
+  live decision = calls.deciding_on(Shown { id: entry.id, details: entry.details })
+
+  <button
+    class="ghost"
+    on.click={
+      question = "Withdraw “{entry.details.title}”?"
+      if await dialog.confirm(
+        question,
+        detail: "This can't be undone.",
+        accept: "Withdraw it",
+        is_destructive: true,
+      ) {
+        await Server.proposals.withdraw(@decision.seen)
+        router.replace("/tables")
+      }
+    }
+  >
+    "Withdraw"
+  </button>
+}
+
+// Yacc takes the loosest level first.
+fn as_yacc(table_levels: [Level]) -> Text {
+  lines = table_levels.reversed().map(level => {
+    tokens = level.symbols.map(symbol => `"` + symbol.replace(`\`, `\\`) + `"`)
+    "%{level.side.name} {tokens.join(" ")}"
+  })
+
+  lines.join("\n")
+}
+
+expect as_yacc([Level { symbols: ["^"], side: :right }, Level { symbols: ["+", `\`], side: :left }])
+    .lines()
+  == [`%left "+" "\\"`, `%right "^"`]
