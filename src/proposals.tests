@@ -1,9 +1,12 @@
-import server/scenarios { TestClient, anonymous }
+import test_tabs { BrowserTab, css, role }
+import server/scenarios { TestClient, anonymous, becomes_true, wait }
 import ../share/precedence { levels_from }
 import ./account { joined }
 import ./expressions { inventor_of_arithmetic }
 import ./main { play }
+import ./operators
 import ./people { invited }
+import ./standings { Debate, debate }
 
 with scenarios
 
@@ -85,5 +88,100 @@ test "one person can have up to 10 tables" {
     for number in 1..=10 { _ = proposed(ann, "Try {number}", school) }
     expect proposed(ann, "One more", school) fails e and e.message.contains("up to 10 tables")
     _ = proposed(inventor, "Theirs", school)
+  })
+}
+
+// ## Through the page
+
+// Picks up an operator by its handle, presses these keys, and puts it down.
+fn move_by_keys(tab: BrowserTab, symbol: Str, keys: [Str]) {
+  tab.press_in("Move {symbol}", "space")
+  for key in keys { tab.press(key) }
+  tab.press("space")
+}
+
+test "a contributor arranges a table, watches its score, and proposes it" with test_tabs {
+  play(() => {
+    tab = debate().ann.open_tab("/propose")
+    expect tab.texts(css(".score")) == ["5 of 11 readings differ"]
+    expect tab.is_visible("The best so far is “School”, with 4.")
+    move_by_keys(tab, "+", ["down", "down"])  // to the end of its level, and then into the gap
+    expect tab.texts(css(".outcome code")) == ["a + (b * c)", "(a - b) - c", "(a ^ b) ^ c"]
+    expect tab.texts(css(".score strong")) == ["3"]
+    tab.click("Group level 1 from the right")
+    expect tab.texts(css(".score strong")) == ["6"]
+    tab.click("Tighten level 2")
+    expect tab.texts(css(".score strong")) == ["8"]
+
+    tab.click("Propose this table")
+    expect tab.count(css(".field-error")) == 1
+    tab.type("Name", "Contrary")
+    tab.type("Why this order? (optional)", "To see what happens.")
+    tab.click("Propose this table")
+    expect tab.is_visible("Proposed by ann · Place 4 of 4")
+      and tab.is_visible("To see what happens.")
+    expect tab.texts(css(".ladder .symbol")) == ["+", "-", "*", "^"]
+    expect tab.texts(css(".ladder li small")) == ["from the left", "from the right"]
+    expect tab.texts(css(".score strong")) == ["8"]
+  })
+}
+
+test "someone else can't revise a table, but can start their own from it" with test_tabs {
+  play(() => {
+    Debate { bo, school_id, .. } = debate()
+    tab = bo.open_tab("/tables/{school_id}")
+    expect not tab.is_visible("Revise")
+    tab.visit("/tables/{school_id}/revise")
+    tab.click("Start your own from it")
+    tab.type("Name", "Copy")
+    tab.set_network(each(:ok, :lost_reply(1)))
+    tab.click("Propose this table")
+    wait(45s)
+    entries = bo.send(Server.standings.all()).entries
+    expect entries.filter(it => it.details.title == "Copy").map(it => it.details)
+      == [details("Copy", school)]
+  })
+}
+
+test "an operator that's listed while a table is being revised joins it" with test_tabs {
+  play(() => {
+    Debate { inventor, ann, school_id, .. } = debate()
+    tab = ann.open_tab("/tables/{school_id}")
+    tab.click("Revise")
+    tab.click("Group level 1 from the left")
+    inventor.send(Server.operators.add("|>", "pipe"))
+    expect becomes_true(15s, () => tab.is_visible("Move |>"))
+    tab.click("Save")
+    expect tab.texts(css(".ladder .symbol")) == ["^", "*", "+", "-", "|>"]
+    expect tab.texts(css(".score strong")) == ["3"] and tab.count(css(".unplaced")) == 0
+  })
+}
+
+test "a revision doesn't overwrite one from another device until its author says so"
+    with test_tabs {
+  play(() => {
+    Debate { ann, school_id, .. } = debate()
+    address = "/tables/{school_id}/revise"
+    (laptop, phone) = (ann.open_tab(address), ann.open_tab(address, browser: "phone"))
+    laptop.click("Group level 1 from the left")
+    phone.click("Group level 3 from the right")
+    laptop.click("Save")
+    phone.click("Save")
+    expect ann.send(Server.standings.all()).entries[0].score == 3
+    phone.click("Keep mine")
+    phone.click("Save")
+    expect phone.texts(css(".score strong")) == ["6"]
+  })
+}
+
+test "an operator is dragged into a gap to start a level, and onto a level to join it"
+    with test_tabs {
+  play(() => {
+    tab = debate().ann.open_tab("/propose")
+    tab.drag("Move *", role(:list, name: "A new level above level 1"))
+    expect tab.texts(css(".board .level:nth-child(3) code")) == ["*"]
+    expect tab.texts(css(".score strong")) == ["3"]
+    tab.drag("Move *", role(:list, name: "Level 2"))
+    expect tab.count(css(".board .level")) == 1 and tab.texts(css(".score strong")) == ["5"]
   })
 }

@@ -31,6 +31,10 @@ view TableScreen(id: Text) at "/tables/{id}" in Shell {
     </hgroup>
     <div class="row">
       if entry.may_withdraw { <WithdrawButton entry={entry}/> }
+      <a class="button" href="/propose?from={id}">"Start from this"</a>
+      if entry.may_revise {
+        <a class="button primary" href="/tables/{id}/revise">"Revise"</a>
+      }
     </div>
   </header>
   <PartialScoreNote polls={@all.polls}/>

@@ -13,6 +13,7 @@ view TablesScreen() at "/tables" in Shell {
       <h1>"Tables"</h1>
       <p>"A table's score is the number of readings that differ from it, so the lowest leads."</p>
     </hgroup>
+    <a class="button primary" href="/propose">"Propose a table"</a>
   </header>
   if not @all.entries.is_empty() { <PartialScoreNote polls={@all.polls}/> }
   <Ranking standings={@all} limit={@all.entries.size}/>

@@ -1,0 +1,118 @@
+// Proposing a table or revising one, with its score shown as it's arranged.
+import editing { Draft }
+import router
+import ../../share/levels { fitted }
+import ../../share/poll { counted, score }
+import ../../share/precedence { Level }
+import ../../src/proposals { Details }
+import ../../src/standings { Entry, Standings }
+import ./comparison { Comparison, Contender }
+import ./layout { Field, Shell }
+import ./level_board { LevelBoard }
+import ./ranking { PartialScoreNote, Score }
+
+// `from` is the id of a table to start from. Without one, all the operators start on one level.
+view ProposeScreen(from: Text = "") at "/propose" in Shell {
+  live all = await Server.standings.all()
+  live start =
+    fitted(@all.entries.first_where(it => it.id == from)?.details.levels else [], @all.symbols)
+  var draft = Draft<Details>.blank().preset((edit new) => new.levels.set(@start))
+
+  <title>"Propose a table"</title>
+  <header><h1>"Propose a table"</h1></header>
+  if @all.symbols.is_empty() {
+    <p class="empty">"There are no operators to put in order yet."</p>
+    return
+  }
+  <Workbench standings={@all} table_levels={arranged(@draft, @all)}>
+    <form
+      edits={edit @draft}
+      key={from}
+      on.submit={
+        @draft.levels.set(arranged(@draft, @all))
+        id = await Server.proposals.propose(form)
+        form.reset()
+        router.push("/tables/{id}")
+      }
+    >
+      <TableFields draft={edit @draft} standings={@all}/>
+      <footer><button class="primary">"Propose this table"</button></footer>
+    </form>
+  </Workbench>
+}
+
+view ReviseScreen(id: Text) at "/tables/{id}/revise" in Shell {
+  live all = await Server.standings.including(id)
+
+  <title>"Revise your table"</title>
+  if @all.entries.first_where(it => it.id == id and it.may_revise) is some(entry) {
+    <header><h1>"Revise your table"</h1></header>
+    <Revision entry={entry} standings={@all}/>
+  } else {
+    <h1>"Only its author can revise a table."</h1>
+    <a href="/propose?from={id}">"Start your own from it"</a>
+  }
+}
+
+view Revision(entry: Entry, standings: Standings) {
+  var draft = Draft.of(entry.details)
+
+  <Workbench standings={standings} table_levels={arranged(@draft, standings)}>
+    <form
+      edits={edit @draft}
+      key={entry.id}
+      on.submit={
+        @draft.levels.set(arranged(@draft, standings))
+        await Server.proposals.revise(entry.id, form)
+        router.push("/tables/{entry.id}")
+      }
+    >
+      <TableFields draft={edit @draft} standings={standings}/>
+      <footer>
+        <button type="button" on.click={router.push("/tables/{entry.id}")}>"Cancel"</button>
+        <button class="primary">"Save"</button>
+      </footer>
+    </form>
+  </Workbench>
+}
+
+// The levels as they're shown and saved. The inventor may have changed the operators since the
+// draft began.
+fn arranged(draft: Draft<Details>, standings: Standings) -> List<Level> {
+  fitted(draft.levels.value() else [], standings.symbols)
+}
+
+view TableFields(edit draft: Draft<Details>, standings: Standings) {
+  <p class="muted">
+    "Drag an operator to another level, or between two to start a new one. You can also pick its handle and use the arrow keys."
+  </p>
+  <LevelBoard table_levels={arranged(@draft, standings)} on.change={@draft.levels.set(value)}/>
+  <Field label="Name" value={edit @draft.title} required autocomplete="off"/>
+  <div>
+    <label>"Why this order? (optional)" <textarea value={edit @draft.reason}></textarea></label>
+  </div>
+}
+
+// Puts the form beside what its table would do.
+view Workbench(standings: Standings, table_levels: List<Level>, children: view()) {
+  live total = counted(standings.polls)
+
+  <PartialScoreNote polls={standings.polls}/>
+  <div class="beside workbench">
+    <div class="card">children()</div>
+    <div class="stack preview">
+      <div class="card stack tally" role="status">
+        <Score score={score(table_levels, standings.polls)} total={@total}/>
+        if @total > 0 and standings.entries.first() is some(leader) {
+          <small class="muted">
+            "The best so far is “{leader.details.title}”, with {leader.score}."
+          </small>
+        }
+      </div>
+      <Comparison
+        polls={standings.polls}
+        contenders={[Contender { id: "draft", title: "Your table", levels: table_levels }]}
+      />
+    </div>
+  </div>
+}
