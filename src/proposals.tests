@@ -185,3 +185,18 @@ test "an operator is dragged into a gap to start a level, and onto a level to jo
     expect tab.count(css(".board .level")) == 1 and tab.texts(css(".score strong")) == ["5"]
   })
 }
+
+test "the editor improves a table a move at a time, and can undo that" with test_tabs {
+  play(() => {
+    Debate { ann, school_id, .. } = debate()
+    tab = ann.open_tab("/propose?from={school_id}")
+    tab.click("Improve it")
+    expect tab.is_visible("Grouped ^ from the left, for 1 fewer surprise.")
+    expect tab.texts(css(".score strong")) == ["3"]
+    tab.click("Undo")
+    expect tab.texts(css(".score strong")) == ["4"] and not tab.is_visible("Undo")
+    tab.click("Improve it")
+    tab.click("Improve it")
+    expect tab.is_visible("No single move would lower the score.")
+  })
+}

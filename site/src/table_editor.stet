@@ -6,6 +6,7 @@ import ../../share/poll { counted, score }
 import ../../share/precedence { Level }
 import ../../src/proposals { Details }
 import ../../src/standings { Entry, Standings }
+import ./adviser { Adviser }
 import ./comparison { Comparison, Contender }
 import ./layout { Field, Shell }
 import ./level_board { LevelBoard }
@@ -87,6 +88,13 @@ view TableFields(edit draft: Draft<Details>, standings: Standings) {
     "Drag an operator to another level, or between two to start a new one. You can also pick its handle and use the arrow keys."
   </p>
   <LevelBoard table_levels={arranged(@draft, standings)} on.change={@draft.levels.set(value)}/>
+  if counted(standings.polls) > 0 {
+    <Adviser
+      table_levels={arranged(@draft, standings)}
+      polls={standings.polls}
+      on.change={@draft.levels.set(value)}
+    />
+  }
   <Field label="Name" value={edit @draft.title} required autocomplete="off"/>
   <div>
     <label>"Why this order? (optional)" <textarea value={edit @draft.reason}></textarea></label>

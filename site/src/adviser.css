@@ -1,0 +1,1 @@
+.adviser { display: grid; grid-template-columns: auto 1fr; align-items: center; gap: 0.75rem }
