@@ -4,6 +4,7 @@ import server/scenarios { TestClient, anonymous, becomes_true, kill, start, wait
 import ./account { joined }
 import ./expressions { inventor_of_arithmetic, posted }
 import ./main { play }
+import ./proposals { apl, proposed, school, smalltalk }
 
 with scenarios
 
@@ -190,5 +191,28 @@ test "a second device's late reading is refused, and it shows the first" with te
     wait(5s)
     expect tab.screen().contains("You've already given your reading")
     expect tab.texts(css(".camp.mine h2")) == ["(a + b) * c"]
+  })
+}
+
+test "the results show each table's grouping, even one that nobody gave" with test_tabs {
+  play(() => {
+    (inventor, ann) = (inventor_of_arithmetic(), joined("ann"))
+    sum = posted(inventor, "a + b * c")
+    _ = (
+      proposed(ann, "Smalltalk", smalltalk),
+      proposed(ann, "School", school),
+      proposed(ann, "APL", apl),
+    )
+    tab = ann.open_tab("/expressions/{sum}")
+    expect tab.texts(css(".glossary dd")) == ["add", "multiply"] and not tab.is_visible("School")
+    tab.click("Bracket b * c")
+    tab.click("Make it final")
+    expect tab.texts(css(".camp h2")) == ["a + (b * c)", "(a + b) * c"]
+    expect tab.texts(css(".camp .share")) == ["1 reader · 100%", "0 readers · 0%"]
+    expect tab.texts(css(".camp .tables"))
+      == ["Bracketed this way by School · APL", "Bracketed this way by Smalltalk"]
+
+    // The operator at the top of each tree is the one that's applied last.
+    expect tab.texts(css(`.tree text[y="17"]`)) == ["+", "*"]
   })
 }

@@ -6,6 +6,7 @@ import ./bracketing { Bracketing }
 import ./brackets { Bracketed, Unbracketed }
 import ./figures { Bar, percent }
 import ./layout { Shell }
+import ./tree { Tree }
 
 view ExpressionScreen(id: Text) at "/expressions/{id}" in Shell {
   live detail = await Server.readings.of_expression(id)
@@ -29,6 +30,11 @@ view ExpressionScreen(id: Text) at "/expressions/{id}" in Shell {
       }
       "You'll see other readings once yours is final, and then you can't change it."
     </Bracketing>
+    <dl class="glossary">
+      for operator in @detail.glossary {
+        <div><dt><code class="symbol">{operator.symbol}</code></dt><dd>{operator.meaning}</dd></div>
+      }
+    </dl>
   } else {
     <Results detail={@detail}/>
   }
@@ -80,7 +86,19 @@ view CampCard(detail: Detail, camp: Camp) {
         " · {percent(camp.names.size, detail.reader_count)}%"
       </p>
       <Bar part={camp.names.size} whole={detail.reader_count}/>
-      <p class="names muted">{camp.names.sorted().join(", ")}</p>
+      if not camp.names.is_empty() {
+        <p class="names muted">{camp.names.sorted().join(", ")}</p>
+      }
+      if not camp.tables.is_empty() {
+        <p class="tables">
+          <span class="muted">"Bracketed this way by "</span>
+          for i, link in camp.tables {
+            if i > 0 { " · " }
+            <a href="/tables/{link.id}">{link.title}</a>
+          }
+        </p>
+      }
     </div>
+    <Tree expression={detail.expression} grouping={camp.grouping}/>
   </li>
 }
