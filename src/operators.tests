@@ -4,6 +4,7 @@ import ./account { joined, signed_in }
 import ./expressions { inventor_of_arithmetic, posted }
 import ./main { play }
 import ./people { invited }
+import ./standings { debate }
 
 with scenarios
 
@@ -92,5 +93,29 @@ test "rewording doesn't undo a newer change, or bring back a removed operator" {
     inventor.send(Server.operators.remove("+"))
     expect inventor.send(Server.operators.reword("+", Edit.of("plus", "sum"))) fails e
       and e.message == "That operator has been removed."
+  })
+}
+
+test "the map shows how each pair was settled, but only where you've read" with test_tabs {
+  play(() => {
+    tab = debate().bo.open_tab("/")
+    expect tab.is_visible("Expressions cover 3 of the 16 pairs.")
+    expect tab.texts(css(".pairs tbody tr:nth-child(1) td:nth-child(4)")) == ["right 75%"]
+    expect tab.texts(css(".pairs tbody tr:nth-child(2) td:nth-child(3)")) == ["left 75%"]
+    expect tab.is_visible("(a + b) * c: 1, and a + (b * c): 3") and tab.is_visible("Read a ^ b ^ c")
+    expect tab.count(css("a.square")) == 3
+  })
+}
+
+test "the inventor asks about a pair from its empty square" with test_tabs {
+  play(() => {
+    tab = debate().inventor.open_tab("/")
+    tab.click("Ask about a * b + c")
+    expect tab.value("New expression") == "a * b + c"
+    tab.click("Post")
+    expect tab.value("New expression") == ""
+    tab.click("Operators")
+    expect tab.has_text(css(".coverage"), "cover 4 of the 16 pairs.")
+      and tab.is_visible("Read a * b + c")
   })
 }

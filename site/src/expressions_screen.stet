@@ -1,5 +1,6 @@
 // Every expression, and the inventor's form for posting one.
 import fields
+import router
 import extra/data_table
 import widgets/toasts
 import ../../share/expression
@@ -16,7 +17,8 @@ data Row { position: Int, text: Text, readers: Int, agreement: Int? }
 
 Row is fields.Fields
 
-view ExpressionsScreen() at "/expressions" in Shell {
+// `suggested` is an expression for the inventor's form to start with.
+view ExpressionsScreen(suggested: Text = "") at "/expressions" in Shell {
   live polls = await Server.expressions.list()
   live known = await Server.operators.list()
   live is_inventor = await Server.account.is_inventor()
@@ -32,7 +34,7 @@ view ExpressionsScreen() at "/expressions" in Shell {
     }
   </header>
   if @is_inventor {
-    <PostForm symbols={@known.map(operator => operator.symbol)}/>
+    <PostForm symbols={@known.map(operator => operator.symbol)} suggested={suggested}/>
   }
   <PollTable polls={@polls} is_inventor={@is_inventor}/>
 }
@@ -97,12 +99,13 @@ view RemoveButton(id: Str, text: Str) {
   </button>
 }
 
-view PostForm(symbols: List<Text>) {
+view PostForm(symbols: List<Text>, suggested: Str) {
   <form
     class="card post"
     on.submit={
       _ = await Server.expressions.post(form)
       form.reset()
+      router.replace("/expressions")
       toasts.show("Posted.", kind: :success)
     }
   >
@@ -110,6 +113,8 @@ view PostForm(symbols: List<Text>) {
       label="New expression"
       class="code"
       name="text"
+      value={suggested}
+      autofocus={not suggested.is_empty()}
       placeholder="a + b * c"
       required
       autocomplete="off"

@@ -3,11 +3,14 @@ import editing { Draft }
 import icons { Icon }
 import widgets/dialog
 import ../../src/account
+import ../../src/expressions
 import ../../src/operators { Operator }
 import ./layout { Field, Shell }
+import ./pair_map { PairMap }
 
 view OperatorsScreen() at "/" in Shell {
   live listed = await Server.operators.list()
+  live polls = await Server.expressions.list()
   live is_inventor = await Server.account.is_inventor()
 
   <title>"Operators"</title>
@@ -28,6 +31,13 @@ view OperatorsScreen() at "/" in Shell {
     }
   </ul>
   if @is_inventor { <NewOperatorForm/> }
+  if not @listed.is_empty() {
+    <PairMap
+      symbols={@listed.map(operator => operator.symbol)}
+      polls={@polls}
+      may_post={@is_inventor}
+    />
+  }
 }
 
 view OperatorCard(operator: Operator, may_change: Bool) {

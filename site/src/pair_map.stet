@@ -1,0 +1,105 @@
+// A grid of every pair of operators, which shows where readers agree and what nobody has been
+// asked.
+import fields
+import icons { Icon }
+import extra/data_table
+import widgets/tooltips
+import ../../share/pairs { Contest, contests }
+import ../../share/poll { Poll }
+import ./figures { percent }
+
+data Row { symbol: Text }
+
+Row is fields.Fields
+
+pub view PairMap(symbols: List<Text>, polls: List<Poll>, may_post: Bool) {
+  live found = contests(polls)
+  live rows = symbols.map(symbol => Row { symbol })
+  live table = data_table.table(@rows, row => row.symbol, columns(symbols))
+
+  <section class="stack">
+    <h2>"Who gets the value in the middle?"</h2>
+    <p class="muted">
+      "A row is the operator on the left of a value, and a column is the one on its right. Each square says which of them most readers gave it to, in the expressions that you've read."
+    </p>
+    <p class="coverage">
+      "Expressions cover {@found.size} of the {(symbols.size * symbols.size).with_noun("pair", "pairs")}."
+      if may_post { " Pick an empty square to ask about another." }
+    </p>
+    <data_table.Table
+      table={@table}
+      label="Pairs of operators"
+      cards={false}
+      class="pairs pin-first"
+    >
+      view cell(row, field) {
+        if field.to_int() is some(column) and symbols.get(column) is some(right) {
+          <Square
+            left={row.symbol}
+            right={right}
+            contest={@found.get((row.symbol, right))}
+            may_post={may_post}
+          />
+        } else {
+          <code class="symbol">{row.symbol}</code>
+        }
+      }
+    </data_table.Table>
+    <tooltips.Tooltips/>
+  </section>
+}
+
+// A square's column is named by its operator's position.
+fn columns(symbols: [Text]) -> List<data_table.Column> {
+  var shown: List<data_table.Column> = [data_table.column("symbol", "Left", sortable: false)]
+  for i, symbol in symbols {
+    shown.push(data_table.column("{i}", symbol, has_data: false))
+  }
+
+  shown
+}
+
+view Square(left: Str, right: Str, contest: Contest?, may_post: Bool) {
+  plain = "a {left} b {right} c"
+
+  if contest is some(asked) and asked.left + asked.right > 0 {
+    story = "(a {left} b) {right} c: {asked.left}, and a {left} (b {right} c): {asked.right}"
+    <a
+      class="square"
+      class.left={asked.left > asked.right}
+      class.right={asked.left < asked.right}
+      href="/expressions/{asked.poll_id}"
+      data-tip={story}
+      aria-label={story}
+    >
+      {verdict(asked)}
+    </a>
+  } else if contest is some(asked) {
+    <a
+      class="square"
+      href="/expressions/{asked.poll_id}"
+      data-tip="Hidden until you've read it"
+      aria-label="Read {plain}"
+    >
+      <Icon name={icons.eye_off}/>
+    </a>
+  } else if may_post {
+    <a
+      class="square unasked"
+      href="/expressions?suggested={plain}"
+      data-tip="Ask about {plain}"
+      aria-label="Ask about {plain}"
+    >
+      <Icon name={icons.plus}/>
+    </a>
+  } else {
+    <span class="square unasked"><span class="sr-only">"Not asked"</span></span>
+  }
+}
+
+fn verdict(contest: Contest) -> Text {
+  total = contest.left + contest.right
+  if contest.left > contest.right { return "left {percent(contest.left, total)}%" }
+  if contest.left < contest.right { return "right {percent(contest.right, total)}%" }
+  "split"
+}
