@@ -16,6 +16,7 @@ test "each route keeps users apart" with scenarios {
   access_test.run(play_with_operators, set_up_users, [
     :shared("/_calls/account/join"),
     :shared("/_calls/reset/*"),
+    :shared("/_calls/language/description"),
     :shared("/_calls/operators/list"),
     :shared("/_calls/expressions/list"),
     :shared("/_calls/readings/*"),
@@ -106,6 +107,7 @@ fn set_up_users(name: Str) -> Customer {
     staff: [copy admin, copy clerk],  // They may see every user's data.
     staff_only: [
       "/_calls/people/*",
+      "/_calls/language/* except /_calls/language/description",
       "/_calls/operators/* /_calls/expressions/* except /_calls/operators/list /_calls/expressions/list",
     ],
     refused: [(signed_out, "/_calls/account/my_name"), (clerk, only_for_the_inventor)],

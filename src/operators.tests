@@ -10,7 +10,7 @@ with scenarios
 
 test "the inventor lists operators, and a contributor sees them in that order" with test_tabs {
   play(() => {
-    (tab, ann) = (signed_in("admin").open_tab("/"), joined("ann").open_tab("/"))
+    (tab, ann) = (signed_in("admin").open_tab("/operators"), joined("ann").open_tab("/operators"))
     expect ann.is_visible("No operators have been listed yet.")
     for (symbol, meaning) in [("|>", "pipe"), ("+", "add"), ("and", "both")] {
       tab.type("Symbol", symbol)
@@ -29,7 +29,7 @@ test "a symbol that's taken or malformed is explained" with test_tabs {
   play(() => {
     inventor = signed_in("admin")
     inventor.send(Server.operators.add("+", "add"))
-    tab = inventor.open_tab("/")
+    tab = inventor.open_tab("/operators")
     tab.type("What it does", "join")
     tab.type("Symbol", "+")
     tab.click("Add operator")
@@ -70,7 +70,7 @@ test "the inventor rewords an operator, and removes one that isn't in use" with 
   play(() => {
     inventor = inventor_of_arithmetic()
     _ = posted(inventor, "a - b - c")
-    tab = inventor.open_tab("/")
+    tab = inventor.open_tab("/operators")
     tab.click("Reword +")
     tab.type("What + does", "add or join")
     tab.click("Save")
@@ -98,7 +98,7 @@ test "rewording doesn't undo a newer change, or bring back a removed operator" {
 
 test "the map shows how each pair was settled, but only where you've read" with test_tabs {
   play(() => {
-    tab = debate().bo.open_tab("/")
+    tab = debate().bo.open_tab("/operators")
     expect tab.is_visible("Expressions cover 3 of the 16 pairs.")
     expect tab.texts(css(".pairs tbody tr:nth-child(1) td:nth-child(4)")) == ["right 75%"]
     expect tab.texts(css(".pairs tbody tr:nth-child(2) td:nth-child(3)")) == ["left 75%"]
@@ -109,7 +109,7 @@ test "the map shows how each pair was settled, but only where you've read" with 
 
 test "the inventor asks about a pair from its empty square" with test_tabs {
   play(() => {
-    tab = debate().inventor.open_tab("/")
+    tab = debate().inventor.open_tab("/operators")
     tab.click("Ask about a * b + c")
     expect tab.value("New expression") == "a * b + c"
     tab.click("Post")

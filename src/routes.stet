@@ -4,6 +4,7 @@ import server/http
 import ./account
 import ./account_mail
 import ./expressions
+import ./language
 import ./operators
 import ./people
 import ./proposals
@@ -23,6 +24,7 @@ pub fn config() -> http.Config {
 pub fn add(edit router: backend.Router) {
   account.add_routes(edit router)
   expressions.add_routes(edit router)
+  language.add_routes(edit router)
   operators.add_routes(edit router)
   people.add_routes(edit router)
   proposals.add_routes(edit router)

@@ -21,6 +21,8 @@ pub type Title = Text
 
 pub type Reason = Text where it.char_count() <= 500, "Keep it to 500 characters."
 
+pub data Language { name: Title = "Our language", about: Reason = "" }
+
 // `position` keeps the operators in the order that they were listed.
 pub data Operator { meaning: Meaning, position: Int }
 
@@ -47,6 +49,8 @@ pub ProposalIndexes is store.Indexes<Text, Proposal> {
 }
 
 pub type State {
+  pub language: Language = Language {},
+
   // By user id. Show these to others, and not email addresses.
   pub names: store.Table<Text, UserName> = store.Table(),
   pub operators: store.Table<Text, Operator> = store.Table(),  // by symbol
@@ -81,13 +85,14 @@ pub State is saved_state.Stored {
   // also has `stet prove` show that no mutation can break its rule.
   fn rules(before: State, after: State, edit tx: saved_state.Tx) {
     // A new table won't compile until it's listed here.
-    State { names, operators, expressions, readings, proposals } = after
+    State { language, names, operators, expressions, readings, proposals } = after
     (is_staff, is_inventor) = (tx.role >= Role.moderator.rank(), tx.role >= Role.inventor.rank())
 
     only_own_name = names.all_changes(before.names, (member_id, _, _) => member_id == tx.user_id)
     tx.guard_rule("only staff can set someone else's name", only_own_name or is_staff)
 
-    by_inventor = operators.all_changes(before.operators, (_, _, _) => is_inventor)
+    by_inventor = (language == before.language or is_inventor)
+      and operators.all_changes(before.operators, (_, _, _) => is_inventor)
       and expressions.all_changes(before.expressions, (_, _, _) => is_inventor)
     kept_by_inventor = tx.keeps_rule("only the inventor changes the language", by_inventor)
     proved require kept_by_inventor

@@ -48,6 +48,7 @@ test "only staff can set someone else's name" {
 
 test "only the inventor changes the language" {
   role = each(Role.all)
+  expect is_allowed("ann", role, db => db.language.name = "Tern") == (role is :inventor)
   operator = Operator { meaning: "something new", position: 9 }
   expect is_allowed("ann", role, db => db.operators.put(each("+", "-"), operator))
     == (role is :inventor)

@@ -5,6 +5,7 @@ import ./layout { Layout }
 import ./account_screen
 import ./expression_screen
 import ./expressions_screen
+import ./home_screen
 import ./operators_screen
 import ./people_screen
 import ./reset_screens

@@ -125,7 +125,7 @@ view PostForm(symbols: List<Text>, suggested: Str) {
     <p class="muted">
       if symbols.is_empty() {
         "First "
-        <a href="/">"list some operators"</a>
+        <a href="/operators">"list some operators"</a>
         "."
       } else {
         "Use {expression.min_operators} to {expression.max_operators} of "

@@ -35,13 +35,16 @@ pub view Shell(children: view()) in Layout {
         <span class="wide-only">"Where the Brackets Go"</span>
       </a>
       <nav>
+        <a href="/" aria-current={current("")}><Icon name={icons.house}/>"Overview"</a>
         <a href="/expressions" aria-current={current("expressions")}>
           <Icon name={icons.parentheses}/>"Expressions"
         </a>
         <a href="/tables" aria-current={current("tables")}>
           <Icon name={icons.list_ordered}/>"Tables"
         </a>
-        <a href="/" aria-current={current("")}><Icon name={icons.diff}/>"Operators"</a>
+        <a href="/operators" aria-current={current("operators")}>
+          <Icon name={icons.diff}/>"Operators"
+        </a>
       </nav>
       <div class="row">
         <a href="/account" aria-label="Your account"><Avatar name={@name}/></a>

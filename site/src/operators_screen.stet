@@ -8,7 +8,7 @@ import ../../src/operators { Operator }
 import ./layout { Field, Shell }
 import ./pair_map { PairMap }
 
-view OperatorsScreen() at "/" in Shell {
+view OperatorsScreen() at "/operators" in Shell {
   live listed = await Server.operators.list()
   live polls = await Server.expressions.list()
   live is_inventor = await Server.account.is_inventor()
