@@ -107,6 +107,7 @@ fn set_up_users(name: Str) -> Customer {
     staff: [copy admin, copy clerk],  // They may see every user's data.
     staff_only: [
       "/_calls/people/*",
+      "/_calls/example/*",
       "/_calls/language/* except /_calls/language/description",
       "/_calls/operators/* /_calls/expressions/* except /_calls/operators/list /_calls/expressions/list",
     ],

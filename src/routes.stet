@@ -3,6 +3,7 @@ import server/backend
 import server/http
 import ./account
 import ./account_mail
+import ./example
 import ./expressions
 import ./language
 import ./operators
@@ -23,6 +24,7 @@ pub fn config() -> http.Config {
 // A file's add_routes serves its queries and mutations.
 pub fn add(edit router: backend.Router) {
   account.add_routes(edit router)
+  example.add_routes(edit router)
   expressions.add_routes(edit router)
   language.add_routes(edit router)
   operators.add_routes(edit router)

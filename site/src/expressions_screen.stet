@@ -100,6 +100,7 @@ view RemoveButton(id: Str, text: Str) {
 }
 
 view PostForm(symbols: List<Text>, suggested: Str) {
+  // allow(unchecked-edit): It only adds an expression, and `suggested` isn't a saved value.
   <form
     class="card post"
     on.submit={

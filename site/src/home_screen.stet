@@ -8,6 +8,7 @@ import ../../src/language { Description }
 import ../../src/standings
 import ./brackets { Unbracketed }
 import ./figures { Bar, percent }
+import ./first_steps { FirstSteps }
 import ./layout { Field, Shell }
 import ./ranking { PartialScoreNote, Ranking }
 
@@ -33,7 +34,11 @@ view HomeScreen() at "/" in Shell {
   }
 
   if @all.polls.is_empty() {
-    <p class="empty">"The inventor hasn't posted any expressions yet."</p>
+    if @is_inventor {
+      <FirstSteps has_operators={not @all.symbols.is_empty()}/>
+    } else {
+      <p class="empty">"The inventor hasn't posted any expressions yet."</p>
+    }
     return
   }
   <UpNext polls={@all.polls}/>
