@@ -80,3 +80,15 @@ test "nobody joins without the code that was mailed to their address" with scena
     expect anonymous().send(Server.account.sign_in("bo@example.com", "a-password")) fails _
   })
 }
+
+test "the inventor gives themselves a name" with scenarios, test_tabs {
+  play(() => {
+    (inventor, ann) = (signed_in("admin"), joined("ann"))
+    tab = inventor.open_tab("/account")
+    tab.type("The name on your readings and tables", "Grace")
+    tab.click("Change name")
+    expect tab.is_visible("Your name has been changed.")
+    expect inventor.send(Server.account.my_name()) == "Grace"
+    expect ann.send(Server.account.my_name()) == "ann"
+  })
+}

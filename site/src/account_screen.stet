@@ -1,8 +1,11 @@
 // A user's own account.
-import ../../src/account
+import editing { Draft }
+import widgets/toasts
+import ../../src/account { UserName }
 import ./layout { Field, Shell }
 
 view AccountScreen() at "/account" in Shell {
+  live name = await Server.account.my_name()
   live is_staff = await Server.account.is_staff()
   var is_changed = false
 
@@ -11,6 +14,7 @@ view AccountScreen() at "/account" in Shell {
     <h1>"Your account"</h1>
     if @is_staff { <a class="button" href="/people">"People"</a> }
   </header>
+  <NameForm name={@name}/>
   <form
     class="card short-form"
     on.submit={
@@ -38,5 +42,27 @@ view AccountScreen() at "/account" in Shell {
     <p role="status">
       if @is_changed { "Your password has been changed." }
     </p>
+  </form>
+}
+
+view NameForm(name: UserName) {
+  var draft = Draft.of(name)
+
+  <form
+    class="card short-form"
+    edits={edit @draft}
+    key={1}
+    on.submit={
+      await Server.account.rename(form)
+      toasts.show("Your name has been changed.", kind: :success)
+    }
+  >
+    <Field
+      label="The name on your readings and tables"
+      value={edit @draft}
+      required
+      autocomplete="nickname"
+    />
+    <button>"Change name"</button>
   </form>
 }
