@@ -9,7 +9,9 @@
 }
 
 h1 { font-size: 1.9rem; overflow-wrap: anywhere }
-h2 { font-size: 1.3rem }
+h2, h3 { font-family: var(--font-heading) }
+h2 { font-size: 1.45rem }
+.card p { margin: 0 }
 
 /* Ligatures would draw an operator such as |> as something other than what's typed. */
 code, input.code { font-family: var(--font-code); font-variant-ligatures: none }

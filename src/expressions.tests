@@ -95,3 +95,14 @@ test "the list shows your own readings, and agreement only where you've read" wi
     expect tab.address() == "/expressions/{power}"
   })
 }
+
+test "the list can be searched for an operator" with test_tabs {
+  play(() => {
+    inventor = inventor_of_arithmetic()
+    for text in ["a + b * c", "a ^ b ^ c", "a * b - c"] { _ = posted(inventor, text) }
+    tab = inventor.open_tab("/expressions")
+    tab.type("Search", "*")
+    scenarios.wait(1s)
+    expect tab.texts(css("tbody td:first-child")) == ["a + b * c", "a * b - c"]
+  })
+}

@@ -64,7 +64,7 @@ test "scores leave out what you haven't read, say so, and catch up when you have
     expect tab.texts(css(".ranking h3")) == ["School", "APL", "Smalltalk"]
     expect tab.texts(css(".place")) == ["1", "2", "2"]
     expect tab.texts(css(".score")) == [2, 4, 4].map(score => "{score} of 8 readings differ")
-    expect tab.has_text(css(".partial"), "It leaves out 3 readings of 1 expression")
+    expect tab.has_text(css(".partial"), "They leave out 3 readings of 1 expression")
 
     give_reading(bo, power, leftward)
     expect becomes_true(15s, () => tab.count(css(".partial")) == 0)
@@ -79,7 +79,7 @@ test "someone who has read nothing sees no scores and no leader" with test_tabs 
     tab = debate().inventor.open_tab("/tables")
     expect tab.texts(css(".ranking h3")) == ["APL", "Smalltalk", "School"]
     expect tab.count(css(".score", text: "No score yet")) == 3 and tab.count(css(".badge")) == 0
-    expect tab.has_text(css(".partial"), "It leaves out 11 readings of 3 expressions")
+    expect tab.has_text(css(".partial"), "They leave out 11 readings of 3 expressions")
   })
 }
 

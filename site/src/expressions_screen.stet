@@ -9,10 +9,10 @@ import ../../src/account
 import ../../src/expressions
 import ../../src/operators
 import ./brackets { Bracketed, Unbracketed }
-import ./figures { percent }
+import ./figures { agreement }
 import ./layout { Field, Shell }
 
-// What the table sorts and searches by. `agreement` is the share of readers in the largest camp.
+// What the table sorts and searches by.
 data Row { position: Int, text: Text, readers: Int, agreement: Int? }
 
 Row is fields.Fields
@@ -43,18 +43,18 @@ view PollTable(polls: List<Poll>, is_inventor: Bool) {
   live rows = List.filled_by(polls.size, position => row_for(polls[position], position))
   live table = data_table.table(@rows, row => row.text, columns(is_inventor))
 
-  if polls.size > 10 { <data_table.Search table={@table}/> }
+  if not polls.is_empty() { <data_table.Search table={@table}/> }
   <data_table.Table table={@table} label="Expressions" empty="No expressions have been posted yet.">
     view cell(row, field) {
       if polls.get(row.position) is some(poll) { <Cell poll={poll} row={row} field={field}/> }
     }
   </data_table.Table>
-  if polls.size > 10 { <data_table.Footer table={@table}/> }
+  if not polls.is_empty() { <data_table.Footer table={@table}/> }
 }
 
 fn row_for(poll: Poll, position: Int) -> Row {
-  agreement = poll.commonest().map(largest => percent(largest.count, poll.reader_count))
-  Row { position, text: poll.expression.text(), readers: poll.reader_count, agreement }
+  share = if poll.mine is none { none } else { some(agreement(poll)) }
+  Row { position, text: poll.expression.text(), readers: poll.reader_count, agreement: share }
 }
 
 fn columns(is_inventor: Bool) -> List<data_table.Column> {
@@ -62,7 +62,7 @@ fn columns(is_inventor: Bool) -> List<data_table.Column> {
     data_table.column("text", "Expression", cell_class: "wrap"),
     data_table.column("mine", "Your reading", cell_class: "wrap", has_data: false),
     data_table.column("readers", "Readers", searchable: false),
-    data_table.column("agreement", "Most common reading", searchable: false),
+    data_table.column("agreement", "Agreement", searchable: false),
   ]
 
   if is_inventor { shown.push(data_table.actions_column("Remove", width: 104)) }

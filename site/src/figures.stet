@@ -1,4 +1,5 @@
 // Shares of a whole, as a number and as a bar.
+import ../../share/poll { Poll }
 
 // Rounds to the nearest, but gives 0 and 100 only for none and all.
 pub fn percent(part: Int, whole: Int) -> Int {
@@ -11,6 +12,9 @@ expect [percent(0, 0), percent(0, 3), percent(1, 3), percent(2, 3), percent(3, 3
   == [0, 0, 33, 67, 100]
 
 expect [percent(1, 500), percent(499, 500)] == [1, 99]
+
+// The percentage of its readers who gave the most common reading.
+pub fn agreement(poll: Poll) -> Int { percent(poll.commonest()?.count else 0, poll.reader_count) }
 
 // Screen readers skip it, so put the same figure in words nearby.
 pub view Bar(part: Int, whole: Int, is_warm: Bool = false) {

@@ -7,7 +7,7 @@ import ../../src/account
 import ../../src/language { Description }
 import ../../src/standings
 import ./brackets { Unbracketed }
-import ./figures { Bar, percent }
+import ./figures { Bar, agreement }
 import ./first_steps { FirstSteps }
 import ./layout { Field, Shell }
 import ./ranking { PartialScoreNote, Ranking }
@@ -103,8 +103,6 @@ view Divisive(polls: List<Poll>) {
     </div>
   </section>
 }
-
-fn agreement(poll: Poll) -> Int { percent(poll.commonest()?.count else 0, poll.reader_count) }
 
 view DescribeDialog(described: Description, on.close) {
   var draft = Draft.of(described)

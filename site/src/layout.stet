@@ -32,7 +32,7 @@ pub view Shell(children: view()) in Layout {
     <header>
       <a class="brand" href="/">
         <code class="logo" aria-hidden="true">"(·)"</code>
-        <span class="wide-only">"Where the Brackets Go"</span>
+        "Where the Brackets Go"
       </a>
       <nav>
         <a href="/" aria-current={current("")}><Icon name={icons.house}/>"Overview"</a>

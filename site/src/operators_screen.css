@@ -15,11 +15,12 @@
   padding: 0.4rem 0.6rem;
   border: 1px solid var(--border);
   border-radius: var(--radius);
+  background: var(--card);
 }
 
 .meaning { flex: 1; min-width: 0; overflow-wrap: anywhere }
 
 @media (min-width: 40rem) {
-  .new-operator { display: grid; grid-template-columns: 12rem 1fr auto; align-items: start }
+  .new-operator { display: grid; grid-template-columns: 12rem 1fr auto; align-items: start; max-width: none }
   .new-operator > button { margin-top: 1.65rem }
 }

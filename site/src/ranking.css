@@ -15,7 +15,7 @@
 .place { color: var(--muted-foreground); font: 700 1.9rem var(--font-heading); text-align: center }
 .about { display: grid; gap: 0.3rem }
 .about .row { align-items: baseline; row-gap: 0.2rem }
-h3 { font-size: 1.2rem; overflow-wrap: anywhere }
+h3 { font-size: 1.3rem; overflow-wrap: anywhere }
 
 /* The link covers its whole card. */
 h3 a { color: inherit; text-decoration: none }
@@ -33,7 +33,7 @@ h3 a::after { content: ""; position: absolute; inset: 0 }
   background: var(--warning-soft);
 }
 
-.partial > p { flex: 1 }
+.partial > p { flex: 1; max-width: none; margin: 0 }
 
 @media (max-width: 40rem) {
   .ranking > li { grid-template-columns: 2rem minmax(0, 1fr) }

@@ -65,8 +65,8 @@ pub view PartialScoreNote(polls: List<Poll>) {
     <div class="partial">
       <Icon name={icons.eye_off}/>
       <p>
-        <strong>"Your view of the scores is partial."</strong>
-        " It leaves out {@hidden.sum(poll => poll.reader_count).with_noun("reading", "readings")}"
+        <strong>"These scores are partial."</strong>
+        " They leave out {@hidden.sum(poll => poll.reader_count).with_noun("reading", "readings")}"
         " of {@hidden.size.with_noun("expression", "expressions")} that you haven't read yet."
       </p>
       <a class="button small" href="/expressions/{next.id}">"Read on"</a>

@@ -1,5 +1,11 @@
 .workbench { --panel-width: 29rem }
+.preview { align-self: stretch; align-content: start }
 
 /* The score stays in view while a long table is arranged. */
-.tally { --gap: 0.5rem; position: sticky; top: calc(var(--look-bars) + 0.5rem); z-index: 5 }
-.preview { align-self: stretch; align-content: start }
+.tally { --gap: 0.5rem; position: sticky; top: 3.75rem; z-index: 5 }
+
+@media (max-width: 59.99rem) {
+  .workbench { display: flex; flex-direction: column; align-items: stretch; gap: 1rem }
+  .preview { display: contents }
+  .tally { order: -1; padding-block: 0.5rem }
+}

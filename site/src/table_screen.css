@@ -1,1 +1,1 @@
-blockquote { white-space: pre-line; overflow-wrap: anywhere }
+blockquote { margin: 0; padding: 0; font: italic 1.05rem/1.45 var(--font-heading); white-space: pre-line; overflow-wrap: anywhere }

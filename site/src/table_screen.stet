@@ -45,8 +45,8 @@ view TableScreen(id: Text) at "/tables/{id}" in Shell {
       <Ladder table_levels={fitted(details.levels, @all.symbols)}/>
       <UnplacedNote table_levels={details.levels} symbols={@all.symbols}/>
       <details>
-        <summary>"As declarations for Yacc or Bison"</summary>
-        <code_view.Code text={as_yacc(fitted(details.levels, @all.symbols))} line_numbers={false}/>
+        <summary>"As declarations for Bison"</summary>
+        <code_view.Code text={as_bison(fitted(details.levels, @all.symbols))} line_numbers={false}/>
       </details>
     </div>
     <div class="stack">
@@ -83,8 +83,8 @@ view WithdrawButton(entry: Entry) {
   </button>
 }
 
-// Yacc takes the loosest level first.
-fn as_yacc(table_levels: [Level]) -> Text {
+// Bison takes the loosest level first.
+fn as_bison(table_levels: [Level]) -> Text {
   lines = table_levels.reversed().map(level => {
     tokens = level.symbols.map(symbol => `"` + symbol.replace(`\`, `\\`) + `"`)
     "%{level.side.name} {tokens.join(" ")}"
@@ -93,6 +93,7 @@ fn as_yacc(table_levels: [Level]) -> Text {
   lines.join("\n")
 }
 
-expect as_yacc([Level { symbols: ["^"], side: :right }, Level { symbols: ["+", `\`], side: :left }])
-    .lines()
-  == [`%left "+" "\\"`, `%right "^"`]
+expect as_bison([
+  Level { symbols: ["^"], side: :right },
+  Level { symbols: ["+", `\`], side: :left },
+]).lines() == [`%left "+" "\\"`, `%right "^"`]
