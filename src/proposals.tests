@@ -200,3 +200,15 @@ test "the editor improves a table a move at a time, and can undo that" with test
     expect tab.is_visible("No single move would lower the score.")
   })
 }
+
+test "the editor asks before an unsaved arrangement is left" with test_tabs {
+  play(() => {
+    tab = debate().bo.open_tab("/propose")
+    tab.click("Group level 1 from the right")
+    tab.click("Read on")
+    expect tab.address() == "/propose"
+    tab.set_allowed(:dialogs, true)
+    tab.click("Read on")
+    expect tab.is_visible("Where do the brackets go?")
+  })
+}

@@ -1,5 +1,6 @@
 // Proposing a table or revising one, with its score shown as it's arranged.
 import editing { Draft }
+import form_state
 import router
 import ../../share/levels { fitted }
 import ../../share/poll { counted, score }
@@ -27,6 +28,7 @@ view ProposeScreen(from: Text = "") at "/propose" in Shell {
   }
   <Workbench standings={@all} table_levels={arranged(@draft, @all)}>
     <form
+      id="table-form"
       edits={edit @draft}
       key={from}
       on.submit={
@@ -60,6 +62,7 @@ view Revision(entry: Entry, standings: Standings) {
 
   <Workbench standings={standings} table_levels={arranged(@draft, standings)}>
     <form
+      id="table-form"
       edits={edit @draft}
       key={entry.id}
       on.submit={
@@ -104,6 +107,13 @@ view TableFields(edit draft: Draft<Details>, standings: Standings) {
 // Puts the form beside what its table would do.
 view Workbench(standings: Standings, table_levels: List<Level>, children: view()) {
   live total = counted(standings.polls)
+
+  // The preview is full of links, and an arrangement would be tedious to make again.
+  task guard_arrangement {
+    run while form_state.is_dirty("table-form")
+
+    await router.ask_before_leaving("Leave without saving this table?")
+  }
 
   <PartialScoreNote polls={standings.polls}/>
   <div class="beside workbench">
