@@ -61,14 +61,17 @@ test "nothing tells someone how an expression was read until they've read it" wi
     expect give_reading(bo, other, rightward) fails _
     _ = (posted(inventor, "x + y * z"), proposed(inventor, "APL", apl))
     revision = calls.Edit.of(details("School", school), details("School", apl))
-    _ = bo.send(Server.proposals.revise(table_id, revision))
+    revised = bo.send(Server.proposals.revise(table_id, revision))
+    spare = proposed(bo, revised.title, apl)
+    bo.send(Server.proposals.withdraw(calls.Seen.of(Shown { id: spare, details: revised })))
   })
 }
 
 // List what a lower role may use after `except`, so that a route that's added later is refused too.
 const only_for_the_inventor = """
-  /_calls/people/* except /_calls/people/list /_calls/people/invite /_calls/people/withdraw
-  /_calls/people/set_disabled
+  /_calls/people/* /_calls/example/* /_calls/language/* /_calls/operators/* /_calls/expressions/*
+  except /_calls/people/list /_calls/people/invite /_calls/people/withdraw /_calls/people/set_disabled
+  /_calls/language/description /_calls/operators/list /_calls/expressions/list
   """
 
 fn play_with_operators(scene: fn()) {

@@ -152,3 +152,41 @@ test "when its author withdraws a table, someone who's looking at it is told" wi
     expect becomes_true(15s, () => onlooker.is_visible("That table has been withdrawn."))
   })
 }
+
+test "a score is full if all that you haven't read has no readings" with test_tabs {
+  play(() => {
+    Debate { inventor, ann, .. } = debate()
+    _ = posted(inventor, "a * b * c")
+    tab = ann.open_tab("/tables")
+    expect tab.count(css(".partial")) == 0
+    expect tab.attribute(css(".leading .bar div"), "style") is some(style) and style.contains("36%")
+  })
+}
+
+test "an even split is called one" with test_tabs {
+  play(() => {
+    Debate { bo, power, .. } = debate()
+    give_reading(bo, power, rightward)
+    tab = bo.open_tab("/tables")
+    expect tab.texts(css("tbody tr:last-child td:first-child small"))
+      == ["2 of 4 readers, in a tie"]
+    tab.click("Operators")
+    expect tab.texts(css(".pairs tbody tr:last-child td:last-child")) == ["split"]
+  })
+}
+
+test "a table can be copied as declarations for Bison" with test_tabs {
+  play(() => {
+    Debate { bo, school_id, .. } = debate()
+    tab = bo.open_tab("/tables/{school_id}")
+    tab.click("As declarations for Bison")
+    tab.click(css("details button"))
+    expect tab.copied() == [`%left "+" "-"`, `%left "*"`, `%right "^"`].join("\n")
+  })
+}
+
+test "no screen breaks under random clicks and keys" with test_tabs {
+  set_time_limit(2m)
+  address = each("/", "/expressions", "/operators", "/tables", "/propose")
+  play(() => debate().inventor.open_tab(address).run_random_steps(40))
+}
