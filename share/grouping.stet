@@ -30,7 +30,11 @@ pub fn Grouping.height(self) -> Size {
   }
 }
 
-pub fn Grouping.fits(self, bracketed: Expression) -> Bool { @size() == bracketed.operators.size }
+pub fn Grouping.fits(self, bracketed: Expression) -> Bool {
+  claim result == (operator_count(self) == bracketed.operators.size)
+
+  @size() == bracketed.operators.size
+}
 
 // Writes out the part of the expression that begins at the value `first`. The outermost brackets
 // are left off.

@@ -51,7 +51,7 @@ fn entry_for(db: State, user: User, id: Str, saved: Proposal, polls: [Poll]) -> 
 
 // Tables that tie share a place, and stay in the order that they were proposed.
 fn ranked(entries: [Entry]) -> List<Entry> {
-  claim result.size == entries.size
+  claim is_permutation(result.map(it => (it.id, it.score)), entries.map(it => (it.id, it.score)))
   claim every i in 1..result.size { result[i - 1].score <= result[i].score }
   claim every entry in result {
     entry.place == 1 + entries.count(other => other.score < entry.score)
