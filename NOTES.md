@@ -15,7 +15,7 @@ Who may do what:
 - Only moderators and the inventor see email addresses, invite people and disable them. Only the inventor gives roles.
 
 Readings:
-- Nobody sees anyone's reading of an expression until they've given their own, whether directly or through a score, a ranking, a percentage or a hint.
+- Nobody sees anyone's reading of an expression until they've given their own, whether directly or through a score, a ranking, a percentage or a suggested move.
 - A reading is final. Nobody changes or removes it, not even the inventor.
 - Each person gives at most one reading of an expression, and only in their own name.
 - A reading brackets the whole of an expression that exists.
@@ -28,10 +28,14 @@ Tables:
 - A table's score is the number of saved readings that differ from its grouping. The lowest score leads, and equal scores share a place.
 
 ## Other rules
-- A server has one language, with up to 24 operators.
+- A server has one language, with up to 24 operators and 300 expressions.
 - An operator is a word such as `and`, or a run of punctuation such as `|>`, of up to 8 characters, with no brackets or quotes. Its meaning can be reworded, but its symbol can't.
 - An expression has 2 to 5 operators, each between two values. A value is a name or a number of up to 16 characters. It may repeat one operator, as in `a - b - c`, since that's how a side is tested.
 - The same expression can't be posted twice, however it's spaced. One with other names for its values can.
 - Everyone sees how many people have read an expression. Those who have read it also see who read it which way, by name.
 - A disabled account's readings still count, and its tables stay.
-- One person can have up to 10 tables at a time.
+- One person can have up to 10 tables at a time. Two tables may have the same name or the same levels.
+- A table's brackets for an expression that you haven't read are folded away, so that they don't sway you, but you can choose to show them.
+- An operator that's removed drops out of every table. If it's listed again, it goes back to its place in those that haven't been revised since.
+- The example can be loaded only while the language has no operators. It has no readings or tables.
+- People can change their names, and two may share one.
