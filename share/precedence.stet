@@ -43,6 +43,7 @@ fn applied_last(levels: [Level], operators: [Text]) -> Size {
 
   var last: Size = 0
   for at in 1..operators.size {
+    // Of the operators so far, `last` is the one that every other goes before.
     invariant last < at and waits_for_the_rest(levels, operators[..at], last)
 
     (level, loosest) = (level_of(levels, operators[at]), level_of(levels, operators[last]))
