@@ -16,10 +16,7 @@ pub data Poll {
 }
 
 pub fn tally(readings: [Grouping]) -> List<Tally> {
-  claim every given: Grouping {
-    differing(result, given) == readings.count(reading => reading != given)
-  }
-
+  claim is_tally_of(result, readings)
   claim result.size <= readings.size
 
   var tallies = List<Tally>()
@@ -32,6 +29,18 @@ pub fn tally(readings: [Grouping]) -> List<Tally> {
   }
 
   tallies
+}
+
+// Each grouping that was given is listed once, with the number of times that it was.
+pub spec fn is_tally_of(tallies: [Tally], readings: [Grouping]) -> Bool {
+  tallies.all_distinct(it => it.grouping)
+    and tallies.all(
+      it => it.count > 0 and it.count == readings.count(reading => reading == it.grouping)
+    )
+    and tallies.sum(it => it.count) == readings.size
+    and every given: Grouping {
+      differing(tallies, given) == readings.count(reading => reading != given)
+    }
 }
 
 spec fn differing(tallies: [Tally], given: Grouping) -> Int {
@@ -51,13 +60,24 @@ pub fn Poll.surprised_by(self, levels: [Level]) -> Int {
 }
 
 pub fn score(levels: [Level], polls: [Poll]) -> Int {
-  claim result
-    == polls.sum(poll => differing(poll.tallies, bracket(levels, poll.expression.operators)))
+  claim result == tallied_score(levels, polls)
 
   polls.sum(poll => poll.surprised_by(levels))
 }
 
+pub spec fn tallied_score(levels: [Level], polls: [Poll]) -> Int {
+  polls.sum(poll => differing(poll.tallies, bracket(levels, poll.expression.operators)))
+}
+
 // How many readings a score is out of.
-pub fn counted(polls: [Poll]) -> Int { polls.sum(poll => poll.tallies.sum(it => it.count)) }
+pub fn counted(polls: [Poll]) -> Int {
+  claim result == tallied_total(polls)
+
+  polls.sum(poll => poll.tallies.sum(it => it.count))
+}
+
+pub spec fn tallied_total(polls: [Poll]) -> Int {
+  polls.sum(poll => poll.tallies.sum(it => it.count))
+}
 
 pub fn Poll.commonest(self) -> Tally? { @tallies.max_by(it => it.count) }

@@ -2,10 +2,11 @@
 // themselves.
 import calls
 import server/backend { Tx, User }
-import server/private_rows
+import server/private_rows { Private }
 import ../share/grouping { Grouping }
+import ./meaning { saved_readings, saved_rows }
 import ./roles { Role }
-import ./state { Posted, Proposal, State }
+import ./state { Posted, Proposal, Reading, State }
 
 pub fn check_inventor(tx: Tx) {
   if tx.role < Role.inventor.rank() {
@@ -22,16 +23,43 @@ pub fn expression(db: State, id: Str) -> Posted {
 // or mutation has any other way to look inside a reading, as main.stet claims.
 pub fn readings(db: State, user: User, expression_id: Str) -> List<(Text, Grouping)>? {
   claim (result is not none) == (db.readings.row((expression_id, user.id)) is not none)
+  claim if result is some(found) { found == saved_readings(db, expression_id) }
   claim before private_rows.read_as(owner) {
     owner == expression_id and db.readings.row((expression_id, user.id)) is not none
   }
 
   if not db.readings.has((expression_id, user.id)) { return none }
   pass = private_rows.read_as(expression_id)
-  db.readings.all().under(expression_id).to_list().map(((key, saved)) => {
+  rows_of(db, expression_id).map(((key, saved)) => {
     reading = saved.read(pass) else panic("a reading's owner is its expression")
     (key.1, reading.grouping)
   })
+}
+
+fn rows_of(db: State, expression_id: Str) -> List<((Text, Text), Private<Reading>)> {
+  claim identical(result, saved_rows(db, expression_id))
+
+  rows = db.readings.all().under(expression_id).to_list()
+
+  // Both lists have the same rows, and both are in the order of their keys.
+  spec wanted = saved_rows(db, expression_id)
+  prove every (key, saved) in rows {
+    key.0 == expression_id and db.readings.row(key) == some(saved)
+  }
+
+  prove every (key, saved) in wanted {
+    key.0 == expression_id and db.readings.row(key) == some(saved)
+  }
+
+  prove every i in 1..rows.size { rows[i - 1].0 < rows[i].0 }
+  prove rows.strictly_sorted((a, b) => a.0 < b.0)
+  prove db.readings.entries().strictly_sorted((a, b) => a.0 < b.0)
+  prove wanted.strictly_sorted((a, b) => a.0 < b.0)
+  prove every row in rows { db.readings.entries().has(row) }
+  prove every row in rows { wanted.has(row) }
+  prove every row in wanted { rows.has(row) }
+  proof same_members_sorted(rows, wanted, (a, b) => a.0 < b.0)
+  rows
 }
 
 pub type ProposalAction = revise | withdraw

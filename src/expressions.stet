@@ -2,21 +2,48 @@
 import calls
 import server/backend { Tx, User }
 import ../share/expression { Expression }
-import ../share/poll { Poll, tally }
+import ../share/poll { Poll, is_tally_of, tallied_score, tallied_total, tally }
+import ../share/precedence { Level }
 import ./access
+import ./meaning { open_groupings, own_reading, true_score, true_total }
 import ./state { Posted, State }
 
 const max_expressions = 300
 const max_typed_bytes = 1_000
 
 // Gives the oldest first.
-export query list(user: User, db: State) -> List<Poll> { polls(db, user) }
+export query list(user: User, db: State) -> List<Poll> {
+  claim succeeds and are_the_polls(result, db, user.id)
+
+  polls(db, user)
+}
+
+// There's one poll for each expression, and any table's score on them is its true one.
+pub spec fn are_the_polls(found: [Poll], db: State, user_id: Str) -> Bool {
+  found.map(poll => (poll.id, poll.expression))
+      == db.expressions.entries().map(((id, posted)) => (id, posted.expression))
+    and found.all(poll => has_true_counts(poll, db, user_id))
+    and tallied_total(found) == true_total(db, user_id)
+    and every levels: List<Level> {
+      tallied_score(levels, found) == true_score(db, user_id, levels)
+    }
+}
+
+spec fn has_true_counts(poll: Poll, db: State, user_id: Str) -> Bool {
+  poll.reader_count == db.readings.count_in(:under(poll.id))
+    and poll.mine == own_reading(db, user_id, poll.id)
+    and is_tally_of(poll.tallies, open_groupings(db, user_id, poll.id))
+}
 
 pub fn polls(db: State, user: User) -> List<Poll> {
-  db.expressions.all().map(row => poll_of(db, user, row.key(), row.value().expression))
+  claim are_the_polls(result, db, user.id)
+
+  db.expressions.all().to_list().map(((id, posted)) => poll_of(db, user, id, posted.expression))
 }
 
 fn poll_of(db: State, user: User, id: Str, posted: Expression) -> Poll {
+  claim result.id == id and result.expression == posted
+  claim has_true_counts(result, db, user.id)
   claim if db.readings.row((id, user.id)) is none {
     result.tallies.is_empty() and result.mine is none
   }

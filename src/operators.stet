@@ -12,6 +12,11 @@ pub data Operator { key symbol: Text, meaning: Meaning, is_in_use: Bool }
 const max_operators = 24
 
 pub fn in_order(db: State) -> List<Operator> {
+  claim is_permutation(
+    result.map(it => it.symbol),
+    db.operators.entries().map(((symbol, _)) => symbol),
+  )
+
   rows = db.operators.all().to_list().sorted_by(((_, saved)) => saved.position)
   rows.map(((symbol, saved)) => Operator {
     symbol,

@@ -6,6 +6,7 @@ import ../share/poll { Poll, score }
 import ./access
 import ./account
 import ./expressions
+import ./meaning { true_score }
 import ./operators
 import ./proposals { Details, details_of }
 import ./state { Proposal, State }
@@ -23,17 +24,43 @@ pub data Entry {
 // The page explains the scores from the same polls that they were counted from.
 pub data Standings { entries: List<Entry>, polls: List<Poll>, symbols: List<Text> }
 
-export query all(user: User, db: State) -> Standings { standings_for(db, user) }
+export query all(user: User, db: State) -> Standings {
+  claim succeeds and are_the_standings(result, db, user.id)
+
+  standings_for(db, user)
+}
 
 // The same, for a screen about one table, which is refused once that has been withdrawn.
 export query including(user: User, db: State, id: Text) -> Standings {
+  claim succeeds == (db.proposals.row(id) is not none)
+  claim if succeeds { are_the_standings(result, db, user.id) }
+
   if not db.proposals.has(id) { fail calls.not_found("That table has been withdrawn.") }
   standings_for(db, user)
 }
 
+// Each saved table is listed once, with its saved levels, its true score and the place which that
+// earns, from the lowest score.
+spec fn are_the_standings(sent: Standings, db: State, user_id: Str) -> Bool {
+  (entries, tables) = (sent.entries, db.proposals.entries())
+  is_permutation(
+    entries.map(it => (it.id, it.details.levels, it.score)),
+    tables.map(((id, saved)) => (id, saved.levels, true_score(db, user_id, saved.levels))),
+  )
+    and (every i in 1..entries.size { entries[i - 1].score <= entries[i].score })
+    and entries.all(
+      it => it.place
+        == 1 + tables.count(((_, other)) => true_score(db, user_id, other.levels) < it.score)
+    )
+    and expressions.are_the_polls(sent.polls, db, user_id)
+    and is_permutation(sent.symbols, db.operators.entries().map(((symbol, _)) => symbol))
+}
+
 fn standings_for(db: State, user: User) -> Standings {
+  claim are_the_standings(result, db, user.id)
+
   polls = expressions.polls(db, user)
-  entries = db.proposals.all().map(row => entry_for(db, user, row.key(), row.value(), polls))
+  entries = db.proposals.all().to_list().map(((id, saved)) => entry_for(db, user, id, saved, polls))
   symbols = operators.in_order(db).map(operator => operator.symbol)
   Standings { entries: ranked(entries), polls, symbols }
 }
@@ -51,7 +78,10 @@ fn entry_for(db: State, user: User, id: Str, saved: Proposal, polls: [Poll]) -> 
 
 // Tables that tie share a place, and stay in the order that they were proposed.
 fn ranked(entries: [Entry]) -> List<Entry> {
-  claim is_permutation(result.map(it => (it.id, it.score)), entries.map(it => (it.id, it.score)))
+  claim is_permutation(
+    result.map(it => (it.id, it.details.levels, it.score)),
+    entries.map(it => (it.id, it.details.levels, it.score)),
+  )
   claim every i in 1..result.size { result[i - 1].score <= result[i].score }
   claim every entry in result {
     entry.place == 1 + entries.count(other => other.score < entry.score)
