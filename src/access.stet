@@ -52,11 +52,8 @@ fn rows_of(db: State, expression_id: Str) -> List<((Text, Text), Private<Reading
   }
 
   prove every i in 1..rows.size { rows[i - 1].0 < rows[i].0 }
-  prove rows.strictly_sorted((a, b) => a.0 < b.0)
   prove db.readings.entries().strictly_sorted((a, b) => a.0 < b.0)
   prove wanted.strictly_sorted((a, b) => a.0 < b.0)
-  prove every row in rows { db.readings.entries().has(row) }
-  prove every row in rows { wanted.has(row) }
   prove every row in wanted { rows.has(row) }
   proof same_members_sorted(rows, wanted, (a, b) => a.0 < b.0)
   rows

@@ -38,7 +38,11 @@ spec fn has_true_counts(poll: Poll, db: State, user_id: Str) -> Bool {
 pub fn polls(db: State, user: User) -> List<Poll> {
   claim are_the_polls(result, db, user.id)
 
-  db.expressions.all().to_list().map(((id, posted)) => poll_of(db, user, id, posted.expression))
+  rows = db.expressions.all().to_list()
+  found = rows.map(((id, posted)) => poll_of(db, user, id, posted.expression))
+  prove found.all(poll => has_true_counts(poll, db, user.id))
+  prove tallied_total(found) == true_total(db, user.id)
+  found
 }
 
 fn poll_of(db: State, user: User, id: Str, posted: Expression) -> Poll {

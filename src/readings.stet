@@ -7,19 +7,15 @@ import ../share/grouping { Grouping }
 import ../share/precedence { bracket }
 import ./access
 import ./account
+import ./meaning { has_read, own_reading, saved_readings }
 import ./operators { Operator }
-import ./state { Reading, State }
+import ./state { Proposal, Reading, State }
 
 pub data TableLink { key id: Text, title: Text }
 
 // The people who read an expression in the same way, and the tables that do. It may have only one
 // or the other.
-pub data Camp {
-  grouping: Grouping,
-  names: List<Text> = [],
-  is_mine: Bool = false,
-  tables: List<TableLink> = [],
-}
+pub data Camp { grouping: Grouping, names: List<Text>, is_mine: Bool, tables: List<TableLink> }
 
 // `camps` is empty until the user has given their reading, and then has the largest first.
 pub data Detail {
@@ -32,6 +28,13 @@ pub data Detail {
 }
 
 export query of_expression(user: User, db: State, id: Text) -> Detail {
+  claim succeeds == (db.expressions.row(id) is not none)
+  claim if succeeds {
+    db.expressions.row(id)?.expression == result.expression
+      and result.reader_count == db.readings.count_in(:under(id))
+      and are_the_camps(result.camps, db, user.id, id, result.expression)
+  }
+
   posted = access.expression(db, id)
   Detail {
     expression: posted.expression,
@@ -43,27 +46,92 @@ export query of_expression(user: User, db: State, id: Text) -> Detail {
   }
 }
 
+// Each saved reading and each saved table is in the one camp that has its grouping.
+spec fn are_the_camps(found: [Camp], db: State, user_id: Str, id: Str, posted: Expression) -> Bool {
+  if not has_read(db, user_id, id) { return found.is_empty() }
+  (readings, tables) = (saved_readings(db, id), db.proposals.entries())
+  found.all_distinct(camp => camp.grouping)
+    and readings.all(((_, given)) => found.any(camp => camp.grouping == given))
+    and tables.all(
+      ((_, saved)) => found.any(camp => camp.grouping == bracket(saved.levels, posted.operators))
+    )
+    and every camp in found {
+      camp.is_mine == (own_reading(db, user_id, id) == camp.grouping)
+        and camp.names == names_giving(db, id, camp.grouping)
+        and camp.tables == tables_giving(tables, posted, camp.grouping)
+    }
+}
+
+spec fn names_giving(db: State, id: Str, grouping: Grouping) -> [Text] {
+  saved_readings(db, id)
+    .filter(((_, given)) => given == grouping)
+    .map(((reader_id, _)) => db.names.row(reader_id) else "")
+}
+
+spec fn tables_giving(
+  tables: [(Text, Proposal)],
+  posted: Expression,
+  grouping: Grouping,
+) -> [TableLink] {
+  tables
+    .filter(((_, saved)) => bracket(saved.levels, posted.operators) == grouping)
+    .map(((id, saved)) => TableLink { id, title: saved.title })
+}
+
 fn camps(db: State, user: User, id: Str, posted: Expression) -> List<Camp> {
+  claim are_the_camps(result, db, user.id, id, posted)
+
   readings = access.readings(db, user, id) else return []
-  var found = List<Camp>()
-  for (reader_id, grouping) in readings {
-    edit camp = camp_for(edit found, grouping)
-    camp.names.push(account.name_of(db, reader_id))
-    if reader_id == user.id { camp.is_mine = true }
+  mine = copy readings.first_where(((reader_id, _)) => reader_id == user.id)?.1
+  prove mine == own_reading(db, user.id, id)
+  tables = bracketed(db.proposals.all().to_list(), posted)
+  found = distinct(readings.map(it => it.1) + tables.map(it => it.1)).map(grouping => Camp {
+    grouping,
+    names: readings.filter(it => it.1 == grouping).map(it => account.name_of(db, it.0)),
+    is_mine: mine == grouping,
+    tables: tables.filter(it => it.1 == grouping).map(it => it.0),
+  })
+
+  // The camps are right before they're sorted, and sorting only reorders them.
+  prove found.all_distinct(camp => camp.grouping)
+  prove readings.all(((_, given)) => found.any(camp => camp.grouping == given))
+  prove db.proposals.entries().all(
+    ((_, saved)) => found.any(camp => camp.grouping == bracket(saved.levels, posted.operators))
+  )
+  prove every camp in found { camp.names == names_giving(db, id, camp.grouping) }
+  prove every camp in found {
+    camp.tables == tables_giving(db.proposals.entries(), posted, camp.grouping)
   }
 
-  for (table_id, proposal) in db.proposals.all().to_list() {
-    edit camp = camp_for(edit found, bracket(proposal.levels, posted.operators))
-    camp.tables.push(TableLink { id: table_id, title: proposal.title })
-  }
-
+  prove are_the_camps(found, db, user.id, id, posted)
   found.sorted_by(camp => -camp.names.size)
 }
 
-fn camp_for(edit found: List<Camp>, grouping: Grouping) -> edit Camp {
-  at = found.find_where(camp => camp.grouping == grouping) else found.size
-  if at == found.size { found.push(Camp { grouping }) }
-  found[at]
+// Returns the grouping that each table gives the expression.
+fn bracketed(tables: [(Text, Proposal)], posted: Expression) -> List<(TableLink, Grouping)> {
+  claim result.map(it => it.1) == tables.map(it => bracket(it.1.levels, posted.operators))
+  claim every grouping: Grouping {
+    result.filter(it => it.1 == grouping).map(it => it.0) == tables_giving(tables, posted, grouping)
+  }
+
+  var found = List<(TableLink, Grouping)>()
+  for (id, saved) in tables {
+    found.push((TableLink { id, title: saved.title }, bracket(saved.levels, posted.operators)))
+  }
+
+  found
+}
+
+fn distinct(groupings: [Grouping]) -> List<Grouping> {
+  claim result.all_distinct(it => it)
+  claim every grouping: Grouping { result.has(grouping) == groupings.has(grouping) }
+
+  var found = List<Grouping>()
+  for grouping in groupings {
+    if not found.has(grouping) { found.push(grouping) }
+  }
+
+  found
 }
 
 // Goes on from the expression `id`, and round to the start, so that one that was skipped comes
