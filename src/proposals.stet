@@ -17,6 +17,8 @@ pub fn details_of(saved: Proposal) -> Details {
 }
 
 export mutation propose(edit db: State, edit tx: Tx, details: Details) -> Text {
+  claim if succeeds { is_saved_as(db, result, details) }
+
   if db.proposals.count_by(it => it.author, tx.user_id) >= max_per_author {
     fail calls.invalid("You can have up to {max_per_author} tables. Revise or withdraw one.")
   }
@@ -27,9 +29,16 @@ export mutation propose(edit db: State, edit tx: Tx, details: Details) -> Text {
 }
 
 export mutation revise(edit db: State, edit tx: Tx, id: Text, change: Edit<Details>) -> Details {
+  claim if succeeds { is_saved_as(db, id, result) }
+
   details = change.over(details_of(access.proposal(db, tx, id, :revise)))
   db.proposals.put(id, checked(db, tx, details))
   details
+}
+
+spec fn is_saved_as(db: State, id: Str, details: Details) -> Bool {
+  db.proposals.row(id) is some(saved)
+    and (saved.title, saved.reason, saved.levels) == (details.title, details.reason, details.levels)
 }
 
 fn checked(db: State, tx: Tx, details: Details) -> Proposal {

@@ -142,6 +142,13 @@ fn next_unread(db: State, user: User, id: Text) -> Text? {
 }
 
 export mutation give(edit db: State, edit tx: Tx, id: Text, grouping: Grouping) {
+  spec is_first = not has_read(old db, old tx.user_id, id)
+  claim succeeds
+    == (is_first
+      and (old db).expressions.row(id) is some(asked)
+      and grouping.fits(asked.expression))
+  claim if succeeds { own_reading(db, tx.user_id, id) == grouping }
+
   posted = access.expression(db, id)
   if db.readings.has((id, tx.user_id)) {
     fail calls.invalid("You've already given your reading of this expression, and it's final.")

@@ -32,6 +32,11 @@ pub data PostedIndexes { text: store.Index<Text>, operator: store.Index<Text> }
 
 pub PostedIndexes is store.Indexes<Text, Posted> {
   fn add_keys(edit self, _id: Text, posted: Posted) {
+    claim every symbol: Text {
+      @operator.has(symbol)
+        == ((old @operator).has(symbol) or posted.expression.operators.has(symbol))
+    }
+
     @text.add_unique(posted.expression.text())
     for symbol in posted.expression.operators { @operator.add(symbol) }
   }
@@ -89,7 +94,8 @@ pub State is saved_state.Stored {
     (is_staff, is_inventor) = (tx.role >= Role.moderator.rank(), tx.role >= Role.inventor.rank())
 
     only_own_name = names.all_changes(before.names, (member_id, _, _) => member_id == tx.user_id)
-    tx.guard_rule("only staff can set someone else's name", only_own_name or is_staff)
+    kept = tx.keeps_rule("only staff can set someone else's name", only_own_name or is_staff)
+    proved require kept
 
     by_inventor = (language == before.language or is_inventor)
       and operators.all_changes(before.operators, (_, _, _) => is_inventor)
@@ -169,5 +175,8 @@ pub State is saved_state.Stored {
 }
 
 pub fn State.is_in_use(self, symbol: Str) -> Bool {
+  claim result
+    == @expressions.entries().any(((_, posted)) => posted.expression.operators.has(symbol))
+
   @expressions.count_by(it => it.operator, symbol) > 0
 }
