@@ -1,5 +1,5 @@
 // Keeping a table in step with the language's operators, which can change after it's proposed.
-import ./precedence { Level }
+import ./precedence { Level, bracket, goes_first, level_of, pairs_decide }
 
 pub type Levels = List<Level>
   where is_well_formed(it), "Put each operator on just one level, and leave no level empty."
@@ -34,11 +34,51 @@ spec fn is_placed(table_levels: [Level], symbol: Text) -> Bool {
 // Returns the table as it now works: without the operators that have been removed, and with those
 // that it doesn't place on a level of their own.
 pub fn fitted(table_levels: [Level], listed: [Text]) -> List<Level> {
+  claim every symbol: Text { listed.has(symbol) == is_placed(result, symbol) }
+  claim every operators: List<Text> {
+    if operators.all(symbol => listed.has(symbol)) {
+      bracket(result, operators) == bracket(table_levels, operators)
+    }
+  } by {
+    pairs_decide(result, table_levels, operators)
+  }
+
   var kept = table_levels.map(level => Level {
     ..level,
     symbols: level.symbols.filter(symbol => listed.has(symbol)),
   })
 
   kept.push(Level { symbols: unplaced(table_levels, listed), side: :left })
+
+  // So far each listed operator has kept its level, and then only empty levels go.
+  prove every symbol in listed { level_of(kept, symbol) == level_of(table_levels, symbol) }
+  prove every symbol in listed { kept[level_of(table_levels, symbol)].symbols.has(symbol) }
+  prove every symbol: Text { listed.has(symbol) == is_placed(kept, symbol) }
+  prove every a in listed {
+    every b in listed { goes_first(kept, a, b) == goes_first(table_levels, a, b) }
+  }
+
+  prove every a in listed {
+    every b in listed { goes_first(occupied(kept), a, b) == goes_first(kept, a, b) }
+  } by {
+    empty_levels_settle_nothing(kept, a, b)
+  }
+
   kept.filter(level => not level.symbols.is_empty())
+}
+
+// ## Why fitting changes no grouping
+
+spec fn occupied(table_levels: [Level]) -> [Level] {
+  table_levels.filter(level => not level.symbols.is_empty())
+}
+
+proof fn empty_levels_settle_nothing(table_levels: [Level], a: Text, b: Text) {
+  require table_levels.size <= Size.max_items()
+  claim goes_first(occupied(table_levels), a, b) == goes_first(table_levels, a, b)
+
+  if table_levels.size > 0 {
+    (first, rest) = (table_levels[0], table_levels[1..])
+    empty_levels_settle_nothing(rest, a, b)
+  }
 }

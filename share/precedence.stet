@@ -56,7 +56,7 @@ fn applied_last(levels: [Level], operators: [Text]) -> Size {
 // ## What a table means
 
 // Whether `x earlier y later z` is `(x earlier y) later z`.
-spec fn goes_first(levels: [Level], earlier: Text, later: Text) -> Bool {
+pub spec fn goes_first(levels: [Level], earlier: Text, later: Text) -> Bool {
   level = level_of(levels, earlier)
   level < level_of(levels, later)
     or (level == level_of(levels, later) and side_of(levels, level) is :left)
@@ -88,5 +88,32 @@ pub proof fn only_one_obeys(one: Grouping, other: Grouping, levels: [Level], ope
     at = operator_count(left)
     only_one_obeys(left, other_left, levels, operators[..at])
     only_one_obeys(right, other_right, levels, operators[at + 1..])
+  }
+}
+
+// Two tables that settle each pair of an expression's operators alike bracket it alike.
+pub proof fn pairs_decide(one: [Level], other: [Level], operators: [Text]) {
+  require every a in operators {
+    every b in operators { goes_first(one, a, b) == goes_first(other, a, b) }
+  }
+
+  claim bracket(one, operators) == bracket(other, operators)
+
+  obeys_alike(bracket(one, operators), one, other, operators)
+  only_one_obeys(bracket(one, operators), bracket(other, operators), other, operators)
+}
+
+proof fn obeys_alike(grouping: Grouping, one: [Level], other: [Level], operators: [Text]) {
+  require every a in operators {
+    every b in operators { goes_first(one, a, b) == goes_first(other, a, b) }
+  }
+
+  require obeys(grouping, one, operators)
+  claim obeys(grouping, other, operators)
+
+  if grouping is :pair(left, right) {
+    at = operator_count(left)
+    obeys_alike(left, one, other, operators[..at])
+    obeys_alike(right, one, other, operators[at + 1..])
   }
 }

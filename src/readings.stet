@@ -85,7 +85,9 @@ fn camps(db: State, user: User, id: Str, posted: Expression) -> List<Camp> {
   mine = copy readings.first_where(((reader_id, _)) => reader_id == user.id)?.1
   prove mine == own_reading(db, user.id, id)
   tables = bracketed(db.proposals.all().to_list(), posted)
-  found = distinct(readings.map(it => it.1) + tables.map(it => it.1)).map(grouping => Camp {
+  groupings = distinct(readings.map(it => it.1) + tables.map(it => it.1))
+  prove every (_, given) in tables { groupings.has(given) }
+  found = groupings.map(grouping => Camp {
     grouping,
     names: readings.filter(it => it.1 == grouping).map(it => account.name_of(db, it.0)),
     is_mine: mine == grouping,
@@ -93,6 +95,7 @@ fn camps(db: State, user: User, id: Str, posted: Expression) -> List<Camp> {
   })
 
   // The camps are right before they're sorted, and sorting only reorders them.
+  prove every grouping in groupings { found.any(camp => camp.grouping == grouping) }
   prove found.all_distinct(camp => camp.grouping)
   prove readings.all(((_, given)) => found.any(camp => camp.grouping == given))
   prove db.proposals.entries().all(
@@ -109,13 +112,19 @@ fn camps(db: State, user: User, id: Str, posted: Expression) -> List<Camp> {
 
 // Returns the grouping that each table gives the expression.
 fn bracketed(tables: [(Text, Proposal)], posted: Expression) -> List<(TableLink, Grouping)> {
-  claim result.map(it => it.1) == tables.map(it => bracket(it.1.levels, posted.operators))
+  claim result.size == tables.size
+  claim every i, row in tables { result[i].1 == bracket(row.1.levels, posted.operators) }
   claim every grouping: Grouping {
     result.filter(it => it.1 == grouping).map(it => it.0) == tables_giving(tables, posted, grouping)
   }
 
   var found = List<(TableLink, Grouping)>()
-  for (id, saved) in tables {
+  for at, (id, saved) in tables {
+    invariant every grouping: Grouping {
+      found.filter(it => it.1 == grouping).map(it => it.0)
+        == tables_giving(tables[..at], posted, grouping)
+    }
+
     found.push((TableLink { id, title: saved.title }, bracket(saved.levels, posted.operators)))
   }
 

@@ -94,8 +94,9 @@ pub State is saved_state.Stored {
     (is_staff, is_inventor) = (tx.role >= Role.moderator.rank(), tx.role >= Role.inventor.rank())
 
     only_own_name = names.all_changes(before.names, (member_id, _, _) => member_id == tx.user_id)
-    kept = tx.keeps_rule("only staff can set someone else's name", only_own_name or is_staff)
-    proved require kept
+    kept_own_name =
+      tx.keeps_rule("only staff can set someone else's name", only_own_name or is_staff)
+    proved require kept_own_name
 
     by_inventor = (language == before.language or is_inventor)
       and operators.all_changes(before.operators, (_, _, _) => is_inventor)
