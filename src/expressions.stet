@@ -29,10 +29,15 @@ pub spec fn are_the_polls(found: [Poll], db: State, user_id: Str) -> Bool {
     }
 }
 
+// The last line says that even the tallies' order comes from the open groupings alone, which
+// secrecy.stet needs.
 spec fn has_true_counts(poll: Poll, db: State, user_id: Str) -> Bool {
+  groupings = open_groupings(db, user_id, poll.id)
   poll.reader_count == db.readings.count_in(:under(poll.id))
     and poll.mine == own_reading(db, user_id, poll.id)
-    and is_tally_of(poll.tallies, open_groupings(db, user_id, poll.id))
+    and is_tally_of(poll.tallies, groupings)
+    and groupings.size <= Size.max_items()
+    and poll.tallies == tally(groupings)
 }
 
 pub fn polls(db: State, user: User) -> List<Poll> {
@@ -41,7 +46,6 @@ pub fn polls(db: State, user: User) -> List<Poll> {
   rows = db.expressions.all().to_list()
   found = rows.map(((id, posted)) => poll_of(db, user, id, posted.expression))
   prove found.all(poll => has_true_counts(poll, db, user.id))
-  prove tallied_total(found) == true_total(db, user.id)
   found
 }
 

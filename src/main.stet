@@ -13,12 +13,24 @@ import server/http
 import server/private_rows
 import server/saved_state
 import ./access
+import ./expressions
 import ./people
+import ./readings
 import ./routes
+import ./secrecy
+import ./standings
 import ./state { database }
 
 // Readings are secret. The invariants look inside them only to test that they fit.
 claim never uses private_rows.read_as except [access.readings, state.State.invariants]
+
+// No mutation opens any readings. Before you list another query here, add it to secrecy.stet.
+claim never uses access.readings except [
+  expressions.list,
+  readings.of_expression,
+  standings.all,
+  standings.including,
+]
 
 fn main() {
   system.private_file_modes()  // so that this machine's other users can't read what it saves

@@ -9,7 +9,7 @@ import ./access
 import ./account
 import ./meaning { has_read, own_reading, saved_readings }
 import ./operators { Operator }
-import ./state { Proposal, Reading, State }
+import ./state { Posted, Reading, State }
 
 pub data TableLink { key id: Text, title: Text }
 
@@ -35,7 +35,10 @@ export query of_expression(user: User, db: State, id: Text) -> Detail {
       and are_the_camps(result.camps, db, user.id, id, result.expression)
   }
 
-  posted = access.expression(db, id)
+  detail_of(db, user, id, access.expression(db, id))
+}
+
+fn detail_of(db: State, user: User, id: Text, posted: Posted) -> Detail {
   Detail {
     expression: posted.expression,
     glossary: operators.in_order(db).filter(it => posted.expression.operators.has(it.symbol)),
@@ -46,36 +49,19 @@ export query of_expression(user: User, db: State, id: Text) -> Detail {
   }
 }
 
-// Each saved reading and each saved table is in the one camp that has its grouping.
+// The camps are made of every saved reading, and of the grouping that each saved table gives.
 spec fn are_the_camps(found: [Camp], db: State, user_id: Str, id: Str, posted: Expression) -> Bool {
   if not has_read(db, user_id, id) { return found.is_empty() }
-  (readings, tables) = (saved_readings(db, id), db.proposals.entries())
-  found.all_distinct(camp => camp.grouping)
-    and readings.all(((_, given)) => found.any(camp => camp.grouping == given))
-    and tables.all(
-      ((_, saved)) => found.any(camp => camp.grouping == bracket(saved.levels, posted.operators))
-    )
-    and every camp in found {
-      camp.is_mine == (own_reading(db, user_id, id) == camp.grouping)
-        and camp.names == names_giving(db, id, camp.grouping)
-        and camp.tables == tables_giving(tables, posted, camp.grouping)
-    }
-}
+  readers =
+    saved_readings(db, id).map(((reader_id, given)) => (db.names.row(reader_id) else "", given))
+  tables = db.proposals.entries().map(((table_id, saved)) => {
+    (TableLink { id: table_id, title: saved.title }, bracket(saved.levels, posted.operators))
+  })
 
-spec fn names_giving(db: State, id: Str, grouping: Grouping) -> [Text] {
-  saved_readings(db, id)
-    .filter(((_, given)) => given == grouping)
-    .map(((reader_id, _)) => db.names.row(reader_id) else "")
-}
+  mine = own_reading(db, user_id, id)
 
-spec fn tables_giving(
-  tables: [(Text, Proposal)],
-  posted: Expression,
-  grouping: Grouping,
-) -> [TableLink] {
-  tables
-    .filter(((_, saved)) => bracket(saved.levels, posted.operators) == grouping)
-    .map(((id, saved)) => TableLink { id, title: saved.title })
+  // The second half says that even their order comes from these alone, which secrecy.stet needs.
+  are_gathered(found, readers, tables, mine) and found == gathered(readers, tables, mine)
 }
 
 fn camps(db: State, user: User, id: Str, posted: Expression) -> List<Camp> {
@@ -84,51 +70,50 @@ fn camps(db: State, user: User, id: Str, posted: Expression) -> List<Camp> {
   readings = access.readings(db, user, id) else return []
   mine = copy readings.first_where(((reader_id, _)) => reader_id == user.id)?.1
   prove mine == own_reading(db, user.id, id)
-  tables = bracketed(db.proposals.all().to_list(), posted)
-  groupings = distinct(readings.map(it => it.1) + tables.map(it => it.1))
-  prove every (_, given) in tables { groupings.has(given) }
+  readers = readings.map(((reader_id, given)) => (account.name_of(db, reader_id), given))
+  tables = db.proposals.all().to_list().map(((table_id, saved)) => {
+    (TableLink { id: table_id, title: saved.title }, bracket(saved.levels, posted.operators))
+  })
+
+  gathered(readers, tables, mine)
+}
+
+// Each reader and each table is in the one camp that has its grouping.
+spec fn are_gathered(
+  found: [Camp],
+  readers: [(Text, Grouping)],
+  tables: [(TableLink, Grouping)],
+  mine: Grouping?,
+) -> Bool {
+  opaque
+  found.all_distinct(camp => camp.grouping)
+    and readers.all(it => found.any(camp => camp.grouping == it.1))
+    and tables.all(it => found.any(camp => camp.grouping == it.1))
+    and every camp in found {
+      camp.is_mine == (mine == camp.grouping)
+        and camp.names == readers.filter(it => it.1 == camp.grouping).map(it => it.0)
+        and camp.tables == tables.filter(it => it.1 == camp.grouping).map(it => it.0)
+    }
+}
+
+fn gathered(
+  readers: [(Text, Grouping)],
+  tables: [(TableLink, Grouping)],
+  mine: Grouping?,
+) -> List<Camp> {
+  claim are_gathered(result, readers, tables, mine)
+
+  groupings = distinct(readers.map(it => it.1) + tables.map(it => it.1))
   found = groupings.map(grouping => Camp {
     grouping,
-    names: readings.filter(it => it.1 == grouping).map(it => account.name_of(db, it.0)),
+    names: readers.filter(it => it.1 == grouping).map(it => it.0),
     is_mine: mine == grouping,
     tables: tables.filter(it => it.1 == grouping).map(it => it.0),
   })
 
   // The camps are right before they're sorted, and sorting only reorders them.
   prove every grouping in groupings { found.any(camp => camp.grouping == grouping) }
-  prove found.all_distinct(camp => camp.grouping)
-  prove readings.all(((_, given)) => found.any(camp => camp.grouping == given))
-  prove db.proposals.entries().all(
-    ((_, saved)) => found.any(camp => camp.grouping == bracket(saved.levels, posted.operators))
-  )
-  prove every camp in found { camp.names == names_giving(db, id, camp.grouping) }
-  prove every camp in found {
-    camp.tables == tables_giving(db.proposals.entries(), posted, camp.grouping)
-  }
-
-  prove are_the_camps(found, db, user.id, id, posted)
   found.sorted_by(camp => -camp.names.size)
-}
-
-// Returns the grouping that each table gives the expression.
-fn bracketed(tables: [(Text, Proposal)], posted: Expression) -> List<(TableLink, Grouping)> {
-  claim result.size == tables.size
-  claim every i, row in tables { result[i].1 == bracket(row.1.levels, posted.operators) }
-  claim every grouping: Grouping {
-    result.filter(it => it.1 == grouping).map(it => it.0) == tables_giving(tables, posted, grouping)
-  }
-
-  var found = List<(TableLink, Grouping)>()
-  for at, (id, saved) in tables {
-    invariant every grouping: Grouping {
-      found.filter(it => it.1 == grouping).map(it => it.0)
-        == tables_giving(tables[..at], posted, grouping)
-    }
-
-    found.push((TableLink { id, title: saved.title }, bracket(saved.levels, posted.operators)))
-  }
-
-  found
 }
 
 fn distinct(groupings: [Grouping]) -> List<Grouping> {
