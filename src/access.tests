@@ -1,6 +1,7 @@
 import server/access_test { Customer }
-import server/scenarios { anonymous }
+import server/scenarios { TestClient, anonymous }
 import server/two_worlds
+import ../share/precedence { bracket, levels_from }
 import ./account { joined, signed_in }
 import ./main { play }
 import ./people { invited }
@@ -8,6 +9,8 @@ import ./proposals { Shown, apl, details, proposed, school, smalltalk }
 import ./readings { give_reading, leftward, rightward }
 import ./expressions { inventor_of_arithmetic, posted }
 import ./operators
+import ./example
+import ./reset
 
 // This fails if a user can see or change what's another's, or use what's only for staff. It finds
 // each export by itself. What the app is meant to share is listed here.
@@ -36,6 +39,11 @@ test "only staff can tell what a member's email address is" with scenarios {
       () => admin.post_call(Server.people.invite("Ann", "ann@example.com", :contributor)),
       () => admin.post_call(Server.people.invite("Ann", "amy@example.com", :contributor)),
     )
+
+    // The test can't make up arguments for these.
+    expect give_reading(bo, "nothing", leftward) fails _
+    expect posted(bo, "a + b * c") fails _
+    expect bo.send(Server.operators.reword("+", calls.Edit.of("add", "join"))) fails _
   })
 }
 
@@ -56,6 +64,8 @@ test "nothing tells someone how an expression was read until they've read it" wi
       () => ann.post_call(Server.readings.give(sum, rightward)),
     )
 
+    for outsider in [copy bo, copy inventor, anonymous()] { try_refused_writes(outsider) }
+
     // A reading that's accepted is meant to reveal the others, but one that's refused isn't.
     expect give_reading(bo, sum, :value) fails _
     expect give_reading(bo, other, rightward) fails _
@@ -65,6 +75,61 @@ test "nothing tells someone how an expression was read until they've read it" wi
     spare = proposed(bo, revised.title, apl)
     bo.send(Server.proposals.withdraw(calls.Seen.of(Shown { id: spare, details: revised })))
   })
+}
+
+// Fifteen people have read a long expression in three ways, one of them is disabled, and Ann breaks
+// the tie. The outsiders have each role, and each has a table whose place she decides.
+test "nor does it with a long expression, a crowd of readers, or a moderator looking"
+    with scenarios {
+  set_time_limit(5m)
+  two_worlds.run(play, except: ["POST /_calls/readings/give"], worlds => {
+    (inventor, ann, bo) = (inventor_of_arithmetic(), joined("ann"), joined("bo"))
+    ((mo, _), (leaver, leaver_id)) = (invited("mo", :moderator), invited("leaver"))
+    (long, other) = (posted(inventor, "a - b * c ^ d ^ e + f"), posted(inventor, "a - b - c"))
+    ways = [school, smalltalk, apl].map(it => bracket(levels_from(it), ["-", "*", "^", "^", "+"]))
+    for number in 1..15 {
+      give_reading(joined("reader{number}"), long, ways[number % 3])
+    }
+
+    give_reading(leaver, long, ways[0])
+    for reader in [copy bo, copy mo, copy inventor] { give_reading(reader, other, leftward) }
+    outsiders = [copy bo, copy mo, copy inventor, anonymous()]
+    tables = [
+      proposed(bo, "School", school),
+      proposed(mo, "Smalltalk", smalltalk),
+      proposed(inventor, "APL", apl),
+    ]
+    _ = worlds.secretly_either(
+      owner: ann,
+      outsiders: outsiders,
+      () => ann.post_call(Server.readings.give(long, ways[0])),
+      () => ann.post_call(Server.readings.give(long, ways[1])),
+    )
+
+    mo.send(Server.people.set_disabled(leaver_id, true))
+    for outsider in outsiders {
+      expect give_reading(outsider, long, leftward) fails _
+      expect outsider.send(Server.expressions.remove(long)) fails _
+      try_refused_writes(outsider)
+    }
+
+    _ = mo.send(
+      Server.proposals.revise(
+        tables[1],
+        calls.Edit.of(details("Smalltalk", smalltalk), details("Smalltalk", school)),
+      )
+    )
+    mo.send(Server.proposals.withdraw(calls.Seen.of(Shown {
+      id: tables[0],
+      details: details("School", school),
+    })))
+  })
+}
+
+// two_worlds finds no arguments that these accept, so the scene has their refusals compared.
+fn try_refused_writes(outsider: TestClient) {
+  expect outsider.send(Server.example.load()) fails _
+  expect outsider.send(Server.reset.set_password("a guess", "a-password")) fails _
 }
 
 // List what a lower role may use after `except`, so that a route that's added later is refused too.
