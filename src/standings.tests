@@ -1,8 +1,9 @@
 import test_tabs { css }
-import server/scenarios { TestClient, becomes_true }
-import ./account { joined }
+import server/scenarios { TestClient, becomes_true, kill, start }
+import ./account { joined, signed_in }
 import ./expressions { inventor_of_arithmetic, posted }
 import ./main { play }
+import ./people { id_of }
 import ./proposals { apl, proposed, school, smalltalk }
 import ./readings { give_reading, leftward, rightward }
 
@@ -80,6 +81,39 @@ test "someone who has read nothing sees no scores and no leader" with test_tabs 
     expect tab.texts(css(".ranking h3")) == ["APL", "Smalltalk", "School"]
     expect tab.count(css(".score", text: "No score yet")) == 3 and tab.count(css(".badge")) == 0
     expect tab.has_text(css(".partial"), "They leave out 11 readings of 3 expressions")
+  })
+}
+
+test "a disabled account's readings still count, and its table stays" with test_tabs {
+  play(() => {
+    Debate { inventor, ann, power, .. } = debate()
+    before = ann.send(Server.standings.all())
+
+    // Cy has read everything, and proposed APL.
+    (cy, cy_id) = (signed_in("cy"), id_of(inventor, "cy"))
+    inventor.send(Server.people.set_disabled(cy_id, true))
+    expect cy.send(Server.standings.all()) fails e and e.kind is :signed_out
+
+    // Nor can they be removed as if they'd never accepted an invitation.
+    expect inventor.send(Server.people.withdraw(cy_id)) fails _
+    expect ann.send(Server.standings.all()) == before
+    kill()
+    start([])
+
+    tab = ann.open_tab("/tables")
+    expect tab.texts(css(".ranking h3")) == ["School", "Smalltalk", "APL"]
+      and tab.is_visible("by cy")
+    expect tab.texts(css(".score")) == [4, 5, 6].map(score => "{score} of 11 readings differ")
+    tab.visit("/expressions/{power}")
+    expect tab.texts(css(".camp .names")) == ["ann, di", "cy"]
+    expect tab.texts(css(".camp .tables"))
+      == ["Bracketed this way by Smalltalk", "Bracketed this way by APL · School"]
+
+    // Coming back doesn't give them a second reading.
+    inventor.send(Server.people.set_disabled(cy_id, false))
+    expect give_reading(signed_in("cy"), power, leftward) fails e
+      and e.message.contains("it's final")
+    expect ann.send(Server.standings.all()) == before
   })
 }
 
