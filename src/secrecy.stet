@@ -1,6 +1,6 @@
-// Proves that no query's reply or refusal depends on a reading that its caller may not see. Nothing
-// calls this code. main.stet claims that only the queries named here open any readings.
-import server/backend { User }
+// Proves that no reply or refusal depends on a reading that its caller may not see. Nothing calls
+// this code. main.stet claims that only the queries named here open any readings.
+import server/backend { Tx, User }
 import server/private_rows { Private }
 import ../share/grouping { Grouping }
 import ./expressions
@@ -82,6 +82,32 @@ fn standings_agree(one: State, other: State, user: User, id: Text) -> ProofOnly<
     (outcome(() => standings.all(user, one)), outcome(() => standings.including(user, one, id)))
   second =
     (outcome(() => standings.all(user, other)), outcome(() => standings.including(user, other, id)))
+  proof_only(identical(first, second))
+}
+
+// The two mutations that look at the table of readings.
+pub type Write = give(Grouping) | remove_expression
+
+// Whether one of them is refused, and in what words, doesn't depend on a hidden reading either.
+pub fn refusals_agree(
+  edit one: State,
+  edit other: State,
+  edit tx: Tx,
+  edit same_tx: Tx,
+  id: Text,
+  write: Write,
+) -> ProofOnly<Bool> fails nothing {
+  proved require look_alike(one, other, tx.user_id) and identical(tx, same_tx)
+  claim result
+
+  if write is :give(grouping) {
+    first = outcome(() => readings.give(edit one, edit tx, id, grouping))
+    second = outcome(() => readings.give(edit other, edit same_tx, id, grouping))
+    return proof_only(identical(first, second))
+  }
+
+  first = outcome(() => expressions.remove(edit one, edit tx, id))
+  second = outcome(() => expressions.remove(edit other, edit same_tx, id))
   proof_only(identical(first, second))
 }
 
