@@ -34,9 +34,9 @@ test "operators that a table doesn't place are loosest, and group from the left"
 
 // The way that it's taught at school, which works from the inside out where `bracket` works from
 // the outside in.
-fn by_hand(levels: [Level], operators: [Text]) -> Grouping {
+pub fn by_hand(levels: [Level], operators: [Text]) -> Grouping {
   var order = List<Size>()
-  for level in levels + [Level { symbols, side: :left }] {
+  for level in levels + [Level { symbols: operators.list(), side: :left }] {
     var found = List.filled_by(operators.size, at => Size(at))
     found.retain(at => level.symbols.has(operators[at]) and not order.has(at))
     order.extend(if level.side is :left { found } else { found.reversed() })
