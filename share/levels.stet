@@ -27,7 +27,7 @@ pub fn places_just(table_levels: [Level], listed: [Text]) -> Bool {
     and placed(table_levels).all(symbol => listed.has(symbol))
 }
 
-spec fn is_placed(table_levels: [Level], symbol: Text) -> Bool {
+pub spec fn is_placed(table_levels: [Level], symbol: Text) -> Bool {
   table_levels.any(level => level.symbols.has(symbol))
 }
 

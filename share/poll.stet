@@ -1,7 +1,7 @@
 // What one person may know of how an expression was read, and how tables are scored against that.
 import ./expression { Expression }
 import ./grouping { Grouping }
-import ./precedence { Level, bracket }
+import ./precedence { Level, bracket, obeys }
 
 pub data Tally { grouping: Grouping, count: Int }
 
@@ -48,6 +48,8 @@ spec fn differing(tallies: [Tally], given: Grouping) -> Int {
 }
 
 pub fn Poll.grouping_under(self, levels: [Level]) -> Grouping {
+  claim obeys(result, levels, @expression.operators)
+
   bracket(levels, @expression.operators)
 }
 

@@ -4,7 +4,6 @@ import calls { Edit, Seen }
 import server/scenarios { Reply, TestClient, kill, start }
 import ../share/grouping { Grouping, all_groupings }
 import ../share/precedence { Level, Side, by_hand }
-import ./account { signed_in }
 import ./expressions { inventor_of_arithmetic, posted }
 import ./main { play }
 import ./operators

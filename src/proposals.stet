@@ -1,7 +1,7 @@
 // Proposing a table, revising it and withdrawing it.
 import calls { Edit, Seen }
 import server/backend { Tx }
-import ../share/levels { Levels, places_just }
+import ../share/levels { Levels, is_placed, places_just }
 import ./access
 import ./state { Proposal, Reason, State, Title }
 
@@ -36,9 +36,13 @@ export mutation revise(edit db: State, edit tx: Tx, id: Text, change: Edit<Detai
   details
 }
 
+// It's saved just as it was sent, and places the listed operators and no others.
 spec fn is_saved_as(db: State, id: Str, details: Details) -> Bool {
   db.proposals.row(id) is some(saved)
     and (saved.title, saved.reason, saved.levels) == (details.title, details.reason, details.levels)
+    and every symbol: Text {
+      is_placed(saved.levels, symbol) == (db.operators.row(symbol) is not none)
+    }
 }
 
 fn checked(db: State, tx: Tx, details: Details) -> Proposal {
