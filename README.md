@@ -20,30 +20,37 @@ These hold for every mutation, and are checked again as each change is saved (sr
 - A reading is never changed or removed, and is given only in its reader's own name.
 - A reading brackets the whole of an expression that exists. An expression never changes, and stays once it's read.
 - Only the inventor changes the language's description, its operators or its expressions.
-- An expression is posted with listed operators only. An operator that's found to be in use isn't removed, though finding its uses is only tested.
+- An expression is posted with listed operators only, and an operator that any expression uses isn't removed.
 - Only its author writes a table. Only they, a moderator or the inventor can withdraw it.
+- Only a moderator or the inventor sets someone else's name.
 
-These hold for every input:
-- Every table gives every expression a grouping that obeys its levels and sides, and no other grouping does (share/precedence.stet).
-- A score is the number of tallied readings that differ from the table's groupings, and tallying keeps that number right (share/poll.stet). Fetching the saved readings to tally is only tested.
-- Tables are listed from the lowest score, and a table's place is one more than the number that beat it (src/standings.stet).
-- Queries and mutations can look inside readings only through one function, which opens an expression's readings only for someone who has given their own (src/access.stet, src/main.stet). That each query asks as the person who called it is only tested.
+These hold for every input, and for any saved rows. src/meaning.stet says what the rows mean.
+- **Groupings.** Every table gives every expression a grouping that obeys its levels and sides, and no other grouping does (share/precedence.stet). Fitting an older table to today's operators, as the editor and the ladder do, changes none of its groupings (share/levels.stet).
+- **Scores.** The standings list every saved table once. Its score is the number of saved readings that differ from it, in the expressions that the caller has read. The lowest comes first, and a table's place is one more than the number that beat it (src/standings.stet).
+- **The editor's figures.** The tallies that the page is sent count those same readings, so scoring any table on all of them gives the score that the server would (src/expressions.stet, share/poll.stet). That the editor passes in the whole table and all the tallies is only tested.
+- **An expression's results.** Once the caller has read it, they're sent every saved reading and every saved table, each under its own grouping. Until then they're sent none (src/readings.stet).
+- **Saving.** A reading is accepted just when it's that person's first and fits an expression that exists, and it's saved as it was given (src/readings.stet). An accepted table is saved as it was sent, and places the listed operators and no others (src/proposals.stet). Disabling an account changes no reading, table or name (src/people.stet).
+- **Secrecy.** How anyone read an expression makes no difference to someone who hasn't read it, whatever their role. That covers the replies and refusals of the four queries that open readings, and the refusals to give a reading or remove an expression (src/secrecy.stet). No other query or mutation can open a reading (src/main.stet).
 
-The proofs are about calls that return, and take Stet's store on trust.
+The proofs are about calls that return, and stop at what an export returns, so they say nothing of timing or of what the page draws. They take Stet's store and its sign-in on trust.
+
+## What's checked as it runs
+- A table that has an operator twice, or an empty level, is refused by its type. It's proved that the check finds just those tables.
+- "Improve it" checks on every press that its move lowers the score. It tries single moves, so it can stop short of the best table.
 
 ## What's only tested
-- That no reply hints at a reading that its caller may not see. A test plays a scene twice, with one reading changed, and compares all that the others are sent.
-- That a saved table places each listed operator just once. That's also checked on every save.
-- That valid readings and tables are accepted, and that each refusal says why. So are races, lost replies, stale screens and crashes.
-- Reading an expression from text, the limits in NOTES.md, and accounts.
-- Everything that the page shows, including the brackets, the trees and the map of pairs. "Improve it" checks on every press that its move lowers the score. It tries single moves, so it can stop short of the best table.
+- That nothing else hints at a hidden reading. Code that can't open readings could still compare two of them, and giving one could leave a copy elsewhere. Two scenes are each played twice, with one reading changed, and all that the others are sent is compared. One has five operators, sixteen readers and an outsider in each role (src/access.tests).
+- Everything that the page shows, including the brackets, the trees and the map of pairs. Each screen's scores and brackets under a table, and the editor's score before and after saving, are read back at 24 levels and 300 expressions (src/full_size.tests).
+- That valid tables are accepted, that withdrawing and removing take effect, and that each refusal says why. The server is also compared with plain lists over generated steps by three people (src/model.tests).
+- Races, lost replies, stale screens and crashes.
+- Reading an expression from text, the limits in NOTES.md, the order of tied tables, and accounts. One scene follows a disabled account's readings and table through to the screen.
 - The scores of the built server at 24 operators, 300 expressions, 3,600 readings and 60 tables, against a separate parser (test/full_size.py).
 
 Nothing stops someone with two email addresses from reading twice, or from peeking with the second account. Whoever holds the data folder can see every reading.
 
 ## The code
 - share/ has the rules that the server and the page both use. Start with grouping.stet and precedence.stet.
-- src/ is the server. state.stet has the saved data and its rules, and access.stet says who may see and do what. The .tests files beside them open the real page as several people.
+- src/ is the server. state.stet has the saved data and its rules, and access.stet says who may see and do what. meaning.stet and secrecy.stet are only for proofs. The .tests files beside them open the real page as several people.
 - site/ is the page, which starts in site/src/app.stet. It uses Stet's look, data_table, sortable, code_view, dialog, toasts, tooltips and icons.
 
 Some of Stet's parts were left out. tree_view draws an outline to open and select from, so a grouping's tree is a small SVG. code_view has no way to tint nested brackets or put buttons in a line, so it draws only the Bison declarations. diff_view compares two texts, where this app compares several tables with their readers. The ranking is a list of cards and not a data_table, since it has only one order, and the list of people is the starter's own.
