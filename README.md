@@ -30,7 +30,7 @@ These hold for every input, and for any saved rows. src/meaning.stet says what t
 - **The editor's figures.** The tallies that the page is sent count those same readings, so scoring any table on all of them gives the score that the server would (src/expressions.stet, share/poll.stet). That the editor passes in the whole table and all the tallies is only tested.
 - **An expression's results.** Once the caller has read it, they're sent every saved reading and every saved table, each under its own grouping. Until then they're sent none (src/readings.stet).
 - **Saving.** A reading is accepted just when it's that person's first and fits an expression that exists, and it's saved as it was given (src/readings.stet). An accepted table is saved as it was sent, and places the listed operators and no others (src/proposals.stet). Disabling an account changes no reading, table or name (src/people.stet).
-- **Secrecy.** How anyone read an expression makes no difference to someone who hasn't read it, whatever their role. That covers the replies and refusals of the four queries that open readings, and the refusals to give a reading or remove an expression (src/secrecy.stet). No other query or mutation can open a reading (src/main.stet).
+- **Secrecy.** How anyone read an expression makes no difference to someone who hasn't read it, whatever their role. That covers the replies and refusals of the four queries that open readings, and the refusals to give a reading or remove an expression (src/secrecy.stet). Any other query or mutation could open a reading only by calling one of those four (src/main.stet).
 
 The proofs are about calls that return, and stop at what an export returns, so they say nothing of timing or of what the page draws. They take Stet's store and its sign-in on trust.
 

@@ -24,7 +24,7 @@ import ./state { database }
 // Readings are secret. The invariants look inside them only to test that they fit.
 claim never uses private_rows.read_as except [access.readings, state.State.invariants]
 
-// No mutation opens any readings. Before you list another query here, add it to secrecy.stet.
+// Only these queries open readings. Before you list another here, add it to secrecy.stet.
 claim never uses access.readings except [
   expressions.list,
   readings.of_expression,

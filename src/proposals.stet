@@ -30,6 +30,9 @@ export mutation propose(edit db: State, edit tx: Tx, details: Details) -> Text {
 
 export mutation revise(edit db: State, edit tx: Tx, id: Text, change: Edit<Details>) -> Details {
   claim if succeeds { is_saved_as(db, id, result) }
+  claim if succeeds {
+    (old db).proposals.row(id) is some(was) and result == change.over(details_of(was))
+  }
 
   details = change.over(details_of(access.proposal(db, tx, id, :revise)))
   db.proposals.put(id, checked(db, tx, details))
