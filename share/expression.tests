@@ -16,6 +16,15 @@ test "spacing makes no difference" {
   expect parse("f∘g and android", listed).text() == "f ∘ g and android"
 }
 
+test "a number keeps its exponent" {
+  expect parse("x * 1e-5 + 2.5E+3", listed).values == ["x", "1e-5", "2.5E+3"]
+}
+
+test "a point is part of a value only if it's a number's decimal point" {
+  expect parse("p1.0 + x", listed + ["."]).text() == "p1 . 0 + x"
+  expect mistake_in("1.2.3 + b * c") == "“.” isn't one of the language's operators."
+}
+
 test "each mistake is explained" {
   expect mistake_in("a / b + c") == "“/” isn't one of the language's operators."
   expect mistake_in("a b + c") == "“b” isn't one of the language's operators."
