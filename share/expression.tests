@@ -54,4 +54,20 @@ test "whatever is accepted reads back the same from its own text" (picks: List<(
   expect parse(parsed.text(), listed) == parsed
 }
 
+// Each has an end that could be taken for part of a number, or for the start of an exponent.
+const tricky_values: List<Text> = [
+  "x", "e", "p1", "p1e", "7", "1_000", "2.5", "1e5", "1e-5", "2.5E+3", "0x1e",
+]
+
+test "the values and operators that are written are the ones that are read" {
+  (first, second) = (tricky_values[each(0..11)], tricky_values[each(0..11)])
+  operator = Text(each("+", "-", ".", ".."))
+
+  // `7.7` is a number in any language, so it takes spaces to make that point an operator.
+  needs_spaces = operator == "." and first is "7" | "1_000" and second[0].is_digit()
+  gap = if needs_spaces { " " } else { each("", " ") }
+  expect parse("{first}{gap}{operator}{gap}{second} * z", listed + ["."])
+    == Expression { values: [first, second, "z"], operators: [operator, "*"] }
+}
+
 test "no text makes the reader panic" (typed: Text) { _ = mistake_in(typed) }
