@@ -66,7 +66,8 @@ fn tokens(typed: Str) -> List<Text> {
   chars = typed.chars.list()
   var found = List<Text>(), previous = Kind.space
   for at, char in chars {
-    kind = if is_decimal_point(chars, at) { :word } else { kind_of(char) }
+    is_in_number = previous is :word and continues_number(found[found.size - 1], chars[at..])
+    kind = if is_in_number { :word } else { kind_of(char) }
     if kind != :space and kind != previous { found.push("") }
     if kind != :space { found[found.size - 1].push_char(char) }
     previous = kind
@@ -86,9 +87,17 @@ fn kind_of(char: Char) -> Kind {
   fail Mistake { message: "Use only names, numbers and the language's operators." }
 }
 
-fn is_decimal_point(chars: [Char], at: Size) -> Bool {
-  chars[at] == '.'
-    and 0 < at < chars.size - 1
-    and chars[at - 1].is_digit()
-    and chars[at + 1].is_digit()
+// Whether `rest` begins with the decimal point of the number `so_far`, or its exponent's sign.
+fn continues_number(so_far: Str, rest: [Char]) -> Bool {
+  [mark, next, ..] = rest else return false
+  next.is_digit() and match mark {
+    '.' => is_whole_number(so_far)
+    '+' | '-' => so_far.lower_ascii().strip_suffix("e") is some(digits)
+      and digits.split('.').list().all(is_whole_number)
+    else => false
+  }
+}
+
+fn is_whole_number(text: Str) -> Bool {
+  not text.is_empty() and text[0].is_digit() and text.bytes.all(it => it.is_digit() or it == '_')
 }
