@@ -6,6 +6,7 @@ import ./account { joined }
 import ./expressions { inventor_of_arithmetic, posted }
 import ./main { play }
 import ./operators
+import ./proposals { proposed }
 
 with scenarios
 
@@ -24,5 +25,40 @@ test "a Hebrew operator stays between its two values" with test_tabs {
     inventor.send(Server.operators.add("וגם", "both"))
     _ = posted(inventor, "1 וגם 2 - 3")
     expect runs_left_to_right(joined("ann").open_tab("/"), ".next b")
+  })
+}
+
+// Every bracket, operator and value in the line of code that `selector` matches.
+fn pieces_of(selector: Str) -> Text { "{selector} :is(i, b, bdi)" }
+
+test "every screen draws an expression in the order that it was written" with test_tabs {
+  set_time_limit(2m)
+  (x, y, z) = each(("x", "y", "z"), ("א", "ב", "ג"), ("س", "١", "ع"))
+  word = each("and", "וגם")
+  play(() => {
+    (inventor, ann) = (inventor_of_arithmetic(), joined("ann"))
+    inventor.send(Server.operators.add(word, "both"))
+    id = posted(inventor, "{x} {word} {y} - {z} * 2")
+    table_id = proposed(ann, "Flat", "right {word} + - * ^")
+    tab = ann.open_tab("/")
+    expect runs_left_to_right(tab, pieces_of(".next"))
+
+    tab.visit("/expressions/{id}")
+    for inner in ["{x} {word} {y}", "({x} {word} {y}) - {z}"] {
+      tab.click("Bracket {inner}")
+      expect runs_left_to_right(tab, pieces_of(".stage"))
+    }
+
+    tab.click("Make it final")
+    for (address, line) in [
+      ("/expressions/{id}", "h1"),
+      ("/expressions/{id}", ".mine h2"),
+      ("/expressions", "tbody tr"),
+      ("/tables", "tbody tr"),
+      ("/tables/{table_id}", "tbody tr"),
+    ] {
+      tab.visit(address)
+      expect runs_left_to_right(tab, pieces_of(line))
+    }
   })
 }
