@@ -32,6 +32,7 @@ Tables:
 - An operator is a word such as `and`, or a run of punctuation such as `|>`, of up to 8 characters, with no brackets or quotes. Its meaning can be reworded, but its symbol can't.
 - An expression has 2 to 5 operators, each between two values. A value is a name or a number of up to 16 characters. It may repeat one operator, as in `a - b - c`, since that's how a side is tested.
 - A number may have a decimal point and an exponent, as in `2.5e-3`. Any other point or sign is an operator, so `p1.0` is `p1 . 0`, and a number can't be negative.
+- An expression is always drawn from left to right, even if its words are in Hebrew or Arabic.
 - The same expression can't be posted twice, however it's spaced. One with other names for its values can.
 - Everyone sees how many people have read an expression. Those who have read it also see who read it which way, by name.
 - A disabled account's readings still count, and its tables stay.

@@ -62,3 +62,16 @@ test "every screen draws an expression in the order that it was written" with te
     }
   })
 }
+
+// Between two right-to-left words, `<` would also be mirrored into `>`.
+test "so does every list of operators" with test_tabs {
+  play(() => {
+    (inventor, ann) = (inventor_of_arithmetic(), joined("ann"))
+    _ = proposed(ann, "Early", "left + - * ^")
+    for symbol in ["וגם", "<", "או"] { inventor.send(Server.operators.add(symbol, "something")) }
+    tab = inventor.open_tab("/tables")
+    expect runs_left_to_right(tab, pieces_of(each(".in-line", ".unplaced")))
+    tab.visit("/expressions")
+    expect runs_left_to_right(tab, pieces_of(".post"))
+  })
+}

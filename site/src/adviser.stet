@@ -3,6 +3,7 @@ import icons { Icon }
 import ../../share/poll { Poll, score }
 import ../../share/precedence { Level }
 import ../../share/suggestion { suggest }
+import ./brackets { Words }
 
 // What the adviser last said, and the table that it left. That's only shown until the table
 // changes.
@@ -38,7 +39,7 @@ pub view Adviser(table_levels: List<Level>, polls: List<Poll>, on.change: List<L
     </button>
     <small role="status">
       if @remark is some(said) and said.after == table_levels {
-        <span>{said.text}</span>
+        <span><Words text={said.text}/></span>
         if said.before != said.after {
           " "
           <button type="button" class="link" on.click={on.change(said.before)}>"Undo"</button>

@@ -1,5 +1,5 @@
 .expression { padding: 0; background: none; font-size: 1em; line-height: 1.9; white-space: normal }
-b { color: var(--primary-text) }
+b { color: var(--primary-text); unicode-bidi: isolate }
 i { color: var(--ink); font-style: normal; font-weight: 700 }
 
 .group {

@@ -1,14 +1,16 @@
-// Draws an expression as a line of code, with brackets or without.
+// Draws an expression as a line of code, with brackets or without. Each value and operator is
+// isolated from its neighbors, or the browser would reorder the line around a right-to-left word.
 import ../../share/expression { Expression }
 import ../../share/grouping { Grouping }
 
 pub view Unbracketed(expression: Expression) {
   <code class="expression">
-    {expression.values[0]}
+    <bdi>{expression.values[0]}</bdi>
     for i, operator in expression.operators key i {
       " "
       <b>{operator}</b>
-      " {expression.values[i + 1]}"
+      " "
+      <bdi>{expression.values[i + 1]}</bdi>
     }
   </code>
 }
@@ -21,7 +23,7 @@ pub view Bracketed(expression: Expression, grouping: Grouping) {
 // goes by its height, so it keeps that color when more brackets are put around it.
 pub view Part(expression: Expression, grouping: Grouping, first: Size) {
   if grouping is :value {
-    {expression.values[first]}
+    <bdi>{expression.values[first]}</bdi>
   } else {
     <span class="group height-{grouping.height()}">
       <i>"("</i>
@@ -40,4 +42,12 @@ view Sides(expression: Expression, grouping: Grouping, first: Size) {
   <b>{expression.operators[at]}</b>
   " "
   <Part expression={expression} grouping={right} first={at + 1}/>
+}
+
+// Any other text that has operators in it, with each word isolated in the same way.
+pub view Words(text: Str) {
+  for i, word in text.words().list() key i {
+    if i > 0 { " " }
+    <bdi>{word}</bdi>
+  }
 }

@@ -8,7 +8,7 @@ import ../../share/poll { Poll }
 import ../../src/account
 import ../../src/expressions
 import ../../src/operators
-import ./brackets { Bracketed, Unbracketed }
+import ./brackets { Bracketed, Unbracketed, Words }
 import ./figures { agreement }
 import ./layout { Field, Shell }
 
@@ -130,7 +130,7 @@ view PostForm(symbols: List<Text>, suggested: Str) {
         "."
       } else {
         "Use {expression.min_operators} to {expression.max_operators} of "
-        <code>{symbols.join(" ")}</code>
+        <code><Words text={symbols.join(" ")}/></code>
         " and no brackets. It can't be edited, and stays once anyone has read it."
       }
     </p>

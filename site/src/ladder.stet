@@ -1,6 +1,7 @@
 // Draws a table's levels.
 import ../../share/levels { fitted, unplaced }
 import ../../share/precedence { Level }
+import ./brackets { Words }
 
 pub view Ladder(table_levels: List<Level>) {
   <div class="ladder">
@@ -27,7 +28,7 @@ pub view LevelsInLine(table_levels: List<Level>, symbols: List<Text>) {
         <span class="muted" role="img" aria-label="tighter than">" › "</span>
       }
       <span class="level">
-        <code>{level.symbols.join(" ")}</code>
+        <code><Words text={level.symbols.join(" ")}/></code>
         if level.side is :right { <small>" right"</small> }
       </span>
     }
@@ -40,7 +41,7 @@ pub view UnplacedNote(table_levels: List<Level>, symbols: List<Text>) {
   if not @missing.is_empty() {
     <p class="unplaced warning">
       "Not placed yet, so loosest and from the left: "
-      <code>{@missing.join(" ")}</code>
+      <code><Words text={@missing.join(" ")}/></code>
     </p>
   }
 }
