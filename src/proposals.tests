@@ -1,11 +1,12 @@
 import test_tabs { BrowserTab, css, role }
 import server/scenarios { TestClient, anonymous, becomes_true, wait }
-import ../share/precedence { levels_from }
+import ../share/precedence { bracket, levels_from }
 import ./account { joined }
-import ./expressions { inventor_of_arithmetic }
+import ./expressions { inventor_of_arithmetic, posted }
 import ./main { play }
 import ./operators
 import ./people { invited }
+import ./readings { give_reading, rightward }
 import ./standings { Debate, debate }
 
 with scenarios
@@ -198,6 +199,36 @@ test "the editor improves a table a move at a time, and can undo that" with test
     tab.click("Improve it")
     tab.click("Improve it")
     expect tab.is_visible("No single move would lower the score.")
+  })
+}
+
+test "the editor finds an improvement that takes moving a whole level" with test_tabs {
+  play(() => {
+    (inventor, ann) = (inventor_of_arithmetic(), joined("ann"))
+    usual = bracket(levels_from("left * ^; left + -"), ["+", "*", "-", "^"])
+    give_reading(ann, posted(inventor, "a + b * c - d ^ e"), usual)
+    tab = ann.open_tab("/propose?from={proposed(ann, "Upside down", "left + -; left * ^")}")
+    tab.click("Improve it")
+    expect tab.texts(css(".score strong")) == ["0"]
+    expect tab.texts(css(".adviser span")) == ["Moved * ^ to just above + -, for 1 fewer surprise."]
+  })
+}
+
+test "the editor stops saying that no move helps once there are new readings" with test_tabs {
+  play(() => {
+    Debate { ann, bo, power, .. } = debate()
+    tab = ann.open_tab("/propose?from={proposed(ann, "Best", "left ^; left *; left + -")}")
+    tab.click("Improve it")
+    expect tab.is_visible("No single move would lower the score.")
+    for reader in [bo, joined("ed")] { give_reading(reader, power, rightward) }
+    expect becomes_true(15s, () => tab.texts(css(".score strong")) == ["5"])
+    expect not tab.is_visible("No single move would lower the score.")
+
+    // A move that was made can still be undone.
+    tab.click("Improve it")
+    give_reading(joined("flo"), power, rightward)
+    expect becomes_true(15s, () => tab.texts(css(".score")) == ["4 of 14 readings differ"])
+    expect tab.is_visible("Undo")
   })
 }
 
