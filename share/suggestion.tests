@@ -1,6 +1,7 @@
+import ./expression { Expression }
 import ./levels { places_just }
-import ./poll { poll_of }
-import ./precedence { Pick, levels_from }
+import ./poll { poll_of, tally }
+import ./precedence { Pick, Side, bracket, levels_from }
 
 test "the change that helps the most readers is suggested" {
   polls = [poll_of("a + b * c", [5, 1]), poll_of("a ^ b ^ c", [3, 1])]
@@ -38,5 +39,52 @@ test "suggestions keep every operator, and stop only when no one move helps" (
     for slot in 0..=2 * arranged.size {
       expect score(moved(arranged, symbol, slot), polls) >= score(arranged, polls)
     }
+  }
+}
+
+const symbols: List<Text> = ["+", "-", "*", "^", "|>", "??"]
+
+// Every table that one drag or one press in the editor can make from this one.
+fn one_step_from(start: [Level]) -> List<List<Level>> {
+  var found = List<List<Level>>()
+  for symbol in symbols {
+    for slot in 0..=2 * start.size { found.push(moved(start, symbol, slot)) }
+  }
+
+  for at, level in start {
+    (above, below) = (start[..at], start[at + 1..])
+    for side in Side.all { found.push(above + [Level { ..level, side }] + below) }
+    if below.first() is some(next) { found.push(above + [next, level] + below[1..]) }
+  }
+
+  found
+}
+
+// One reader has read each three operators in a row as this table does.
+fn read_as(table_levels: [Level], used: [Text]) -> List<Poll> {
+  used.chunks(3).filter(it => it.size == 3).map(operators => {
+    mine = bracket(table_levels, operators)
+    expression = Expression { values: ["a", "b", "c", "d"], operators: operators.list() }
+    Poll { id: expression.text(), expression, reader_count: 1, mine, tallies: tally([mine]) }
+  })
+}
+
+test "if one step in the editor would please every reader, so does the suggestion" (
+  places: [Pick; 6],
+  sides: [Side; 3],
+  used: [Pick; 15],
+) {
+  start = List
+    .filled_by(3, at => Level {
+      symbols: symbols.filter(
+        symbol => places[symbols.find(symbol) else panic("listed")] % 3 == at
+      ),
+      side: sides[at],
+    })
+    .filter(level => not level.symbols.is_empty())
+
+  for wanted in one_step_from(start) {
+    polls = read_as(wanted, used.map(pick => symbols[pick]))
+    expect score(suggest(start, polls)?.levels else start, polls) == 0
   }
 }
