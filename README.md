@@ -36,7 +36,7 @@ The proofs are about calls that return, and stop at what an export returns, so t
 
 ## What's checked as it runs
 - A table that has an operator twice, or an empty level, is refused by its type. It's proved that the check finds just those tables.
-- "Improve it" checks on every press that its move lowers the score. It tries single moves, so it can stop short of the best table.
+- "Improve it" checks on every press that its move lowers the score. It tries each step that the editor offers, which is only tested. It looks just one step ahead, so it can stop short of the best table.
 
 ## What's only tested
 - That nothing else hints at a hidden reading. Code that can't open readings could still compare two of them, and giving one could leave a copy elsewhere. Two scenes are each played twice, with one reading changed, and all that the others are sent is compared. One has five operators, sixteen readers and an outsider in each role (src/access.tests).

@@ -6,7 +6,7 @@ import ./poll { Poll, score }
 import ./precedence { Level, level_of }
 
 // `advice` says in words how `levels` differs from the table that it was suggested for, and
-// `distance` is how many slots an operator moves.
+// `distance` is how many slots its operators move, in all.
 pub data Suggestion { advice: Text, levels: List<Level>, distance: Int = 0 }
 
 pub fn suggest(table_levels: [Level], polls: [Poll]) -> Suggestion? {
@@ -19,6 +19,7 @@ pub fn suggest(table_levels: [Level], polls: [Poll]) -> Suggestion? {
     if best_of(moves(table_levels, symbol), affected) is some(move) { options.push(move) }
   }
 
+  options.append(swaps(table_levels))
   best = try best_of(options, polls)
   if score(best.levels, polls) < score(table_levels, polls) { best } else { none }
 }
@@ -35,6 +36,20 @@ fn flips(table_levels: [Level]) -> List<Suggestion> {
     advice = "Grouped {changed[at].symbols.join(" ")} from the {changed[at].side.name}"
     Suggestion { advice, levels: changed }
   })
+}
+
+// Each level changes places with the one above it, as the editor's arrows do.
+fn swaps(table_levels: [Level]) -> List<Suggestion> {
+  var found = List<Suggestion>()
+  for at in 1..table_levels.size {
+    var changed = table_levels.list()
+    changed.swap(at - 1, at)
+    (raised, passed) = (table_levels[at].symbols, table_levels[at - 1].symbols)
+    advice = "Moved {raised.join(" ")} to just above {passed.join(" ")}"
+    found.push(Suggestion { advice, levels: changed, distance: 3 * raised.size })
+  }
+
+  found
 }
 
 fn moves(table_levels: [Level], symbol: Text) -> List<Suggestion> {

@@ -5,31 +5,23 @@ import ../../share/precedence { Level }
 import ../../share/suggestion { suggest }
 import ./brackets { Words }
 
-// What the adviser last said, and the table that it left. That's only shown until the table
-// changes.
-data Remark { text: Text, before: List<Level>, after: List<Level> }
+// What the adviser last found, with all that it depends on, so that it's shown only while it's true.
+type Remark =
+  | improved(text: Text, before: List<Level>, after: List<Level>)
+  | no_move(tried: List<Level>, against: List<Poll>)
 
 pub view Adviser(table_levels: List<Level>, polls: List<Poll>, on.change: List<Level>) {
   var remark: Remark? = none
 
   fn improve() {
     better = suggest(table_levels, polls) else {
-      @remark = Remark {
-        text: "No single move would lower the score.",
-        before: table_levels,
-        after: table_levels,
-      }
-
+      @remark = Remark.no_move(table_levels, polls)
       return
     }
 
     gain = score(table_levels, polls) - score(better.levels, polls)
-    @remark = Remark {
-      text: "{better.advice}, for {gain.with_noun("fewer surprise", "fewer surprises")}.",
-      before: table_levels,
-      after: better.levels,
-    }
-
+    text = "{better.advice}, for {gain.with_noun("fewer surprise", "fewer surprises")}."
+    @remark = Remark.improved(text, table_levels, better.levels)
     on.change(better.levels)
   }
 
@@ -38,12 +30,12 @@ pub view Adviser(table_levels: List<Level>, polls: List<Poll>, on.change: List<L
       <Icon name={icons.wand_sparkles}/>"Improve it"
     </button>
     <small role="status">
-      if @remark is some(said) and said.after == table_levels {
-        <span><Words text={said.text}/></span>
-        if said.before != said.after {
-          " "
-          <button type="button" class="link" on.click={on.change(said.before)}>"Undo"</button>
-        }
+      if @remark is some(:improved(text, before, after)) and after == table_levels {
+        <span><Words text={text}/></span>
+        " "
+        <button type="button" class="link" on.click={on.change(before)}>"Undo"</button>
+      } else if @remark == Remark.no_move(table_levels, polls) {
+        "No single move would lower the score."
       }
     </small>
   </div>
