@@ -24,7 +24,7 @@ pub fn proposed(author: TestClient, title: Str, table_text: Str) -> Text {
   author.send(Server.proposals.propose(details(title, table_text)))
 }
 
-fn withdraw_as(person: TestClient, id: Str, seen: Details) {
+pub fn withdraw_as(person: TestClient, id: Str, seen: Details) {
   person.send(Server.proposals.withdraw(Seen.of(Shown { id, details: seen })))
 }
 

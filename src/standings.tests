@@ -4,7 +4,7 @@ import ./account { joined, signed_in }
 import ./expressions { inventor_of_arithmetic, posted }
 import ./main { play }
 import ./people { id_of }
-import ./proposals { apl, proposed, school, smalltalk }
+import ./proposals { apl, details, proposed, school, smalltalk, withdraw_as }
 import ./readings { give_reading, leftward, rightward }
 
 with scenarios
@@ -147,6 +147,22 @@ test "every expression is bracketed under every table, side by side" with test_t
       "3 of 4 readers | Surprises 1 | Surprises 1 | Surprises 3, including you",
       "2 of 3 readers | Surprises 2, including you | Surprises 1 | Surprises 2, including you",
     ]
+  })
+}
+
+test "a hidden table can be shown again after another is withdrawn" with test_tabs {
+  play(() => {
+    ann = debate().ann
+    spare = proposed(ann, "Spare", apl)
+    tab = ann.open_tab("/tables")
+    tab.click("Columns")
+    tab.click(css("label", text: "School"))
+    tab.press("escape")
+    withdraw_as(ann, spare, details("Spare", apl))
+    expect becomes_true(15s, () => tab.count(css(".ranking h3")) == 3)
+    tab.click("Columns")
+    tab.click(css("label", text: "School"))
+    expect tab.texts(css("th")) == ["How most read it", "School", "Smalltalk", "APL"]
   })
 }
 
