@@ -1,4 +1,4 @@
-import test_tabs { css }
+import test_tabs { BrowserTab, css, role }
 import server/scenarios { TestClient, becomes_true, kill, start }
 import ./account { joined, signed_in }
 import ./expressions { inventor_of_arithmetic, posted }
@@ -163,6 +163,49 @@ test "a hidden table can be shown again after another is withdrawn" with test_ta
     tab.click("Columns")
     tab.click(css("label", text: "School"))
     expect tab.texts(css("th")) == ["How most read it", "School", "Smalltalk", "APL"]
+  })
+}
+
+// Uses whatever controls the comparison offers, and returns how many of its cells can be seen.
+fn reachable_outcomes(tab: BrowserTab, titles: [Text]) -> Int {
+  if tab.is_visible("Columns") {
+    tab.click("Columns")
+    for title in titles {
+      box = role(:checkbox, name: title)
+      if not tab.is_checked(box) { tab.click(box) }
+    }
+
+    tab.press("escape")
+  }
+
+  var count = tab.count(css(".outcome"))
+  while tab.is_visible("Next page") and not tab.is_disabled("Next page") {
+    tab.click("Next page")
+    count += tab.count(css(".outcome"))
+  }
+
+  count
+}
+
+test "every expression stays within reach under every table, as the lists shrink" with test_tabs {
+  set_time_limit(2m)
+  (page_size, removed, withdrawn) = (each("10", "25"), each(0, 1, 20), each(0, 1, 3))
+  play(() => {
+    (inventor, ann) = (inventor_of_arithmetic(), joined("ann"))
+    asked = List.filled_by(26, number => posted(inventor, "a + b * {number}"))
+    _ = proposed(ann, "School", school)
+    spares = ["One", "Two", "Three"].map(title => (proposed(ann, title, apl), details(title, apl)))
+    tab = ann.open_tab("/tables")
+    tab.type("Rows per page", page_size)
+    tab.click("Columns")
+    tab.click(css("label", text: "School"))
+    tab.press("escape")
+
+    for id in asked[..removed] { inventor.send(Server.expressions.remove(id)) }
+    for (id, seen) in spares[..withdrawn] { withdraw_as(ann, id, seen) }
+    scenarios.wait(15s)
+    expect reachable_outcomes(tab, tab.texts(css(".ranking h3")))
+      == (26 - removed) * (4 - withdrawn)
   })
 }
 
