@@ -32,7 +32,7 @@ pub view Comparison(polls: List<Poll>, contenders: List<Contender>) {
         "Show brackets for expressions that I haven't read"
       </label>
     }
-    if contenders.size > usual_contenders {
+    if contenders.size > 1 or @table.all_columns.any(column => column.hidden) {
       <div class="end"><data_table.ColumnChooser table={@table}/></div>
     }
   </div>
@@ -51,7 +51,7 @@ pub view Comparison(polls: List<Poll>, contenders: List<Contender>) {
       }
     }
   </data_table.Table>
-  if polls.size > 25 { <data_table.Footer table={@table}/> }
+  if polls.size > 25 or @table.page_count > 1 { <data_table.Footer table={@table}/> }
 }
 
 fn columns(contenders: [Contender]) -> List<data_table.Column> {
