@@ -243,3 +243,15 @@ test "the editor asks before an unsaved arrangement is left" with test_tabs {
     expect tab.is_visible("Where do the brackets go?")
   })
 }
+
+test "an unsaved arrangement outlasts its tab" with test_tabs {
+  play(() => {
+    ann = debate().ann
+    tab = ann.open_tab("/propose")
+    tab.click("Improve it")
+    tab.type("Name", "Mine")
+    tab.close()
+    again = ann.open_tab("/propose")
+    expect again.texts(css(".score strong")) == ["3"] and again.value("Name") == "Mine"
+  })
+}
