@@ -255,3 +255,88 @@ test "an unsaved arrangement outlasts its tab" with test_tabs {
     expect again.texts(css(".score strong")) == ["3"] and again.value("Name") == "Mine"
   })
 }
+
+test "each editor comes back as it was left, and saves that" with test_tabs {
+  play(() => {
+    Debate { inventor, ann, school_id, .. } = debate()
+    (address, button) = each(
+      ("/propose", "Propose this table"),
+      ("/propose?from={school_id}", "Propose this table"),
+      ("/tables/{school_id}/revise", "Save"),
+    )
+
+    var tab = ann.open_tab(address)
+    tab.set_allowed(:dialogs, true)
+    tab.click("Improve it")
+    tab.type("Name", "Mine")
+    tab.type("Why this order? (optional)", "It reads well.")
+    arranged = tab.texts(css(".board code"))
+    if each(true, false) {
+      tab.reload()
+    } else {
+      tab.close()
+      tab = ann.open_tab(address)
+    }
+
+    expect tab.texts(css(".board code")) == arranged
+    inventor.send(Server.operators.add("|>", "pipe"))
+    expect becomes_true(15s, () => tab.is_visible("Move |>"))
+    tab.click(button)
+    expect tab.texts(css("h1")) == ["Mine"] and tab.is_visible("It reads well.")
+    expect tab.texts(css(".ladder .symbol")) == arranged + ["|>"]
+    expect tab.texts(css(".score strong")) == ["3"]
+
+    // What's been saved isn't offered again.
+    tab.visit("/propose")
+    expect tab.value("Name") == "" and tab.texts(css(".score strong")) == ["5"]
+  })
+}
+
+test "a draft doesn't come back after Cancel, or in place of another starting table"
+    with test_tabs {
+  play(() => {
+    Debate { ann, school_id, .. } = debate()
+    tab = ann.open_tab("/propose")
+    tab.set_allowed(:dialogs, true)
+    tab.click("Improve it")
+    tab.visit("/propose?from={school_id}")
+    expect tab.texts(css(".score strong")) == ["4"]
+
+    tab.visit("/tables/{school_id}/revise")
+    tab.set_allowed(:dialogs, false)
+    tab.click("Improve it")
+    tab.click("Cancel")
+    tab.press("escape")
+    expect tab.texts(css(".score strong")) == ["3"]
+    tab.click("Cancel")
+    tab.click("Discard them")
+    tab.click("Revise")
+    expect tab.texts(css(".score strong")) == ["4"]
+  })
+}
+
+test "what was typed can still be read if the table is withdrawn meanwhile" with test_tabs {
+  play(() => {
+    Debate { inventor, ann, school_id, .. } = debate()
+    tab = ann.open_tab("/tables/{school_id}/revise")
+    tab.type("Why this order? (optional)", "A long argument")
+    withdraw_as(inventor, school_id, details("School", school))
+    expect becomes_true(15s, () => tab.is_visible("That table has been withdrawn."))
+    expect tab.screen().contains("A long argument")
+  })
+}
+
+test "an old draft doesn't quietly overwrite a newer revision" with test_tabs {
+  play(() => {
+    Debate { ann, school_id, .. } = debate()
+    tab = ann.open_tab("/tables/{school_id}/revise")
+    tab.click("Improve it")
+    tab.close()
+    newer = details("School", "left *; right + - ^")
+    _ = ann.send(Server.proposals.revise(school_id, Edit.of(details("School", school), newer)))
+    again = ann.open_tab("/tables/{school_id}/revise")
+    again.click("Save")
+    expect again.is_visible("Keep mine")
+    expect ann.send(Server.standings.all()).entries.any(it => it.details == newer)
+  })
+}

@@ -1,7 +1,9 @@
 // Proposing a table or revising one, with its score shown as it's arranged.
+import drafts
 import editing { Draft }
 import form_state
 import router
+import widgets/dialog
 import ../../share/levels { fitted }
 import ../../share/poll { counted, score }
 import ../../share/precedence { Level }
@@ -39,6 +41,7 @@ view ProposeScreen(from: Text = "") at "/propose" in Shell {
       }
     >
       <TableFields draft={edit @draft} standings={@all}/>
+      <drafts.Autosave name="new table {from}"/>
       <footer><button class="primary">"Propose this table"</button></footer>
     </form>
   </Workbench>
@@ -72,8 +75,22 @@ view Revision(entry: Entry, standings: Standings) {
       }
     >
       <TableFields draft={edit @draft} standings={standings}/>
+      <drafts.Autosave name="revision"/>
       <footer>
-        <button type="button" on.click={router.push("/tables/{entry.id}")}>"Cancel"</button>
+        <button
+          type="button"
+          on.click={
+            if form_state.is_dirty("table-form") {
+              is_sure = await dialog.confirm("Discard your changes?", accept: "Discard them")
+              if not is_sure { return }
+            }
+
+            form.reset()
+            router.push("/tables/{entry.id}")
+          }
+        >
+          "Cancel"
+        </button>
         <button class="primary">"Save"</button>
       </footer>
     </form>
