@@ -1,5 +1,6 @@
 // Where things land on the screen, which reading a page's text back can't tell. These need layout,
 // so they run in Chromium.
+import calls { Edit }
 import test_tabs { BrowserTab, css }
 import server/scenarios
 import ./account { joined }
@@ -7,6 +8,7 @@ import ./expressions { inventor_of_arithmetic, posted }
 import ./main { play }
 import ./operators
 import ./proposals { proposed }
+import ./readings { give_reading, leftward }
 
 with scenarios
 
@@ -73,5 +75,28 @@ test "so does every list of operators" with test_tabs {
     expect runs_left_to_right(tab, pieces_of(each(".in-line", ".unplaced")))
     tab.visit("/expressions")
     expect runs_left_to_right(tab, pieces_of(".post"))
+  })
+}
+
+test "one person's longest names don't push anyone's screen off a phone" with test_tabs {
+  play(() => {
+    (inventor, ann) = (inventor_of_arithmetic(), joined("ann"))
+    _ = ann.send(Server.account.rename(Edit.of("ann", "W".repeat(100))))
+    id = posted(inventor, "a + b * c")
+    table_id = proposed(ann, "W".repeat(40), "left + - * ^")
+    for reader in [ann, copy inventor] { give_reading(reader, id, leftward) }
+    tab = inventor.open_tab("/")
+    tab.resize(390, 800)
+    for address in [
+      "/",
+      "/tables",
+      "/tables/{table_id}",
+      "/propose",
+      "/expressions/{id}",
+      "/people",
+    ] {
+      tab.visit(address)
+      expect not tab.overflows_horizontally(css("html"))
+    }
   })
 }
