@@ -9,6 +9,7 @@
 }
 
 h1 { font-size: 1.9rem; overflow-wrap: anywhere }
+hgroup, .list { overflow-wrap: anywhere }
 h2, h3 { font-family: var(--font-heading) }
 h2 { font-size: 1.45rem }
 .card p { margin: 0 }

@@ -13,9 +13,9 @@
 .ranking > li:hover { border-color: var(--ring) }
 .leading .place { color: var(--success) }
 .place { color: var(--muted-foreground); font: 700 1.9rem var(--font-heading); text-align: center }
-.about { display: grid; gap: 0.3rem }
+.about { display: grid; gap: 0.3rem; overflow-wrap: anywhere }
 .about .row { align-items: baseline; row-gap: 0.2rem }
-h3 { font-size: 1.3rem; overflow-wrap: anywhere }
+h3 { font-size: 1.3rem }
 
 /* The link covers its whole card. */
 h3 a { color: inherit; text-decoration: none }

@@ -2,7 +2,7 @@
 .preview { align-self: stretch; align-content: start }
 
 /* The score stays in view while a long table is arranged. */
-.tally { --gap: 0.5rem; position: sticky; top: 3.75rem; z-index: 5 }
+.tally { --gap: 0.5rem; position: sticky; top: 3.75rem; z-index: 5; overflow-wrap: anywhere }
 
 @media (max-width: 59.99rem) {
   .workbench { display: flex; flex-direction: column; align-items: stretch; gap: 1rem }
