@@ -24,6 +24,9 @@ import ./state { database }
 // Readings are secret. The invariants look inside them only to test that they fit.
 claim never uses private_rows.read_as except [access.readings, state.State.invariants]
 
+// Sealed readings can be compared, so code that could seal a guess could find out what one is.
+claim never uses private_rows.Private.new except [readings.give]
+
 // Only these queries open readings. Before you list another here, add it to secrecy.stet.
 claim never uses access.readings except [
   expressions.list,
