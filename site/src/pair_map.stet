@@ -20,7 +20,7 @@ pub view PairMap(symbols: List<Text>, polls: List<Poll>, may_post: Bool) {
   <section class="stack">
     <h2>"Who gets the value in the middle?"</h2>
     <p class="muted">
-      "A row is the operator on the left of a value, and a column is the one on its right. Each square says which of them most readers gave it to, in the expressions that you've read."
+      "A row is the operator on the left of a value, and a column is the one on its right. Each square says which of them was given it more often, in the expressions that you've read."
     </p>
     <p class="coverage">
       "Expressions cover {@found.size} of the {(symbols.size * symbols.size).with_noun("pair", "pairs")}."
