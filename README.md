@@ -30,7 +30,7 @@ These hold for every input, and for any saved rows. src/meaning.stet says what t
 - **The editor's figures.** The tallies that the page is sent count those same readings, so scoring any table on all of them gives the score that the server would (src/expressions.stet, share/poll.stet). That the editor passes in the whole table and all the tallies is only tested.
 - **An expression's results.** Once the caller has read it, they're sent every saved reading and every saved table, each under its own grouping. Until then they're sent none (src/readings.stet).
 - **Saving.** A reading is accepted just when it's that person's first and fits an expression that exists, and it's saved as it was given (src/readings.stet). An accepted table is saved as it was sent, and places the listed operators and no others (src/proposals.stet). Disabling an account changes no reading, table or name (src/people.stet).
-- **Secrecy.** How anyone read an expression makes no difference to someone who hasn't read it, whatever their role. That covers the replies and refusals of the four queries that open readings, and the refusals to give a reading or remove an expression (src/secrecy.stet). Any other query or mutation could open a reading only by calling one of those four (src/main.stet).
+- **Secrecy.** How anyone read an expression makes no difference to someone who hasn't read it, whatever their role. That covers the replies and refusals of the four queries that open readings, and the refusals to give a reading or remove an expression (src/secrecy.stet). Any other query or mutation could open a reading only by calling one of those four, and can't seal a guess to compare with one (src/main.stet).
 
 The proofs are about calls that return, and stop at what an export returns, so they say nothing of timing or of what the page draws. They take Stet's store and its sign-in on trust.
 
@@ -39,19 +39,21 @@ The proofs are about calls that return, and stop at what an export returns, so t
 - "Improve it" checks on every press that its move lowers the score. It tries each step that the editor offers, which is only tested. It looks just one step ahead, so it can stop short of the best table.
 
 ## What's only tested
-- That nothing else hints at a hidden reading. Code that can't open readings could still compare two of them, and giving one could leave a copy elsewhere. Two scenes are each played twice, with one reading changed, and all that the others are sent is compared. One has five operators, sixteen readers and an outsider in each role (src/access.tests).
+- That nothing else hints at a hidden reading. Code that can't open readings could still compare two saved ones, and giving one could leave a copy elsewhere. Two scenes are each played twice, with one reading changed, and all that the others are sent is compared. One has five operators, sixteen readers and an outsider in each role (src/access.tests).
 - Everything that the page shows, including the brackets, the trees and the map of pairs. Each screen's scores and brackets under a table, and the editor's score before and after saving, are read back at 24 levels and 300 expressions (src/full_size.tests).
+- That the page sends the brackets that it shows, and the names and titles in the standings.
+- That Hebrew and Arabic words keep their order, and that long names fit a phone (src/drawing.tests).
 - That valid tables are accepted, that withdrawing and removing take effect, and that each refusal says why. The server is also compared with plain lists over generated steps by three people (src/model.tests).
-- Races, lost replies, stale screens and crashes.
+- Races, lost replies, stale screens, crashes, and getting back a table that wasn't saved.
 - Reading an expression from text, the limits in NOTES.md, the order of tied tables, and accounts. One scene follows a disabled account's readings and table through to the screen.
 - The scores of the built server at 24 operators, 300 expressions, 3,600 readings and 60 tables, against a separate parser (test/full_size.py).
 
-Nothing stops someone with two email addresses from reading twice, or from peeking with the second account. Whoever holds the data folder can see every reading.
+All of this is about accounts. Nothing stops one person from making two, and then peeking or reading twice, which is an open question in NOTES.md. Whoever holds the data folder can see every reading.
 
 ## The code
 - share/ has the rules that the server and the page both use. Start with grouping.stet and precedence.stet.
 - src/ is the server. state.stet has the saved data and its rules, and access.stet says who may see and do what. meaning.stet and secrecy.stet are only for proofs. The .tests files beside them open the real page as several people.
-- site/ is the page, which starts in site/src/app.stet. It uses Stet's look, data_table, sortable, code_view, dialog, toasts, tooltips and icons.
+- site/ is the page, which starts in site/src/app.stet. It uses Stet's look, data_table, sortable, code_view, dialog, toasts, tooltips, drafts and icons.
 
 Some of Stet's parts were left out. tree_view draws an outline to open and select from, so a grouping's tree is a small SVG. code_view has no way to tint nested brackets or put buttons in a line, so it draws only the Bison declarations. diff_view compares two texts, where this app compares several tables with their readers. The ranking is a list of cards and not a data_table, since it has only one order, and the list of people is the starter's own.
 
