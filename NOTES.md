@@ -39,7 +39,7 @@ Tables:
 - The map of pairs counts each place where a pair appears, so one reading of `a - b - c - d` counts twice.
 - A disabled account's readings still count, and its tables stay.
 - One person can have up to 10 tables at a time. Two tables may have the same name or the same levels.
-- An unsaved table is kept on its author's device, even through a sign-out, until they save or discard it.
+- An unsaved table is kept on its author's device, even through a sign-out, until they save it, discard it or leave it for six months.
 - A table's brackets for an expression that you haven't read are folded away, so that they don't sway you, but you can choose to show them.
 - An operator that's removed drops out of every table. If it's listed again, it goes back to its place in those that haven't been revised since.
 - The example can be loaded only while the language has no operators. It has no readings or tables.

@@ -48,7 +48,7 @@ The proofs are about calls that return, and stop at what an export returns, so t
 - Reading an expression from text, the limits in NOTES.md, the order of tied tables, and accounts. One scene follows a disabled account's readings and table through to the screen.
 - The scores of the built server at 24 operators, 300 expressions, 3,600 readings and 60 tables, against a separate parser (test/full_size.py).
 
-All of this is about accounts. Nothing stops one person from making two, and then peeking or reading twice, which is an open question in NOTES.md. Whoever holds the data folder can see every reading.
+Nothing stops one person from making a second account, and then peeking or reading twice. That's an open question in NOTES.md. Whoever holds the data folder can see every reading.
 
 ## The code
 - share/ has the rules that the server and the page both use. Start with grouping.stet and precedence.stet.

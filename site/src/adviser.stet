@@ -5,7 +5,8 @@ import ../../share/precedence { Level }
 import ../../share/suggestion { suggest }
 import ./brackets { Words }
 
-// What the adviser last found, with all that it depends on, so that it's shown only while it's true.
+// What the adviser last found, with all that it depends on, so that it's shown only while it's
+// true.
 type Remark =
   | improved(text: Text, before: List<Level>, after: List<Level>)
   | no_move(tried: List<Level>, against: List<Poll>)
