@@ -1,32 +1,37 @@
 # Notes
 
 ## Open questions
-- **Should someone see a score that counts expressions they haven't read?** The brief hides other people's readings until you've given your own, but a score gives them away: with one expression, a score of 0 says how everyone read it, and two tables that differ in one place reveal any other. We chose secrecy. The scores that you see count every saved reading of the expressions that you've read, and say how many expressions that leaves out. Once you've read them all, you see the full score.
-- **Should anyone be able to join?** Today they can, and every account counts as a reader. One mailbox is enough for several, since ann+2@example.com is a new address. So one person can peek with a spare account before giving their own reading, or read many times and decide which table leads. Disabling those accounts doesn't take their readings out of the scores. The alternatives are to allow only invited people, in share/joining.stet, or to stop counting a disabled account's readings.
-- **May the inventor see readings without giving their own?** We chose no. The inventor reads like anyone else, and their reading counts as one.
-- **What does a table say about an operator that was listed after it was proposed?** It still has to give exactly one grouping. So until its author revises it, all such operators share one extra level, which is the loosest and groups from the left. The ranking and the table's own screen say so.
-- **Can an expression be taken down once it has been read?** We chose no, since that would erase final readings and change the scores. So an operator that such an expression uses can't be removed either.
+There are none.
 
 ## Rules that always hold
 Who may do what:
 - A visitor sees only the forms to sign in, join and reset a password.
+- Anyone may join, and every account counts as a reader, even if one person has several.
 - Anyone who is signed in is a contributor. They see the operators, the expressions and the tables, give readings, and propose tables.
 - Only the inventor describes the language, lists or removes operators, and posts or removes expressions.
 - Only its author revises a table, and nobody proposes one in another's name. Its author, a moderator or the inventor may withdraw it.
 - Only moderators and the inventor see email addresses, invite people and disable them. Only the inventor gives roles.
 
 Readings:
-- Nobody sees anyone's reading of an expression until they've given their own, whether directly or through a score, a ranking, a percentage or a suggested move.
-- A reading is final. Nobody changes or removes it, not even the inventor.
+- Nobody sees anyone's reading of an expression until they've given their own, whether directly or through a score, a ranking, a percentage, a suggested move, the search for the best table or a table's guesses.
+- That goes for the inventor too, who reads like anyone else, and whose reading counts as one.
+- A reading is final. Nobody changes or removes it, not even the inventor, and it still counts if its account is disabled.
 - Each person gives at most one reading of an expression, and only in their own name.
 - A reading brackets the whole of an expression that exists.
 - An expression never changes, and stays once anyone has read it.
-- Every operator in an expression is on the language's list.
+- Every operator in an expression is on the language's list, so one that's in use can't be removed.
 
 Tables:
 - A table gives exactly one grouping for each expression. An operator on a tighter level takes its values first. Operators on one level all group from the same side.
 - A table has no operator twice, and places every listed operator when it's saved.
-- A table's score is the number of saved readings that differ from its grouping. The lowest score leads, and equal scores share a place.
+- Operators that were listed after it was saved share one extra level until its author revises it. That level is the loosest and groups from the left, and the ranking and the table's own screen say so.
+- An expression *counts* once the viewer has read it. A table's score is the number of saved readings of the counted expressions that differ from its grouping, and the screen says how many it leaves out. The lowest score leads, and equal scores share a place.
+
+The best table, and guesses:
+- When the app says that no table scores lower than some number, none does.
+- The table that the search gives places every listed operator. It never scores higher than the editor's arrangement or any saved table, and "Improve it" can't lower it.
+- The search saves nothing, and a late answer never overwrites a change that was made in the meantime.
+- A pair of listed operators X and Y, in order and perhaps the same one, is called a guess exactly when some other table brackets every counted expression as this one does, but brackets `a X b Y c` the other way.
 
 ## Other rules
 - A server has one language, with up to 24 operators and 300 expressions.
@@ -37,10 +42,18 @@ Tables:
 - The same expression can't be posted twice, however it's spaced. One with other names for its values can.
 - Everyone sees how many people have read an expression. Those who have read it also see who read it which way, by name.
 - The map of pairs counts each place where a pair appears, so one reading of `a - b - c - d` counts twice.
-- A disabled account's readings still count, and its tables stay.
+- A disabled account's tables stay.
 - One person can have up to 10 tables at a time. Two tables may have the same name or the same levels.
 - An unsaved table is kept on its author's device, even through a sign-out, until they save it, discard it or leave it for six months.
 - A table's brackets for an expression that you haven't read are folded away, so that they don't sway you, but you can choose to show them.
 - An operator that's removed drops out of every table. If it's listed again, it goes back to its place in those that haven't been revised since.
 - The example can be loaded only while the language has no operators. It has no readings or tables.
 - People can change their names, and two may share one.
+- "Find the best table" is offered wherever "Improve it" is. It leaves the name and reason alone, and offers Undo. If nothing that it finds beats the arrangement, that stays exactly as it is, with no Undo.
+- In the table that it finds, operators that are in no counted expression still group among themselves as they did.
+- When it's certain, it says "No table scores lower than N." Otherwise it says "Best found: N. No table can score lower than F." F is the number of counted readings left after taking away one commonest grouping of each expression.
+- It's certain whenever N equals F, whenever the counted expressions come from the example or use at most five different operators, and whenever some table agrees with more than half the readers of each counted expression.
+- It answers within ten seconds, and shows meanwhile that it's working. It stops if the arrangement or the operators change, but takes in any readings and tables that arrive meanwhile.
+- What it said goes away when the arrangement, the operators or the counted readings change. Its Undo outlasts new readings, as that of "Improve it" does.
+- A table's screen and the editor say "This table guesses at G of P pairs", where P is the number of operators squared, or else "This table makes no guesses".
+- The guesses open as `a X b Y c` with no brackets, in the operators' listed order by X and then Y. Each links to the earliest posted expression that has just those two operators in that order. If there's none, the inventor, and nobody else, is offered to ask about it.

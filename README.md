@@ -2,7 +2,7 @@
 
 A design tool for a hobby programming language. Its inventor lists the operators, and posts short expressions such as `count ?? 0 + 1`. Contributors bracket each one by instinct, and only then see how everyone else did. Anyone can propose a table of which operators bind tightest and from which side, and the app shows which table surprises the fewest readers.
 
-A score would give away the readings behind it, so the scores that you see count only the expressions that you've read. NOTES.md has that decision and the other rules.
+A score would give away the readings behind it, so the scores that you see count only the expressions that you've read. NOTES.md has that rule and the others.
 
 ## Starting it
 You need Stet, and Node 22.15 or later.
@@ -48,7 +48,7 @@ The proofs are about calls that return, and stop at what an export returns, so t
 - Reading an expression from text, the limits in NOTES.md, the order of tied tables, and accounts. One scene follows a disabled account's readings and table through to the screen.
 - The scores of the built server at 24 operators, 300 expressions, 3,600 readings and 60 tables, against a separate parser (test/full_size.py).
 
-Nothing stops one person from making a second account, and then peeking or reading twice. That's an open question in NOTES.md. Whoever holds the data folder can see every reading.
+Nothing stops one person from making a second account, and then peeking or reading twice. The owner has chosen to leave joining open. Whoever holds the data folder can see every reading.
 
 ## The code
 - share/ has the rules that the server and the page both use. Start with grouping.stet and precedence.stet.
