@@ -59,12 +59,18 @@ pub fn Known.size(self) -> Size { @rows.size }
 
 pub fn Known.has(self, win: Win) -> Bool {
   require win.is_among(@size())
+  claim every rungs: List<Size> {
+    if result and @allows(rungs) { win.holds(rungs) }
+  }
 
   beats(@rows, win.winner, win.loser, win.side)
 }
 
 pub fn Known.rules_out(self, win: Win) -> Bool {
   require win.is_among(@size())
+  claim every rungs: List<Size> {
+    if result and @allows(rungs) { not win.holds(rungs) }
+  }
 
   @has(win.reversed())
 }
@@ -106,10 +112,46 @@ pub fn Known.given(self, win: Win) -> Known {
   Known { rows }
 }
 
+// Adds the wins in turn, leaving out any that's ruled out by then.
+pub fn Known.given_all(self, wins: [Win]) -> Known {
+  require wins.all(win => win.is_among(@size()))
+  claim result.size() == @size()
+  claim every rungs: List<Size> {
+    if result.allows(rungs) { @allows(rungs) }
+  }
+
+  // None is left out if some table gives them all.
+  claim if any rungs: List<Size> { @allows_with(wins, rungs) } {
+    every rungs: List<Size> { result.allows(rungs) == @allows_with(wins, rungs) }
+  }
+
+  var known = copy self
+  for at, win in wins {
+    invariant known.size() == @size()
+    invariant every rungs: List<Size> {
+      if known.allows(rungs) { @allows(rungs) }
+    }
+
+    invariant if any rungs: List<Size> { @allows_with(wins, rungs) } {
+      every rungs: List<Size> { known.allows(rungs) == @allows_with(wins[..at], rungs) }
+    }
+
+    if not known.has(win) and not known.rules_out(win) { known = known.given(win) }
+  }
+
+  known
+}
+
+pub spec fn Known.allows_with(self, wins: [Win], rungs: [Size]) -> Bool {
+  require wins.all(win => win.is_among(@size()))
+
+  @allows(rungs) and wins.all(win => win.holds(rungs))
+}
+
 // One table that gives all the known wins. That there always is one shows that nothing has been
 // missed: a win that isn't ruled out can be added, and some table then gives it.
 pub fn Known.rungs(self) -> List<Size> {
-  claim @allows(result)
+  claim @allows(result) and result.all(rung => rung <= 2 * @size() + 1)
 
   rungs = List.filled_by(@rows.size, y => rung_of(@rows, y))
   prove every x in 0..rungs.size, y in 0..rungs.size { agrees(@rows, rungs, x, y) } by {

@@ -42,3 +42,15 @@ test "a score is never below nothing, or above the number of readings" (
   polls = [poll_of("a + b * c - d", [counts.0, counts.1, counts.2, counts.3, counts.4])]
   expect 0 <= score(levels_picked(picks), polls) <= polls[0].reader_count
 }
+
+// An expression with these operators, which the viewer has read unless there are no readings.
+pub fn poll_with(operators: [Text], readings: [Grouping]) -> Poll {
+  values = List.filled(operators.size + 1, Text("x"))
+  Poll {
+    id: operators.join(" "),
+    expression: expression.Expression { values, operators: operators.list() },
+    reader_count: readings.size,
+    mine: readings.first(),
+    tallies: tally(readings),
+  }
+}

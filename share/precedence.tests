@@ -55,3 +55,25 @@ test "any table brackets as it would by hand" (picks: List<(List<Pick>, Side)>, 
   (levels, operators) = (levels_picked(picks), used.map(pick => symbols[pick]))
   expect bracket(levels, operators) == by_hand(levels, operators)
 }
+
+// Every table that places just these operators. Five of them have 9,002.
+pub fn every_table(listed: [Text]) -> List<List<Level>> {
+  symbol = listed.last() else return [[]]
+  var found = List<List<Level>>()
+  for smaller in every_table(listed[..listed.size - 1]) {
+    for at in 0..=smaller.size {
+      (above, below) = (smaller[..at], smaller[at..])
+      for side in Side.all {
+        found.push(above + [Level { symbols: [symbol], side }] + below)
+      }
+
+      if below.first() is some(level) {
+        found.push(above + [Level { ..level, symbols: level.symbols + [symbol] }] + below[1..])
+      }
+    }
+  }
+
+  found
+}
+
+expect every_table(symbols[..2]).size == 10 and every_table(symbols[..5]).size == 9002

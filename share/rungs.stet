@@ -1,8 +1,8 @@
 // Tables and groupings in terms of numbers, which are quick to compare and simple to reason about.
 // An operator is its position in `listed`. A table is a list that gives each operator a *rung*:
 // those on a lower rung bind tighter, and an even rung groups from the left.
-import ./grouping { Grouping, operator_count }
-import ./precedence { Level, Side, goes_first, level_of, obeys }
+import ./grouping { Grouping }
+import ./precedence { Level, Side, bracket, goes_first, level_of, obeys, only_one_obeys }
 
 // The winner takes the value between the two operators when it stands on that `side` of the loser.
 pub data Win { winner: Size, loser: Size, side: Side }
@@ -42,22 +42,23 @@ pub fn rungs_of(levels: [Level], listed: [Text]) -> List<Size> {
 
 // There's a level for every rung up to the highest, so some may be empty.
 pub fn levels_of(rungs: [Size], listed: [Text]) -> List<Level> {
-  require rungs.size == listed.size and Set.of(listed).size == listed.size
+  require rungs.size == listed.size and rungs.all(rung => rung < Size.max_items())
+  proved require listed.all_distinct(symbol => symbol)
   claim stands_for(rungs, result, listed)
+  claim never panics
 
   levels = List.filled_by((rungs.max() else 0) + 1, rung => Level {
     symbols: listed.filter(symbol => rungs[number_of(symbol, listed)] == rung),
     side: if rung % 2 == 0 { :left } else { :right },
   })
 
-  prove listed.all_distinct(symbol => symbol)
   prove every x in 0..listed.size { number_of(listed[x], listed) == x }
   prove every x in 0..listed.size { levels[rungs[x]].symbols.has(listed[x]) }
   prove every x in 0..listed.size { level_of(levels, listed[x]) == rungs[x] }
   levels
 }
 
-fn number_of(symbol: Text, listed: [Text]) -> Size {
+pub fn number_of(symbol: Text, listed: [Text]) -> Size {
   claim result < listed.size and listed[result] == symbol
 
   listed.find(symbol) else panic("an expression's operators are all listed")
@@ -65,6 +66,23 @@ fn number_of(symbol: Text, listed: [Text]) -> Size {
 
 // All that a table has to do to give the operators this grouping.
 pub fn wins_in(grouping: Grouping, operators: [Text], listed: [Text]) -> List<Win> {
+  require grouping.size() == operators.size
+  claim result.all(win => win.is_among(listed.size))
+  claim every levels: List<Level>, rungs: List<Size> {
+    if stands_for(rungs, levels, listed) {
+      (bracket(levels, operators) == grouping) == result.all(win => win.holds(rungs))
+    }
+  } by {
+    if obeys(grouping, levels, operators) {
+      only_one_obeys(grouping, bracket(levels, operators), levels, operators)
+    }
+  }
+
+  wins_to_obey(grouping, operators, listed)
+}
+
+// Each operator loses to all those in the brackets on either side of it.
+fn wins_to_obey(grouping: Grouping, operators: [Text], listed: [Text]) -> List<Win> {
   require grouping.size() == operators.size
   claim result.all(win => win.is_among(listed.size))
   claim every levels: List<Level>, rungs: List<Size> {
@@ -78,6 +96,6 @@ pub fn wins_in(grouping: Grouping, operators: [Text], listed: [Text]) -> List<Wi
   (before, loser, after) = (operators[..at], number_of(operators[at], listed), operators[at + 1..])
   before.map(symbol => Win { winner: number_of(symbol, listed), loser, side: :left })
     + after.map(symbol => Win { winner: number_of(symbol, listed), loser, side: :right })
-    + wins_in(left, before, listed)
-    + wins_in(right, after, listed)
+    + wins_to_obey(left, before, listed)
+    + wins_to_obey(right, after, listed)
 }
