@@ -4,7 +4,7 @@ import calls { Edit }
 import test_tabs { BrowserTab, css }
 import server/scenarios
 import ./account { joined }
-import ./expressions { inventor_of_arithmetic, posted }
+import ./expressions { inventor_of, inventor_of_arithmetic, posted }
 import ./main { play }
 import ./operators
 import ./proposals { proposed }
@@ -97,6 +97,24 @@ test "one person's longest names don't push anyone's screen off a phone" with te
     ] {
       tab.visit(address)
       expect not tab.overflows_horizontally(css("html"))
+    }
+  })
+}
+
+test "the guesses fit a phone at 24 operators, and keep their order" with test_tabs {
+  play(() => {
+    longest = List.filled_by(22, number => "WWWWWW{number.zero_pad(2)}")
+    symbols = "וגם < {longest.join(" ")}"
+    inventor = inventor_of(symbols)
+    table_id = proposed(inventor, "Flat", "left {symbols}")
+    tab = inventor.open_tab("/")
+    tab.resize(390, 800)
+    for address in ["/tables/{table_id}", "/propose"] {
+      tab.visit(address)
+      tab.click("This table guesses at 576 of 576 pairs")
+      expect not tab.overflows_horizontally(css("html"))
+      expect not tab.overflows_horizontally(css(".guesses .groups"))
+      expect runs_left_to_right(tab, pieces_of(".groups > :first-child li:nth-child(2)"))
     }
   })
 }

@@ -18,6 +18,13 @@ pub fn inventor_of_arithmetic() -> TestClient {
   inventor
 }
 
+// The same with other operators, which are given with spaces between them.
+pub fn inventor_of(symbols: Str) -> TestClient {
+  inventor = signed_in("admin")
+  for symbol in symbols.words() { inventor.send(Server.operators.add(symbol, "something")) }
+  inventor
+}
+
 pub fn posted(inventor: TestClient, text: Str) -> Text {
   inventor.send(Server.expressions.post(text))
 }

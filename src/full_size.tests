@@ -6,6 +6,7 @@ import test_tabs { BrowserTab, css }
 import server/scenarios { TestClient }
 import ../share/expression { Expression }
 import ../share/grouping { Grouping, all_groupings }
+import ../share/guesses { guesses }
 import ../share/precedence { Level, by_hand, levels_from }
 import ./account { joined, signed_in }
 import ./expressions { posted }
@@ -185,5 +186,26 @@ test "the score in the editor is the one that the table gets when it's saved" wi
     expect promised == [language.score_text(saved)]
     gain = language.score(arranged) - language.score(saved)
     expect gain > 0 and advice[0].contains(", for {gain} fewer surprise")
+  })
+}
+
+// `guesses` is proved, so this is about what the screens pass it and what they draw.
+test "every guess is listed, in the operators' order" with test_tabs {
+  set_time_limit(5m)
+  play(() => {
+    language = largest_language()
+    (tall, bo) = (language.tables[0], signed_in("reader0"))
+    for viewer in [copy language.ann, bo] {
+      var wanted = List<Text>()
+      for at, row in guesses(tall.levels, viewer.send(Server.expressions.list()), symbols) {
+        for second in row { wanted.push("a {symbols[at]} b {second} c") }
+      }
+
+      for address in ["/tables/{tall.id}", "/propose?from={tall.id}"] {
+        tab = viewer.open_tab(address)
+        tab.click("This table guesses at {wanted.size} of 576 pairs")
+        expect tab.texts(css(".guess code")) == wanted
+      }
+    }
   })
 }

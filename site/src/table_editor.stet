@@ -7,10 +7,12 @@ import widgets/dialog
 import ../../share/levels { fitted }
 import ../../share/poll { counted, score }
 import ../../share/precedence { Level }
+import ../../src/account
 import ../../src/proposals { Details }
 import ../../src/standings { Entry, Standings }
 import ./adviser { Adviser }
 import ./comparison { Comparison, Contender }
+import ./guess_list { GuessList }
 import ./layout { Field, Shell }
 import ./level_board { LevelBoard }
 import ./ranking { PartialScoreNote, Score }
@@ -18,6 +20,7 @@ import ./ranking { PartialScoreNote, Score }
 // `from` is the id of a table to start from. Without one, all the operators start on one level.
 view ProposeScreen(from: Text = "") at "/propose" in Shell {
   live all = await Server.standings.all()
+  live is_inventor = await Server.account.is_inventor()
   live start =
     fitted(@all.entries.first_where(it => it.id == from)?.details.levels else [], @all.symbols)
   var draft = Draft<Details>.blank().preset((edit new) => new.levels.set(@start))
@@ -28,7 +31,7 @@ view ProposeScreen(from: Text = "") at "/propose" in Shell {
     <p class="empty">"There are no operators to put in order yet."</p>
     return
   }
-  <Workbench standings={@all} table_levels={arranged(@draft, @all)}>
+  <Workbench standings={@all} table_levels={arranged(@draft, @all)} may_post={@is_inventor}>
     <form
       id="table-form"
       edits={edit @draft}
@@ -49,21 +52,22 @@ view ProposeScreen(from: Text = "") at "/propose" in Shell {
 
 view ReviseScreen(id: Text) at "/tables/{id}/revise" in Shell {
   live all = await Server.standings.including(id)
+  live is_inventor = await Server.account.is_inventor()
 
   <title>"Revise your table"</title>
   if @all.entries.first_where(it => it.id == id and it.may_revise) is some(entry) {
     <header><h1>"Revise your table"</h1></header>
-    <Revision entry={entry} standings={@all}/>
+    <Revision entry={entry} standings={@all} may_post={@is_inventor}/>
   } else {
     <h1>"Only its author can revise a table."</h1>
     <a href="/propose?from={id}">"Start your own from it"</a>
   }
 }
 
-view Revision(entry: Entry, standings: Standings) {
+view Revision(entry: Entry, standings: Standings, may_post: Bool) {
   var draft = Draft.of(entry.details)
 
-  <Workbench standings={standings} table_levels={arranged(@draft, standings)}>
+  <Workbench standings={standings} table_levels={arranged(@draft, standings)} may_post={may_post}>
     <form
       id="table-form"
       edits={edit @draft}
@@ -122,7 +126,7 @@ view TableFields(edit draft: Draft<Details>, standings: Standings) {
 }
 
 // Puts the form beside what its table would do.
-view Workbench(standings: Standings, table_levels: List<Level>, children: view()) {
+view Workbench(standings: Standings, table_levels: List<Level>, may_post: Bool, children: view()) {
   live total = counted(standings.polls)
 
   // The preview is full of links, and an arrangement would be tedious to make again.
@@ -144,6 +148,12 @@ view Workbench(standings: Standings, table_levels: List<Level>, children: view()
           </small>
         }
       </div>
+      <GuessList
+        table_levels={table_levels}
+        polls={standings.polls}
+        symbols={standings.symbols}
+        may_post={may_post}
+      />
       <Comparison
         polls={standings.polls}
         contenders={[Contender { id: "draft", title: "Your table", levels: table_levels }]}

@@ -6,15 +6,18 @@ import widgets/dialog
 import ../../share/levels { fitted }
 import ../../share/poll { counted }
 import ../../share/precedence { Level }
+import ../../src/account
 import ../../src/proposals { Shown }
 import ../../src/standings { Entry }
 import ./comparison { Comparison, Contender }
+import ./guess_list { GuessList }
 import ./ladder { Ladder, UnplacedNote }
 import ./layout { Shell }
 import ./ranking { PartialScoreNote, Score }
 
 view TableScreen(id: Text) at "/tables/{id}" in Shell {
   live all = await Server.standings.including(id)
+  live is_inventor = await Server.account.is_inventor()
   live total = counted(@all.polls)
 
   entry = @all.entries.first_where(it => it.id == id) else return
@@ -50,6 +53,12 @@ view TableScreen(id: Text) at "/tables/{id}" in Shell {
       </details>
     </div>
     <div class="stack">
+      <GuessList
+        table_levels={details.levels}
+        polls={@all.polls}
+        symbols={@all.symbols}
+        may_post={@is_inventor}
+      />
       <h2>"Where it surprises people"</h2>
       <Comparison
         polls={@all.polls.sorted_by(

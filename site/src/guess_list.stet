@@ -1,0 +1,124 @@
+// How many pairs of operators a table guesses at, and which, with a way to settle each one.
+import ../../share/expression { Expression }
+import ../../share/guesses { guesses }
+import ../../share/poll { Poll }
+import ../../share/precedence { Level }
+import ./brackets { Unbracketed }
+
+// Up to this many can be taken in at a glance.
+const few_guesses = 25
+
+pub view GuessList(
+  table_levels: List<Level>,
+  polls: List<Poll>,
+  symbols: List<Text>,
+  may_post: Bool,
+) {
+  var is_open = false
+  live rows = guesses(table_levels, polls, symbols)
+  live count = @rows.sum(row => row.size)
+
+  <div class="card guesses">
+    if @count == 0 {
+      <p class="figure">"This table makes no guesses"</p>
+    } else {
+      <details open={@is_open}>
+        <summary
+          class="figure"
+          on.click={
+            event.prevent_default()
+            @is_open = not @is_open
+          }
+        >
+          "This table guesses at {@count} of {symbols.size * symbols.size} pairs"
+        </summary>
+        if @is_open {
+          <Groups rows={@rows} polls={polls} symbols={symbols} may_post={may_post}/>
+        }
+      </details>
+    }
+  </div>
+}
+
+// `rows` has the second operators that go with each of `symbols`.
+view Groups(rows: List<List<Text>>, polls: List<Poll>, symbols: List<Text>, may_post: Bool) {
+  var picked = ""
+  live shown = if symbols.has(@picked) { @picked } else { "" }
+  live posted = earliest_posts(polls)
+
+  <div class="stack">
+    <p class="muted">
+      "Nothing that you've read settles these. Another table could bracket any one of them the other way, and still agree with this one on all that you've read."
+    </p>
+    if rows.sum(row => row.size) > few_guesses or not @shown.is_empty() {
+      <label>
+        "First operator"
+        <select value={@shown} on.change={@picked = value}>
+          <option value="">"Any"</option>
+          for at, first in symbols key first {
+            <option value={first}>"{first} ({rows[at].size})"</option>
+          }
+        </select>
+      </label>
+    }
+    <div class="groups" role="group" aria-label="Guesses" tabindex="0">
+      for at, first in symbols key first {
+        if @shown == first or (@shown.is_empty() and not rows[at].is_empty()) {
+          <div>
+            <h3>
+              <code class="symbol">{first}</code>
+              " "
+              <small class="muted">
+                "comes first in {rows[at].size.with_noun("guess", "guesses")}"
+              </small>
+            </h3>
+            <ul>
+              for second in rows[at] {
+                <li>
+                  <Guess
+                    first={first}
+                    second={second}
+                    poll_id={@posted.get((first, second))}
+                    may_post={may_post}
+                  />
+                </li>
+              }
+            </ul>
+          </div>
+        }
+      }
+    </div>
+  </div>
+}
+
+// The id of the first expression that has just these two operators. The polls come oldest first.
+fn earliest_posts(polls: [Poll]) -> Map<(Text, Text), Text> {
+  var found = Map<(Text, Text), Text>()
+  for poll in reverse polls {
+    if poll.expression.operators is [first, second] { found[(first, second)] = poll.id }
+  }
+
+  found
+}
+
+view Guess(first: Text, second: Text, poll_id: Text?, may_post: Bool) {
+  plain = Expression { values: ["a", "b", "c"], operators: [first, second] }
+
+  if poll_id is some(id) {
+    <a class="guess posted" href="/expressions/{id}" aria-label="Read {plain.text()}">
+      <Unbracketed expression={plain}/>
+      <small>"Read"</small>
+    </a>
+  } else if may_post {
+    <a
+      class="guess"
+      href="/expressions?suggested={plain.text()}"
+      aria-label="Ask about {plain.text()}"
+    >
+      <Unbracketed expression={plain}/>
+      <small>"Ask"</small>
+    </a>
+  } else {
+    <span class="guess"><Unbracketed expression={plain}/></span>
+  }
+}
