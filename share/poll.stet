@@ -43,7 +43,7 @@ pub spec fn is_tally_of(tallies: [Tally], readings: [Grouping]) -> Bool {
     }
 }
 
-spec fn differing(tallies: [Tally], given: Grouping) -> Int {
+pub spec fn differing(tallies: [Tally], given: Grouping) -> Int {
   tallies.sum(it => if it.grouping != given { it.count } else { 0 })
 }
 

@@ -54,3 +54,18 @@ pub fn poll_with(operators: [Text], readings: [Grouping]) -> Poll {
     tallies: tally(readings),
   }
 }
+
+// Expressions over the first few of these operators, each read in a few ways by a few people.
+pub const some_symbols: List<Text> = ["+", "-", "*", "^", "|>", "??"]
+
+pub type Camps = List<(u8, Pick)> where it.size <= 4
+pub type Used = List<Pick> where 2 <= it.size <= 5
+pub type Debates = List<(Used, Camps)> where it.size <= 10
+
+pub fn polls_picked(debates: [(Used, Camps)], operator_count: Size) -> List<Poll> {
+  debates.map(((used, camps)) => {
+    ways = all_groupings(used.size)
+    readings = camps.flat_map(((way, others)) => List.filled(others + 1, ways[way % ways.size]))
+    poll_with(used.map(pick => some_symbols[pick % operator_count]), readings)
+  })
+}
