@@ -1,6 +1,7 @@
+import random
 import ./expression
 import ./grouping { all_groupings }
-import ./precedence { Pick, Side, levels_from, levels_picked }
+import ./precedence { Pick, Side, by_hand, levels_from, levels_picked }
 
 // `counts` says how many people gave each grouping, going from `a + (b + c)` to `(a + b) + c`.
 pub fn poll_of(typed: Str, counts: [Int]) -> Poll {
@@ -67,5 +68,31 @@ pub fn polls_picked(debates: [(Used, Camps)], operator_count: Size) -> List<Poll
     ways = all_groupings(used.size)
     readings = camps.flat_map(((way, others)) => List.filled(others + 1, ways[way % ways.size]))
     poll_with(used.map(pick => some_symbols[pick % operator_count]), readings)
+  })
+}
+
+pub const most_symbols: List<Text> = List.filled_by(24, number => "op{number}")
+
+// Each operator is on one of eight levels, with mixed sides.
+pub fn random_table(edit rng: random.Rng, listed: [Text]) -> List<Level> {
+  var table_levels = List.filled_by(8, _ => Level { symbols: [], side: Side.all[rng.below(2)] })
+  for symbol in listed { table_levels[rng.below(8)].symbols.push(symbol) }
+  table_levels.filter(level => not level.symbols.is_empty())
+}
+
+// The most expressions that a language can have. Each has a reader for each table in `instincts`,
+// who follows it, and `strays` more who read at random.
+pub fn most_polls(
+  edit rng: random.Rng,
+  listed: [Text],
+  instincts: [List<Level>],
+  strays: Int,
+) -> List<Poll> {
+  ways = List.filled_by(6, size => all_groupings(size))
+  List.filled_by(300, number => {
+    size = 2 + number % 4
+    operators = List.filled_by(size, _ => copy listed[rng.below(listed.size)])
+    at_random = List.filled_by(strays, _ => copy ways[size][rng.below(ways[size].size)])
+    poll_with(operators, instincts.map(it => by_hand(it, operators)) + at_random)
   })
 }

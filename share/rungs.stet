@@ -4,6 +4,10 @@
 import ./grouping { Grouping }
 import ./precedence { Level, Side, bracket, goes_first, level_of, obeys, only_one_obeys }
 
+pub fn side_at(rung: Int) -> Side {
+  if rung % 2 == 0 { :left } else { :right }
+}
+
 // The winner takes the value between the two operators when it stands on that `side` of the loser.
 pub data Win { winner: Size, loser: Size, side: Side }
 
@@ -18,7 +22,7 @@ pub fn Win.holds(self, rungs: [Size]) -> Bool {
   require @is_among(rungs.size)
 
   (own, other) = (rungs[@winner], rungs[@loser])
-  own < other or (own == other and (own % 2 == 0) == (@side is :left))
+  own < other or (own == other and side_at(own) == @side)
 }
 
 // Whether the rungs and the levels are the same table.
@@ -49,7 +53,7 @@ pub fn levels_of(rungs: [Size], listed: [Text]) -> List<Level> {
 
   levels = List.filled_by((rungs.max() else 0) + 1, rung => Level {
     symbols: listed.filter(symbol => rungs[number_of(symbol, listed)] == rung),
-    side: if rung % 2 == 0 { :left } else { :right },
+    side: side_at(rung),
   })
 
   prove every x in 0..listed.size { number_of(listed[x], listed) == x }
