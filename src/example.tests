@@ -1,5 +1,11 @@
+import random
 import test_tabs { css }
 import server/scenarios
+import ../share/expression
+import ../share/grouping { all_groupings }
+import ../share/poll { poll_with }
+import ../share/search { find_best, is_small }
+import ../share/levels { fitted }
 import ./account { joined, signed_in }
 import ./main { play }
 
@@ -26,4 +32,20 @@ test "the example can't be loaded by anyone else, or over the inventor's own ope
     expect not inventor.open_tab("/").is_visible("Start from an example")
     expect inventor.send(Server.example.load()) fails e and e.message.contains("no operators yet")
   })
+}
+
+test "the search is certain however the example is read" (seed: u32, readers: u8) {
+  var rng = random.new(seed)
+  listed = example_operators.map(((symbol, _)) => Text(symbol))
+  polls = example_expressions.map(text => {
+    operators = expression.parse(text, listed).operators
+    ways = all_groupings(operators.size)
+    poll_with(operators, List.filled_by(Int(readers) + 1, _ => copy ways[rng.below(ways.size)]))
+  })
+
+  finding = find_best(fitted([], listed), [], polls, listed, :hurried)
+  expect finding.floor == finding.score
+
+  // An example with more pairs than the search allows for could make it give up.
+  expect is_small(polls)
 }
