@@ -12,8 +12,10 @@ data Camp { wins: List<Win>, size: Int }
 // A round heats the table up, so that it can leave a dead end, and cools it over this many sweeps.
 const sweeps = 100
 
-// The heat at the start of a round, as a share of the readers that an expression has on average.
-const full_heat = 0.3
+// A round starts at this heat for each reader that an expression has on average, and ends so cold
+// that a single reader matters.
+const heat_per_reader = 0.3
+const last_heat = 0.1
 
 // Puts any better table that it finds in `best`. It always draws the same numbers, so the same
 // readings give the same table.
@@ -21,10 +23,10 @@ pub fn anneal(questions: [Question], edit best: Best, rounds: Int) {
   claim best.rungs.size == old best.rungs.size
 
   camps = List.filled_by(best.rungs.size, operator => camps_with(operator, questions))
-  readers = F64(questions.sum(it => it.total)) / F64(questions.size)
+  first_heat = heat_per_reader * F64(questions.sum(it => it.total)) / F64(questions.size)
   var rng = random.new(1), now = copy best
   for sweep in 0..rounds * sweeps {
-    heat = readers * full_heat * F64(sweeps - sweep % sweeps) / F64(sweeps)
+    heat = first_heat * (last_heat / first_heat).pow(F64(sweep % sweeps) / F64(sweeps))
     for operator, own in camps {
       if own.is_empty() { continue }
       pleased = pleased_by_rung(operator, own, now.rungs)
