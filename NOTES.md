@@ -53,7 +53,7 @@ The best table, and guesses:
 - In the table that it finds, operators that are in no counted expression still group among themselves as they did.
 - When it's certain, it says "No table scores lower than N." Otherwise it says "Best found: N. No table can score lower than F." F is the number of counted readings left after taking away one commonest grouping of each expression.
 - It's certain whenever N equals F, whenever the counted expressions come from the example or use at most five different operators, and whenever some table agrees with more than half the readers of each counted expression.
-- It answers within ten seconds, and shows meanwhile that it's working. It stops if the arrangement or the operators change, but takes in any readings and tables that arrive meanwhile.
+- It answers within ten seconds, and shows meanwhile that it's working. It stops if the arrangement or the operators change, or the table is saved, but takes in any readings and tables that arrive meanwhile.
 - What it said goes away when the arrangement, the operators or the counted readings change. Its Undo outlasts new readings, as that of "Improve it" does.
 - A table's screen and the editor say "This table guesses at G of P pairs", where P is the number of operators squared, or else "This table makes no guesses".
 - The guesses open as `a X b Y c` with no brackets, in the operators' listed order by X and then Y. Each links to the earliest posted expression that has just those two operators in that order. If there's none, the inventor, and nobody else, is offered to ask about it.

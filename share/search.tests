@@ -1,5 +1,4 @@
 import random
-import ./grouping { Grouping, all_groupings }
 import ./poll {
   Debates, counted, most_polls, most_symbols, poll_of, poll_with, polls_picked, random_table,
   some_symbols,

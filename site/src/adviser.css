@@ -1,1 +1,4 @@
-.adviser { display: grid; grid-template-columns: auto 1fr; align-items: center; gap: 0.75rem }
+.adviser { display: grid; gap: 0.5rem }
+
+/* The fields below stay put when a remark comes or goes. */
+small { min-height: 1lh }

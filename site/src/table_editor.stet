@@ -10,7 +10,7 @@ import ../../share/precedence { Level }
 import ../../src/account
 import ../../src/proposals { Details }
 import ../../src/standings { Entry, Standings }
-import ./adviser { Adviser }
+import ./adviser { Adviser, stop_search }
 import ./comparison { Comparison, Contender }
 import ./guess_list { GuessList }
 import ./layout { Field, Shell }
@@ -37,6 +37,7 @@ view ProposeScreen(from: Text = "") at "/propose" in Shell {
       edits={edit @draft}
       key={from}
       on.submit={
+        stop_search()
         @draft.levels.set(arranged(@draft, @all))
         id = await Server.proposals.propose(form)
         form.reset()
@@ -73,6 +74,7 @@ view Revision(entry: Entry, standings: Standings, may_post: Bool) {
       edits={edit @draft}
       key={entry.id}
       on.submit={
+        stop_search()
         @draft.levels.set(arranged(@draft, standings))
         await Server.proposals.revise(entry.id, form)
         router.push("/tables/{entry.id}")
@@ -115,7 +117,7 @@ view TableFields(edit draft: Draft<Details>, standings: Standings) {
   if counted(standings.polls) > 0 {
     <Adviser
       table_levels={arranged(@draft, standings)}
-      polls={standings.polls}
+      standings={standings}
       on.change={@draft.levels.set(value)}
     />
   }
