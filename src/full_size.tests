@@ -14,6 +14,7 @@ import ./main { play }
 import ./operators
 import ./proposals { Details }
 import ./readings { give_reading }
+import ./search { search_in }
 import ./standings
 
 with scenarios
@@ -207,5 +208,56 @@ test "every guess is listed, in the operators' order" with test_tabs {
         expect tab.texts(css(".guess code")) == wanted
       }
     }
+  })
+}
+
+test "the search finds a table of eight levels that nobody has saved" with test_tabs {
+  set_time_limit(5m)
+  play(() => {
+    var rng = random.new(2)
+    inventor = signed_in("admin")
+    (ann, bo, cy) = (joined("ann"), joined("bo"), joined("cy"))
+    for symbol in symbols { inventor.send(Server.operators.add(symbol, "something")) }
+    hidden = in_levels_of(3)
+    for number in 0..300 {
+      size = 2 + number % 4
+      operators = List.filled_by(size, _ => copy symbols[rng.below(symbols.size)])
+      values = List.filled_by(size + 1, at => "x{number}_{at}")
+      (id, usual) =
+        (posted(inventor, Expression { values, operators }.text()), by_hand(hidden, operators))
+      others = all_groupings(size).filter(it => it != usual)
+      for reader in [copy ann, copy bo] { give_reading(reader, id, usual) }
+      give_reading(cy, id, if number < 40 { others[rng.below(others.size)] } else { usual })
+    }
+
+    tab = ann.open_tab("/propose")
+    search_in(tab)
+    expect tab.texts(css(".score")) == ["40 of 900 readings differ"]
+    expect tab.is_visible("No table scores lower than 40.")
+  })
+}
+
+test "a search that isn't certain says so, and its table saves with the score that it gave"
+    with test_tabs {
+  set_time_limit(5m)
+  play(() => {
+    language = largest_language()
+    tab = language.ann.open_tab("/propose")
+    search_in(tab)
+    verdict = tab.texts(css(".adviser span"))
+    tab.click("Improve it")
+    expect tab.is_visible("No single move would lower the score.")
+    tab.type("Name", "Found")
+    tab.click("Propose this table")
+
+    leader = language.ann.send(Server.standings.all()).entries[0].details
+    floor = language.asked.sum(asked => {
+      counts = asked.readings.map(one => asked.readings.count(it => it == one))
+      asked.readings.size - (counts.max() else 0)
+    })
+
+    expect leader.title == "Found"
+    expect verdict
+      == ["Best found: {language.score(leader.levels)}. No table can score lower than {floor}."]
   })
 }
