@@ -1,6 +1,7 @@
 #!/usr/bin/env python3
 """Fills the built server with the largest language that it allows, and checks every score against
-a parser that shares no code with it. It also sends readings that are far too deep."""
+a parser that shares no code with it. It also sends readings that are far too deep, and times the
+search for the best table in Chromium, where it runs in a real worker."""
 import http.client
 import json
 import os
@@ -8,7 +9,10 @@ import random
 import re
 import subprocess
 import time
+from collections import Counter
 from concurrent.futures import ThreadPoolExecutor
+
+import chromium
 
 PORT = int(os.environ["PORT"])
 SYMBOLS = "+ - * / % ^ ** == != < <= > >= and or xor .. ?? |> <> << >> & |".split()
@@ -105,6 +109,35 @@ def check_scores(viewer, posted, readings):
         assert entry["score"] == expected, (entry, expected)
 
 
+def check_search(viewer, posted, readings):
+    if not chromium.PATH:
+        return print("the search wasn't tried, since there's no Chromium")
+    with chromium.Chromium() as browser:
+        for cookie in viewer.cookie.split("; "):
+            name, value = cookie.split("=", 1)
+            browser.send("Network.setCookie", name=name, value=value, url=f"http://127.0.0.1:{PORT}")
+        browser.send("Page.navigate", url=f"http://127.0.0.1:{PORT}/propose")
+        button = "[...document.querySelectorAll('button')].find(it => it.innerText == 'Find the best table')"
+        browser.wait_for(f"!!{button}", 60)
+        started = time.monotonic()
+        browser.evaluate(f"{button}.click()")
+        browser.wait_for("document.querySelector('.adviser small').innerText == 'Searching…'", 10)
+        verdict = browser.wait_for("document.querySelector('.adviser small span')?.innerText", 10)
+        took = time.monotonic() - started
+        assert any(it["type"] == "worker" for it in browser.send("Target.getTargets")["targetInfos"])
+        shown = browser.evaluate("""JSON.stringify([...document.querySelectorAll('.board .level')].map(level => ({
+            symbols: [...level.querySelectorAll('code')].map(it => it.textContent),
+            side: level.querySelector('.segmented [aria-pressed=true]').textContent,
+        })))""")
+
+    print(f"the search took {took:.1f} s")
+    given = {id: bracket(json.loads(shown), posted[id]) for id in posted}
+    score = sum(own[id] != given[id] for own in readings for id in posted)
+    floor = sum(READERS - max(Counter(str(own[id]) for own in readings).values()) for id in posted)
+    assert took < 10 and verdict == f"Best found: {score}. No table can score lower than {floor}.", verdict
+    assert score <= viewer.call("standings/all")["entries"][0]["score"]
+
+
 def main():
     wait_for_log(r"ready \d+")
     inventor = signed_in("inventor@example.com")
@@ -130,6 +163,7 @@ def main():
 
     check_scores(readers[0], posted, readings)
     check_scores(inventor, posted, readings=[])  # They haven't read anything.
+    check_search(readers[0], posted, readings)
 
 
 settings = {"ADMIN_EMAIL": "inventor@example.com", "ADMIN_PASSWORD": "a-password", "SMTP": "log"}
