@@ -7,7 +7,7 @@ import ./levels { fitted, places_just }
 import ./poll { Poll, score, tallied_score }
 import ./precedence { Level }
 import ./questions { Question, questions_of, rung_score }
-import ./rungs { Win, levels_of, number_of, rungs_of }
+import ./rungs { Win, levels_of, number_of, rungs_of, stands_for }
 import ./suggestion { suggest }
 
 // No table scores lower than `floor`. That's `score` itself if the search is certain.
@@ -30,7 +30,10 @@ pub fn find_best(
   effort: Effort,
 ) -> Finding {
   require Set.of(listed).size == listed.size and are_counted(polls, listed)
-  claim every other: List<Level> { result.floor <= tallied_score(other, polls) }
+  claim every other: List<Level> { result.floor <= tallied_score(other, polls) } by {
+    prove stands_for(rungs_of(other, listed), other, listed)
+  }
+
   claim result.score == tallied_score(result.levels, polls)
   claim rivals.all(rival => result.score <= tallied_score(rival, polls))
   claim result.levels == arrangement
