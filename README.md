@@ -4,6 +4,11 @@ A design tool for a hobby programming language. Its inventor lists the operators
 
 A score would give away the readings behind it, so the scores that you see count only the expressions that you've read. NOTES.md has that rule and the others.
 
+## The best table, and guesses
+"Find the best table", in the editor, looks for the table that scores lowest on the expressions that you've read. It's certain if those come from the example or use at most five different operators, if some table agrees with more than half the readers of each, or if its table gives each one a commonest grouping. **Otherwise it may not be certain, and a better table may exist.** It then says "Best found", and gives a score that no table is below.
+
+A low score can leave most of a table untested. So a table's screen and the editor list the pairs of operators that it guesses at, which are the ones to read or ask about next.
+
 ## Starting it
 You need Stet, and Node 22.15 or later.
 
@@ -28,9 +33,11 @@ These hold for every input, and for any saved rows. src/meaning.stet says what t
 - **Groupings.** Every table gives every expression a grouping that obeys its levels and sides, and no other grouping does (share/precedence.stet). Fitting an older table to today's operators, as the editor and the ladder do, changes none of its groupings (share/levels.stet).
 - **Scores.** The standings list every saved table once. Its score is the number of saved readings that differ from it, in the expressions that the caller has read. The lowest comes first, and a table's place is one more than the number that beat it (src/standings.stet).
 - **The editor's figures.** The tallies that the page is sent count those same readings, so scoring any table on all of them gives the score that the server would (src/expressions.stet, share/poll.stet). That the editor passes in the whole table and all the tallies is only tested.
+- **The search.** No table scores lower than the floor that it returns, whether or not it's certain, and the score that it returns is its table's true one. That table is either the arrangement unchanged, or scores lower and places just the listed operators. It scores no higher than the tables that the search is given to beat, and "Improve it" finds no move from it (share/search.stet). That the editor passes in the counted readings and the leading table, and words the answer rightly, is only tested.
+- **Guesses.** A pair is listed exactly when some other table brackets every counted expression alike and that pair the other way, and the pairs come in the order of the operators that are passed in (share/guesses.stet). What the screens pass in, and the count and links that they draw, are only tested.
 - **An expression's results.** Once the caller has read it, they're sent every saved reading and every saved table, each under its own grouping. Until then they're sent none (src/readings.stet).
 - **Saving.** A reading is accepted just when it's that person's first and fits an expression that exists, and it's saved as it was given (src/readings.stet). An accepted table is saved as it was sent, and places the listed operators and no others (src/proposals.stet). Disabling an account changes no reading, table or name (src/people.stet).
-- **Secrecy.** How anyone read an expression makes no difference to someone who hasn't read it, whatever their role. That covers the replies and refusals of the four queries that open readings, and the refusals to give a reading or remove an expression (src/secrecy.stet). Any other query or mutation could open a reading only by calling one of those four, and can't seal a guess to compare with one (src/main.stet).
+- **Secrecy.** How anyone read an expression makes no difference to someone who hasn't read it, whatever their role. That covers the replies and refusals of the four queries that open readings, and the refusals to give a reading or remove an expression (src/secrecy.stet). Any other query or mutation could open a reading only by calling one of those four, and can't seal a made-up reading to compare with one (src/main.stet). The search and the guesses run in the page, on what those queries send.
 
 The proofs are about calls that return, and stop at what an export returns, so they say nothing of timing or of what the page draws. They take Stet's store and its sign-in on trust.
 
@@ -41,8 +48,11 @@ The proofs are about calls that return, and stop at what an export returns, so t
 ## What's only tested
 - That nothing else hints at a hidden reading. Code that can't open readings could still compare two saved ones, and giving one could leave a copy elsewhere. Two scenes are each played twice, with one reading changed, and all that the others are sent is compared. One has five operators, sixteen readers and an outsider in each role (src/access.tests).
 - Everything that the page shows, including the brackets, the trees and the map of pairs. Each screen's scores and brackets under a table, and the editor's score before and after saving, are read back at 24 levels and 300 expressions (src/full_size.tests).
+- That the search is certain in the cases above, that F is what's left after the commonest groupings, and that unused operators group as they did. It's compared with trying every table, at four operators and at five (share/search.tests).
+- That a late answer overwrites nothing, that Undo works, and that the remark goes when it should (src/search.tests).
+- That the search answers within ten seconds. At 24 operators and 300 expressions, it took 0.6 seconds in Chromium with 12 readers (test/full_size.py), and under 2 as plain JavaScript with 200 who read at random. Its work is counted and not timed, so a slow device takes longer.
 - That the page sends the brackets that it shows, and the names and titles in the standings.
-- That Hebrew and Arabic words keep their order, and that long names fit a phone (src/drawing.tests).
+- That Hebrew and Arabic words keep their order, and that long names and 576 guesses fit a phone (src/drawing.tests).
 - That valid tables are accepted, that withdrawing and removing take effect, and that each refusal says why. The server is also compared with plain lists over generated steps by three people (src/model.tests).
 - Races, lost replies, stale screens, crashes, and getting back a table that wasn't saved.
 - Reading an expression from text, the limits in NOTES.md, the order of tied tables, and accounts. One scene follows a disabled account's readings and table through to the screen.
@@ -51,11 +61,11 @@ The proofs are about calls that return, and stop at what an export returns, so t
 Nothing stops one person from making a second account, and then peeking or reading twice. The owner has chosen to leave joining open. Whoever holds the data folder can see every reading.
 
 ## The code
-- share/ has the rules that the server and the page both use. Start with grouping.stet and precedence.stet.
+- share/ has the rules that the server and the page both use. Start with grouping.stet and precedence.stet. search.stet and guesses.stet both build on deductions.stet, which works out what follows from some groupings.
 - src/ is the server. state.stet has the saved data and its rules, and access.stet says who may see and do what. meaning.stet and secrecy.stet are only for proofs. The .tests files beside them open the real page as several people.
 - site/ is the page, which starts in site/src/app.stet. It uses Stet's look, data_table, sortable, code_view, dialog, toasts, tooltips, drafts and icons.
 
-Some of Stet's parts were left out. tree_view draws an outline to open and select from, so a grouping's tree is a small SVG. code_view has no way to tint nested brackets or put buttons in a line, so it draws only the Bison declarations. diff_view compares two texts, where this app compares several tables with their readers. The ranking is a list of cards and not a data_table, since it has only one order, and the list of people is the starter's own.
+Some of Stet's parts were left out. tree_view draws an outline to open and select from, so a grouping's tree is a small SVG. code_view has no way to tint nested brackets or put buttons in a line, so it draws only the Bison declarations. diff_view compares two texts, where this app compares several tables with their readers. The ranking is a list of cards and not a data_table, since it has only one order, and the list of people is the starter's own. The guesses aren't a data_table either. Its groups have a row for each item, and 576 short expressions are easier to scan several to a row.
 
 ## Putting it online
 Stet's pages are experimental, and `stet doc KNOWN.pages` lists their known bugs.

@@ -12,7 +12,7 @@ spec fn is_guess(levels: [Level], polls: [Poll], x: Text, y: Text) -> Bool {
   }
 }
 
-pub spec fn bracket_alike(one: [Level], other: [Level], polls: [Poll]) -> Bool {
+spec fn bracket_alike(one: [Level], other: [Level], polls: [Poll]) -> Bool {
   every poll in polls {
     if poll.mine is not none {
       bracket(one, poll.expression.operators) == bracket(other, poll.expression.operators)

@@ -2,7 +2,7 @@
 import ./annealing { anneal }
 import ./branching { Best, explore, least_score }
 import ./deductions { Known }
-import ./guesses { bracket_alike, settled_by }
+import ./guesses { settled_by }
 import ./levels { fitted, places_just }
 import ./poll { Poll, score, tallied_score }
 import ./precedence { Level }
@@ -77,8 +77,8 @@ pub fn is_small(polls: [Poll]) -> Bool {
 
 fn used(polls: [Poll]) -> Set<Text> { Set.of(polls.flat_map(poll => poll.expression.operators)) }
 
-// Returns a score that no table is below. The work is counted and not timed, so that the answer is
-// the same on any device. A step or a round takes longer the more groupings people have given.
+// Returns a score that no table is below. The work is counted and not timed, so that a slow device
+// does all of it. A step or a round takes longer the more groupings people have given.
 fn search(questions: [Question], edit best: Best, must_finish: Bool, effort: Effort) -> Int {
   proved require questions.all(it => it.is_sound(best.rungs.size))
   claim best.rungs.size == old best.rungs.size
