@@ -1,7 +1,7 @@
 # Notes
 
 ## Open questions
-There are none.
+- Should "Score when saved" and "Score on later readings" count expressions that the viewer hasn't read? The ticket says that T is the number of readings that had been given, but a D that counted them all would give hidden readings away. So both lines count just what the score does, in D and in T, and someone who has read nothing sees "no readings" in both.
 
 ## Rules that always hold
 Who may do what:
@@ -26,6 +26,7 @@ Tables:
 - A table has no operator twice, and places every listed operator when it's saved.
 - Operators that were listed after it was saved share one extra level until its author revises it. That level is the loosest and groups from the left, and the ranking and the table's own screen say so.
 - An expression *counts* once the viewer has read it. A table's score is the number of saved readings of the counted expressions that differ from its grouping, and the screen says how many it leaves out. The lowest score leads, and equal scores share a place.
+- A table's score is split between the readings that were given before it was last saved afresh, and those given since. No reading is ever put on the wrong side, however close together the two were.
 
 The best table, and guesses:
 - When the app says that no table scores lower than some number, none does.
@@ -44,6 +45,9 @@ The best table, and guesses:
 - The map of pairs counts each place where a pair appears, so one reading of `a - b - c - d` counts twice.
 - A disabled account's tables stay.
 - One person can have up to 10 tables at a time. Two tables may have the same name or the same levels.
+- Under its score, a table's own screen says "Score when saved: D of T" and "Score on later readings: D of T", with "no readings" where T is 0. They add up to the score, so reading an old expression can raise the first as well as the second.
+- A table is saved afresh when it's proposed, even from another one, and when a revision brackets some `a X b Y c` of the listed operators differently than it did just before. A new name or reason doesn't count, and nor does listing or removing an operator.
+- A table from before those two lines were added has neither until it's saved afresh. Readings from before then are earlier than any such saving.
 - An unsaved table is kept on its author's device, even through a sign-out, until they save it, discard it or leave it for six months.
 - A table's brackets for an expression that you haven't read are folded away, so that they don't sway you, but you can choose to show them.
 - An operator that's removed drops out of every table. If it's listed again, it goes back to its place in those that haven't been revised since.
