@@ -67,6 +67,14 @@ pub fn fitted(table_levels: [Level], listed: [Text]) -> List<Level> {
   kept.filter(level => not level.symbols.is_empty())
 }
 
+// Whether two tables bracket every `a X b Y c` of the listed operators in the same way.
+pub fn bracket_alike(one: [Level], other: [Level], listed: [Text]) -> Bool {
+  claim result
+    == every x in listed, y in listed { goes_first(one, x, y) == goes_first(other, x, y) }
+
+  listed.all(x => listed.all(y => bracket(one, [x, y]) == bracket(other, [x, y])))
+}
+
 // ## Why fitting changes no grouping
 
 spec fn occupied(table_levels: [Level]) -> [Level] {

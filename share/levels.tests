@@ -20,3 +20,20 @@ test "fitting a table changes none of its groupings" (
   (table_levels, operators) = (levels_picked(picks), used.map(pick => listed[pick]))
   expect bracket(fitted(table_levels, listed), operators) == bracket(table_levels, operators)
 }
+
+test "tables bracket alike unless they differ on a pair of listed operators" {
+  (school, listed) = (levels_from("left *; left + -"), ["+", "-", "*", "??"].map(it => Text(it)))
+  for alike in ["left *; left - +", "left *; left + -; left ??", "right ^; left *; left + -"] {
+    expect bracket_alike(school, levels_from(alike), listed)
+  }
+
+  for unlike in [
+    "right *; left + -",
+    "left + -; left *",
+    "left *; left +; left -",
+    "left *; left + - ??",
+    "left *; left + -; right ??",
+  ] {
+    expect not bracket_alike(school, levels_from(unlike), listed)
+  }
+}
