@@ -1,7 +1,7 @@
 // Proposing a table, revising it and withdrawing it.
 import calls { Edit, Seen }
 import server/backend { Tx }
-import ../share/levels { Levels, is_placed, places_just }
+import ../share/levels { Levels, bracket_alike, is_placed, places_just }
 import ./access
 import ./state { Proposal, Reason, State, Title }
 
@@ -34,8 +34,14 @@ export mutation revise(edit db: State, edit tx: Tx, id: Text, change: Edit<Detai
     (old db).proposals.row(id) is some(was) and result == change.over(details_of(was))
   }
 
-  details = change.over(details_of(access.proposal(db, tx, id, :revise)))
-  db.proposals.put(id, checked(db, tx, details))
+  earlier = access.proposal(db, tx, id, :revise)
+  details = change.over(details_of(earlier))
+  var revised = checked(db, tx, details)
+  if bracket_alike(earlier.levels, revised.levels, db.operators.all().keys()) {
+    revised.saved_after = earlier.saved_after
+  }
+
+  db.proposals.put(id, revised)
   details
 }
 
@@ -60,7 +66,7 @@ fn checked(db: State, tx: Tx, details: Details) -> Proposal {
     fail calls.invalid("There are no operators to put in order yet.")
   }
 
-  Proposal { author_id: tx.user_id, title, reason, levels }
+  Proposal { author_id: tx.user_id, title, reason, levels, saved_after: db.readings.size() }
 }
 
 export mutation withdraw(edit db: State, edit tx: Tx, seen: Seen<Shown>) {

@@ -152,5 +152,6 @@ export mutation give(edit db: State, edit tx: Tx, id: Text, grouping: Grouping) 
     fail calls.invalid("Those brackets don't fit this expression.")
   }
 
-  db.readings.insert((id, tx.user_id), Private(id, Reading { grouping }))
+  reading = Reading { grouping, number: db.readings.size() + 1 }
+  db.readings.insert((id, tx.user_id), Private(id, reading))
 }

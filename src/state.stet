@@ -6,7 +6,7 @@ import server/saved_state
 import server/store
 import ../share/expression { Expression }
 import ../share/grouping { Grouping }
-import ../share/levels { Levels, places_just }
+import ../share/levels { Levels, bracket_alike, places_just }
 import ./roles { Role }
 
 // A form shows the message that follows each `where`.
@@ -42,10 +42,21 @@ pub PostedIndexes is store.Indexes<Text, Posted> {
   }
 }
 
-pub data Reading { grouping: Grouping }
+// Readings are numbered from 1 as they're given, since a clock can tie or go back. Those from
+// before they were numbered have 0.
+pub data Reading { grouping: Grouping, number: Size = 0 }
 
 // A table of operators that someone has proposed.
-pub data Proposal { author_id: Text, title: Title, reason: Reason, levels: Levels }
+pub data Proposal {
+  author_id: Text,
+  title: Title,
+  reason: Reason,
+  levels: Levels,
+
+  // How many readings had been given when it was last saved afresh, so the later ones are those
+  // with a higher number. It's none if that was before they were numbered.
+  saved_after: Size? = none,
+}
 
 pub data ProposalIndexes { author: store.Index<Text> }
 
@@ -138,6 +149,20 @@ pub State is saved_state.Stored {
     kept_are_complete =
       tx.keeps_rule("a table is saved with just the listed operators", are_complete)
     proved require kept_are_complete
+
+    are_dated = proposals.all_changes(before.proposals, (_, was, now) => {
+      saved = now else return true
+      if was is some(earlier)
+          and bracket_alike(earlier.levels, saved.levels, operators.all().keys()) {
+        saved.saved_after == earlier.saved_after
+      } else {
+        saved.saved_after == readings.size()
+      }
+    })
+
+    kept_are_dated =
+      tx.keeps_rule("a table is saved afresh just when it's new or brackets differently", are_dated)
+    proved require kept_are_dated
   }
 
   // These are proved too, and a new release tests them on all the rows that it starts with.

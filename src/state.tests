@@ -4,7 +4,7 @@
 import ../share/precedence { levels_from }
 import ./readings { leftward, rightward }
 
-// Ann has read `a + b * c`, and nobody has read `a * b * c`. She has proposed one table.
+// Ann has read `a + b * c`, and nobody has read `a * b * c`. She then proposed one table.
 fn sample_state() -> State {
   var sample = State {}
   for position, symbol in ["+", "*", "^"] {
@@ -18,8 +18,8 @@ fn sample_state() -> State {
   sample
 }
 
-fn table_by(author_id: Str, table_text: Str) -> Proposal {
-  Proposal { author_id, title: "A table", reason: "", levels: levels_from(table_text) }
+fn table_by(author_id: Str, table_text: Str, saved_after: Size? = 1) -> Proposal {
+  Proposal { author_id, title: "A table", reason: "", levels: levels_from(table_text), saved_after }
 }
 
 fn force_reading(edit db: State, id: Str, reader_id: Str, grouping: Grouping) {
@@ -32,8 +32,12 @@ fn written(first: Str, second: Str) -> Posted {
 }
 
 // Returns whether the rules let this person make this edit to the sample.
-fn is_allowed(user_id: Str, role: Role = :contributor, make_edit: fn(edit State)) -> Bool {
-  before = sample_state()
+fn is_allowed(
+  user_id: Str,
+  role: Role = :contributor,
+  before: State = sample_state(),
+  make_edit: fn(edit State),
+) -> Bool {
   var after = copy before, tx = saved_state.fake_tx(user_id, Moment.epoch(), role.rank())
   make_edit(edit after)
   saved_state.run_rules(before, after, edit tx)
@@ -103,4 +107,15 @@ test "only its author writes a table, though staff may withdraw it" {
 test "a table is saved with just the listed operators" {
   stale = table_by("ann", each("left + *", "left + * ^ /"))
   expect not is_allowed("ann", db => db.proposals.put(each("flat", "new"), stale))
+}
+
+test "a table is saved afresh just when it's new or brackets differently" {
+  choices: List<Size?> = [none, 0, 1, 2]
+  (was, now) = (each(choices[..3]), each(choices))
+  var before = sample_state()
+  before.proposals.put("flat", table_by("ann", "left + * ^", was))
+  (alike, unlike) = (table_by("ann", "left ^ * +", now), table_by("ann", "right + * ^", now))
+  expect is_allowed("ann", before: before, db => db.proposals.put("flat", alike)) == (now == was)
+  expect is_allowed("ann", before: before, db => db.proposals.put("flat", unlike)) == (now == 1)
+  expect is_allowed("ann", before: before, db => db.proposals.put("new", alike)) == (now == 1)
 }
