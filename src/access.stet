@@ -3,7 +3,6 @@
 import calls
 import server/backend { Tx, User }
 import server/private_rows { Private }
-import ../share/grouping { Grouping }
 import ./meaning { saved_readings, saved_rows }
 import ./roles { Role }
 import ./state { Posted, Proposal, Reading, State }
@@ -19,9 +18,9 @@ pub fn expression(db: State, id: Str) -> Posted {
   db.expressions.get(id) else fail calls.not_found("That expression has been removed.")
 }
 
-// Returns each reader's id and grouping, or none if the user hasn't read this expression. No query
+// Returns each reader's id and reading, or none if the user hasn't read this expression. No query
 // or mutation has any other way to look inside a reading, as main.stet claims.
-pub fn readings(db: State, user: User, expression_id: Str) -> List<(Text, Grouping)>? {
+pub fn readings(db: State, user: User, expression_id: Str) -> List<(Text, Reading)>? {
   claim (result is not none) == (db.readings.row((expression_id, user.id)) is not none)
   claim if result is some(found) { found == saved_readings(db, expression_id) }
   claim before private_rows.read_as(owner) {
@@ -32,7 +31,7 @@ pub fn readings(db: State, user: User, expression_id: Str) -> List<(Text, Groupi
   pass = private_rows.read_as(expression_id)
   rows_of(db, expression_id).map(((key, saved)) => {
     reading = saved.read(pass) else panic("a reading's owner is its expression")
-    (key.1, reading.grouping)
+    (key.1, copy reading)
   })
 }
 

@@ -61,8 +61,8 @@ fn poll_of(db: State, user: User, id: Str, posted: Expression) -> Poll {
     id,
     expression: posted,
     reader_count: db.readings.count_under(id),
-    mine: readings.first_where(((reader_id, _)) => reader_id == user.id)?.1,
-    tallies: tally(readings.map(((_, grouping)) => grouping)),
+    mine: readings.first_where(((reader_id, _)) => reader_id == user.id)?.1.grouping,
+    tallies: tally(readings.map(((_, reading)) => reading.grouping)),
   }
 }
 

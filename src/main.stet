@@ -33,6 +33,7 @@ claim never uses access.readings except [
   readings.of_expression,
   standings.all,
   standings.including,
+  standings.with_split,
 ]
 
 fn main() {

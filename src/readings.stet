@@ -52,8 +52,8 @@ fn detail_of(db: State, user: User, id: Text, posted: Posted) -> Detail {
 // The camps are made of every saved reading, and of the grouping that each saved table gives.
 spec fn are_the_camps(found: [Camp], db: State, user_id: Str, id: Str, posted: Expression) -> Bool {
   if not has_read(db, user_id, id) { return found.is_empty() }
-  readers =
-    saved_readings(db, id).map(((reader_id, given)) => (db.names.row(reader_id) else "", given))
+  readers = saved_readings(db, id)
+    .map(((reader_id, given)) => (db.names.row(reader_id) else "", given.grouping))
   tables = db.proposals.entries().map(((table_id, saved)) => {
     (TableLink { id: table_id, title: saved.title }, bracket(saved.levels, posted.operators))
   })
@@ -68,9 +68,9 @@ fn camps(db: State, user: User, id: Str, posted: Expression) -> List<Camp> {
   claim are_the_camps(result, db, user.id, id, posted)
 
   readings = access.readings(db, user, id) else return []
-  mine = copy readings.first_where(((reader_id, _)) => reader_id == user.id)?.1
+  mine = copy readings.first_where(((reader_id, _)) => reader_id == user.id)?.1.grouping
   prove mine == own_reading(db, user.id, id)
-  readers = readings.map(((reader_id, given)) => (account.name_of(db, reader_id), given))
+  readers = readings.map(((reader_id, given)) => (account.name_of(db, reader_id), given.grouping))
   tables = db.proposals.all().to_list().map(((table_id, saved)) => {
     (TableLink { id: table_id, title: saved.title }, bracket(saved.levels, posted.operators))
   })

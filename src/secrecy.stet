@@ -10,7 +10,7 @@ import ./readings
 import ./standings
 import ./state { Reading, State }
 
-// If the user hasn't read the expression `id`, then changing how anyone else read it makes no
+// If the user hasn't read the expression `id`, then changing how or when anyone else read it makes no
 // difference to what they're sent, whatever their role and whichever id they've `asked` about.
 pub fn hidden_reading_changes_no_reply(
   edit db: State,
@@ -18,7 +18,7 @@ pub fn hidden_reading_changes_no_reply(
   asked: Text,
   id: Text,
   reader_id: Text,
-  grouping: Grouping,
+  reading: Reading,
 ) -> ProofOnly<Bool> fails nothing {
   claim result
 
@@ -27,11 +27,12 @@ pub fn hidden_reading_changes_no_reply(
   }
 
   before = copy db
-  db.readings.put((id, reader_id), Private(id, Reading { grouping }))
+  db.readings.put((id, reader_id), Private(id, reading))
   lists = lists_agree(before, db, user)
   details = details_agree(before, db, user, asked)
   ranking = standings_agree(before, db, user, asked)
-  proof_only(lists and details and ranking)
+  splits = splits_agree(before, db, user, asked)
+  proof_only(lists and details and ranking and splits)
 }
 
 // Whether two states differ only in how people read expressions that the user hasn't read.
@@ -82,6 +83,19 @@ fn standings_agree(one: State, other: State, user: User, id: Text) -> ProofOnly<
     (outcome(() => standings.all(user, one)), outcome(() => standings.including(user, one, id)))
   second =
     (outcome(() => standings.all(user, other)), outcome(() => standings.including(user, other, id)))
+  proof_only(identical(first, second))
+}
+
+fn splits_agree(one: State, other: State, user: User, id: Text) -> ProofOnly<Bool> fails nothing {
+  proved require look_alike(one, other, user.id)
+  claim result
+
+  (polls, other_polls) = (expressions.polls(one, user), expressions.polls(other, user))
+  (listed, other_listed) = (operators.in_order(one), operators.in_order(other))
+  prove identical(polls, other_polls)
+  prove identical(listed, other_listed)
+  first = outcome(() => standings.with_split(user, one, id))
+  second = outcome(() => standings.with_split(user, other, id))
   proof_only(identical(first, second))
 }
 

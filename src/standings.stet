@@ -2,14 +2,16 @@
 // user may see, since one that counted the rest would give them away.
 import calls
 import server/backend { User }
+import ../share/grouping { Grouping }
 import ../share/poll { Poll, score }
+import ../share/precedence { bracket }
 import ./access
 import ./account
 import ./expressions
-import ./meaning { true_score }
+import ./meaning { true_part, true_score, true_total }
 import ./operators
 import ./proposals { Details, details_of }
-import ./state { Proposal, State }
+import ./state { Proposal, Reading, State }
 
 pub data Entry {
   key id: Text,
@@ -24,6 +26,15 @@ pub data Entry {
 // The page explains the scores from the same polls that they were counted from.
 pub data Standings { entries: List<Entry>, polls: List<Poll>, symbols: List<Text> }
 
+// Of `total` readings, `score` differ from the table.
+pub data Part { score: Int, total: Int }
+
+// A table's score on the readings from before it was saved, and on those since.
+pub data Split { when_saved: Part, later: Part }
+
+// They're sent together, so that the parts on a screen always add up to the score beside them.
+pub data TableStandings { standings: Standings, split: Split? }
+
 export query all(user: User, db: State) -> Standings {
   claim succeeds and are_the_standings(result, db, user.id)
 
@@ -37,6 +48,19 @@ export query including(user: User, db: State, id: Text) -> Standings {
 
   if not db.proposals.has(id) { fail calls.not_found("That table has been withdrawn.") }
   standings_for(db, user)
+}
+
+// For a table's own screen. There's no split if it was saved before readings were numbered.
+export query with_split(user: User, db: State, id: Text) -> TableStandings {
+  claim succeeds == (db.proposals.row(id) is not none)
+  claim if succeeds {
+    are_the_standings(result.standings, db, user.id)
+      and db.proposals.row(id) is some(saved)
+      and is_the_split(result.split, db, user.id, saved)
+  }
+
+  saved = db.proposals.get(id) else fail calls.not_found("That table has been withdrawn.")
+  TableStandings { standings: standings_for(db, user), split: split_of(db, user, saved) }
 }
 
 // Each saved table is listed once, with its saved levels, its true score and the place which that
@@ -90,4 +114,42 @@ fn ranked(entries: [Entry]) -> List<Entry> {
   entries
     .sorted_by(entry => entry.score)
     .map(entry => Entry { ..entry, place: 1 + entries.count(other => other.score < entry.score) })
+}
+
+// Each part counts its own readings, and between them they count just what the score does.
+spec fn is_the_split(sent: Split?, db: State, user_id: Str, saved: Proposal) -> Bool {
+  saved_after = saved.saved_after else return sent is none
+  Split { when_saved, later } = sent else return false
+  (when_saved.score, when_saved.total)
+      == true_part(db, user_id, saved.levels, saved_after, later: false)
+    and (later.score, later.total) == true_part(db, user_id, saved.levels, saved_after, later: true)
+    and when_saved.score + later.score == true_score(db, user_id, saved.levels)
+    and when_saved.total + later.total == true_total(db, user_id)
+}
+
+fn split_of(db: State, user: User, saved: Proposal) -> Split? {
+  claim is_the_split(result, db, user.id, saved)
+
+  saved_after = try saved.saved_after
+  splits = db.expressions.all().to_list().map(((id, posted)) => {
+    readings = (access.readings(db, user, id) else []).map(((_, reading)) => reading)
+    given = bracket(saved.levels, posted.expression.operators)
+    Split {
+      when_saved: part_of(readings.filter(it => it.number <= saved_after), given),
+      later: part_of(readings.filter(it => it.number > saved_after), given),
+    }
+  })
+
+  Split {
+    when_saved: sum_of(splits.map(it => it.when_saved)),
+    later: sum_of(splits.map(it => it.later)),
+  }
+}
+
+fn part_of(readings: [Reading], given: Grouping) -> Part {
+  Part { score: readings.count(it => it.grouping != given), total: readings.size }
+}
+
+fn sum_of(parts: [Part]) -> Part {
+  Part { score: parts.sum(it => it.score), total: parts.sum(it => it.total) }
 }

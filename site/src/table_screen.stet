@@ -8,7 +8,7 @@ import ../../share/poll { counted }
 import ../../share/precedence { Level }
 import ../../src/account
 import ../../src/proposals { Shown }
-import ../../src/standings { Entry }
+import ../../src/standings { Entry, Part }
 import ./comparison { Comparison, Contender }
 import ./guess_list { GuessList }
 import ./ladder { Ladder, UnplacedNote }
@@ -16,8 +16,9 @@ import ./layout { Shell }
 import ./ranking { PartialScoreNote, Score }
 
 view TableScreen(id: Text) at "/tables/{id}" in Shell {
-  live all = await Server.standings.including(id)
+  live sent = await Server.standings.with_split(id)
   live is_inventor = await Server.account.is_inventor()
+  live all = @sent.standings
   live total = counted(@all.polls)
 
   entry = @all.entries.first_where(it => it.id == id) else return
@@ -44,6 +45,12 @@ view TableScreen(id: Text) at "/tables/{id}" in Shell {
   <div class="beside">
     <div class="card stack">
       <Score score={entry.score} total={@total}/>
+      if @sent.split is some(split) {
+        <div class="score-parts">
+          <p>"Score when saved: {in_words(split.when_saved)}"</p>
+          <p>"Score on later readings: {in_words(split.later)}"</p>
+        </div>
+      }
       if not details.reason.is_blank() { <blockquote>{details.reason}</blockquote> }
       <Ladder table_levels={fitted(details.levels, @all.symbols)}/>
       <UnplacedNote table_levels={details.levels} symbols={@all.symbols}/>
@@ -68,6 +75,10 @@ view TableScreen(id: Text) at "/tables/{id}" in Shell {
       />
     </div>
   </div>
+}
+
+fn in_words(part: Part) -> Text {
+  if part.total == 0 { "no readings" } else { "{part.score} of {part.total}" }
 }
 
 view WithdrawButton(entry: Entry) {

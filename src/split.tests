@@ -1,0 +1,192 @@
+// A table's score when it was saved, and on the readings that came later.
+import calls { Edit }
+import test_tabs { BrowserTab, css }
+import server/scenarios { TestClient, becomes_true, kill, start }
+import ./account { joined }
+import ./expressions { inventor_of, posted }
+import ./main { play }
+import ./operators
+import ./proposals { details, proposed }
+import ./readings { give_reading, leftward, rightward }
+
+with scenarios, test_tabs
+
+const school = "left *; left +"
+
+data Story {
+  inventor: TestClient,
+  ann: TestClient,
+  bo: TestClient,
+  cy: TestClient,
+  sum: Text,
+  school: Text,
+}
+
+// Three people read `a + b * c`, and then Ann saves School.
+fn school_is_saved() -> Story {
+  (inventor, ann, bo, cy) = (inventor_of("+ *"), joined("ann"), joined("bo"), joined("cy"))
+  sum = posted(inventor, "a + b * c")
+  for reader in [copy ann, copy bo] { give_reading(reader, sum, rightward) }
+  give_reading(cy, sum, leftward)
+  id = proposed(ann, "School", school)
+  Story { inventor, ann, bo, cy, sum, school: id }
+}
+
+// Returns Di.
+fn Story.two_more_read(self) -> TestClient {
+  di = joined("di")
+  give_reading(di, @sum, leftward)
+  give_reading(joined("ed"), @sum, rightward)
+  di
+}
+
+// After those two, Ann and Bo read an expression that was posted later.
+fn school_is_tested() -> Story {
+  story = school_is_saved()
+  _ = story.two_more_read()
+  product = posted(story.inventor, "x * y + z")
+  give_reading(story.ann, product, leftward)
+  give_reading(story.bo, product, rightward)
+  story
+}
+
+fn Story.school_for(self, viewer: TestClient) -> BrowserTab { viewer.open_tab("/tables/{@school}") }
+
+// The score, and the lines under it.
+fn figures(tab: BrowserTab) -> List<Text> { tab.texts(css(".score, .score-parts p")) }
+
+fn lines(score: Str, when_saved: Str, later: Str) -> List<Text> {
+  [Text(score), "Score when saved: {when_saved}", "Score on later readings: {later}"]
+}
+
+test "a table that has just been saved has no later readings" {
+  play(() => {
+    story = school_is_saved()
+    for viewer in [copy story.ann, copy story.bo, copy story.cy] {
+      expect figures(story.school_for(viewer))
+        == lines("1 of 3 readings differs", "1 of 3", "no readings")
+    }
+  })
+}
+
+test "the lines keep up with new readings" {
+  play(() => {
+    story = school_is_saved()
+    tab = story.school_for(story.ann)
+    di = story.two_more_read()
+    wanted = lines("2 of 5 readings differ", "1 of 3", "1 of 2")
+    expect becomes_true(15s, () => figures(tab) == wanted)
+    expect figures(story.school_for(di)) == wanted
+  })
+}
+
+test "readings of a later expression are later ones, and a restart changes nothing" {
+  play(() => {
+    story = school_is_tested()
+    if each(false, true) {
+      kill()
+      start([])
+    }
+
+    for viewer in [copy story.ann, copy story.bo] {
+      expect figures(story.school_for(viewer))
+        == lines("3 of 7 readings differ", "1 of 3", "2 of 4")
+    }
+  })
+}
+
+test "the lines leave out what you haven't read, as the score does" {
+  play(() => {
+    story = school_is_tested()
+    expect figures(story.school_for(story.cy))
+      == lines("2 of 5 readings differ", "1 of 3", "1 of 2")
+    tab = story.school_for(story.inventor)
+    expect figures(tab) == lines("No score yet", "no readings", "no readings")
+
+    // Their own reading is a later one, and it opens the earlier ones.
+    give_reading(story.inventor, story.sum, leftward)
+    expect becomes_true(
+      15s,
+      () => figures(tab) == lines("3 of 6 readings differ", "1 of 3", "2 of 3"),
+    )
+  })
+}
+
+test "a new name and reason aren't a saving, but a new side is" {
+  play(() => {
+    story = school_is_tested()
+    tab = story.school_for(story.ann)
+    tab.click("Revise")
+    tab.type("Name", "Old school")
+    tab.type("Why this order? (optional)", "It's what we were taught.")
+    tab.click("Save")
+    expect tab.texts(css("h1")) == ["Old school"]
+    expect figures(tab) == lines("3 of 7 readings differ", "1 of 3", "2 of 4")
+
+    tab.click("Revise")
+    tab.click("Group level 1 from the right")
+    tab.click("Save")
+    expect figures(tab) == lines("3 of 7 readings differ", "3 of 7", "no readings")
+  })
+}
+
+test "a table that's started from another is a new one" {
+  play(() => {
+    story = school_is_tested()
+    tab = story.school_for(story.bo)
+    tab.click("Start from this")
+    tab.type("Name", "Bo's")
+    tab.click("Propose this table")
+    expect figures(tab) == lines("3 of 7 readings differ", "3 of 7", "no readings")
+    tab.visit("/tables/{story.school}")
+    expect figures(tab) == lines("3 of 7 readings differ", "1 of 3", "2 of 4")
+  })
+}
+
+test "leaving a new operator where the editor put it isn't a saving, but moving it is" {
+  play(() => {
+    story = school_is_tested()
+    story.inventor.send(Server.operators.add("??", "or else"))
+    tab = story.school_for(story.ann)
+    unchanged = lines("3 of 7 readings differ", "1 of 3", "2 of 4")
+    expect figures(tab) == unchanged
+
+    is_moved = each(false, true)
+    tab.click("Revise")
+    tab.type("Name", "Renamed")
+    if is_moved { tab.click("Tighten level 3") }
+    tab.click("Save")
+    expect tab.texts(css("h1")) == ["Renamed"]
+    expect figures(tab)
+      == if is_moved { lines("3 of 7 readings differ", "3 of 7", "no readings") } else { unchanged }
+  })
+}
+
+test "dropping a removed operator, or reordering a level, isn't a saving" {
+  play(() => {
+    (inventor, ann) = (inventor_of("+ * ^"), joined("ann"))
+    id = proposed(ann, "Flat", "right ^; left + *")
+    give_reading(ann, posted(inventor, "a + b * c"), rightward)
+    inventor.send(Server.operators.remove("^"))
+    revision = Edit.of(details("Flat", "right ^; left + *"), details("Flat", "left * +"))
+    _ = ann.send(Server.proposals.revise(id, revision))
+    expect figures(ann.open_tab("/tables/{id}"))
+      == lines("1 of 1 reading differs", "no readings", "1 of 1")
+  })
+}
+
+test "a table can be saved before anything has been read" {
+  play(() => {
+    (inventor, ann) = (inventor_of("+ *"), joined("ann"))
+    sum = posted(inventor, "a + b * c")
+    tab = ann.open_tab("/propose")
+    tab.type("Name", "Flat")
+    tab.click("Propose this table")
+    expect figures(tab) == lines("No score yet", "no readings", "no readings")
+    give_reading(ann, sum, rightward)
+    expect becomes_true(
+      15s,
+      () => figures(tab) == lines("1 of 1 reading differs", "no readings", "1 of 1"),
+    )
+  })
+}
