@@ -151,6 +151,24 @@ fn expect_camps(tab: BrowserTab, asked: Asked, tables: [Proposed]) {
   }
 }
 
+test "a table's screen splits its score at the saving" with test_tabs {
+  set_time_limit(5m)
+  play(() => {
+    language = largest_language()
+    (tall, bo) = (language.tables[0], joined("bo"))
+    read = language.asked.filter(it => not it.readings.is_empty())
+    for asked in language.asked {
+      give_reading(bo, asked.id, by_hand([], asked.expression.operators))
+    }
+
+    differing = read.count(it => it.brackets([]) != it.brackets(tall.levels))
+    expect language.ann.open_tab("/tables/{tall.id}").texts(css(".score-parts p")) == [
+      "Score when saved: {language.score(tall.levels)} of {read.sum(it => it.readings.size)}",
+      "Score on later readings: {differing} of {read.size}",
+    ]
+  })
+}
+
 test "the score in the editor is the one that the table gets when it's saved" with test_tabs {
   set_time_limit(5m)
   is_revision = each(false, true)

@@ -10,7 +10,7 @@ import ./operators
 import ./people { invited }
 import ./proposals { Details, Shown }
 import ./readings { give_reading }
-import ./standings
+import ./standings { Part, Split }
 
 type Person = inventor | mo | ann
 type Symbol = Int where 0 <= it <= 3
@@ -35,7 +35,9 @@ type Steps = List<Step> where it.size <= 10
 const symbols: List<Text> = ["+", "-", "*", "^"]
 
 data Question { id: Text, operators: List<Text>, readings: List<(Person, Grouping)> = [] }
-data Suggested { id: Text, author: Person, details: Details }
+
+// `earlier` has the question and the reader of each reading that there was when it was saved.
+data Suggested { id: Text, author: Person, details: Details, earlier: List<(Text, Person)> }
 
 data Model {
   clients: List<TestClient>,
@@ -72,10 +74,10 @@ fn Model.take_step(edit self, step: Step) {
     :propose(person, order) => if not @listed.is_empty() {
       details = @details(order)
       id = @clients[Int(person)].send(Server.proposals.propose(details))
-      @tables.push(Suggested { id, author: person, details })
+      @tables.push(Suggested { id, author: person, details, earlier: @given_so_far() })
     }
     :revise(person, choice, order) => if not @tables.is_empty() and not @listed.is_empty() {
-      details = @details(order)
+      (details, given) = (@details(order), @given_so_far())
       edit table = @tables[choice % @tables.size]
       is_done = is_accepted(
         @clients[Int(person)].post_call(
@@ -83,7 +85,15 @@ fn Model.take_step(edit self, step: Step) {
         )
       )
       expect is_done == (person == table.author)
-      if is_done { table.details = details }
+      if is_done {
+        is_afresh = @listed.any(
+          x => @listed.any(
+            y => by_hand(table.details.levels, [x, y]) != by_hand(details.levels, [x, y])
+          )
+        )
+        if is_afresh { table.earlier = given }
+        table.details = details
+      }
     }
     :withdraw(person, choice) => if not @tables.is_empty() {
       at = choice % @tables.size
@@ -145,6 +155,23 @@ fn Model.score(self, person: Person, levels: [Level]) -> Int {
     .sum(it => it.readings.count(((_, given)) => given != by_hand(levels, it.operators)))
 }
 
+fn Model.given_so_far(self) -> List<(Text, Person)> {
+  @questions.flat_map(question => question.readings.map(((reader, _)) => (question.id, reader)))
+}
+
+fn Model.part(self, person: Person, table: Suggested, is_earlier: Bool) -> Part {
+  var part = Part { score: 0, total: 0 }
+  for question in @questions.filter(it => it.is_read_by(person)) {
+    for (reader, given) in question.readings {
+      if table.earlier.has((question.id, reader)) != is_earlier { continue }
+      part.total += 1
+      if given != by_hand(table.details.levels, question.operators) { part.score += 1 }
+    }
+  }
+
+  part
+}
+
 fn Model.expect_replies(self, person: Person) {
   client = @clients[Int(person)]
   scores = @tables.map(it => (it.id, @score(person, it.details.levels)))
@@ -156,6 +183,16 @@ fn Model.expect_replies(self, person: Person) {
   expect sent.symbols == @listed
   expect sent.polls.map(it => (it.id, it.reader_count))
     == @questions.map(it => (it.id, it.readings.size))
+
+  for table in @tables {
+    split = Split {
+      when_saved: @part(person, table, is_earlier: true),
+      later: @part(person, table, is_earlier: false),
+    }
+
+    own = client.send(Server.standings.with_split(table.id))
+    expect own.standings == sent and own.split == split
+  }
 
   for question in @questions {
     camps = client.send(Server.readings.of_expression(question.id)).camps
@@ -210,5 +247,18 @@ test "an operator that's listed again goes back to its place, unless the table w
     :post(2, 3, none),
     :give(:ann, 1, 0),
     :crash,
+  ])
+}
+
+test "only a revision that brackets differently moves the later readings" with scenarios {
+  expect_agreement([
+    :give(:inventor, 0, 1),
+    :revise(:ann, 0, school),
+    :list_or_remove(3),
+    :revise(:ann, 0, school),
+    :list_or_remove(3),
+    :revise(:ann, 0, school),
+    :post(3, 3, none),
+    :give(:mo, 1, 0),
   ])
 }

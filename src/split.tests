@@ -1,13 +1,15 @@
 // A table's score when it was saved, and on the readings that came later.
 import calls { Edit }
+import tasks
 import test_tabs { BrowserTab, css }
-import server/scenarios { TestClient, becomes_true, kill, start }
+import server/scenarios { TestClient, becomes_true, kill, move_clock, start }
 import ./account { joined }
 import ./expressions { inventor_of, posted }
 import ./main { play }
 import ./operators
 import ./proposals { details, proposed }
 import ./readings { give_reading, leftward, rightward }
+import ./standings { Split }
 
 with scenarios, test_tabs
 
@@ -189,4 +191,57 @@ test "a table can be saved before anything has been read" {
       () => figures(tab) == lines("1 of 1 reading differs", "no readings", "1 of 1"),
     )
   })
+}
+
+fn split_for(viewer: TestClient, id: Str) -> Split {
+  viewer.send(Server.standings.with_split(id)).split else panic("it has no split")
+}
+
+test "the order is kept if the clock stands still or goes back" {
+  play(() => {
+    (inventor, ann, bo) = (inventor_of("+ *"), joined("ann"), joined("bo"))
+    (sum, jump) = (posted(inventor, "a + b * c"), each(0s, -1h))
+    give_reading(ann, sum, rightward)
+    move_clock(jump)
+    id = proposed(ann, "School", school)
+    move_clock(jump)
+    give_reading(bo, sum, leftward)
+    expect figures(ann.open_tab("/tables/{id}"))
+      == lines("1 of 2 readings differs", "0 of 1", "1 of 1")
+  })
+}
+
+test "readings that race with a saving fall on the side that their readers saw" {
+  set_time_limit(2m)
+  play(() => {
+    simulate(only: [], () => {
+      (inventor, ann) = (inventor_of("+ *"), joined("ann"))
+      (flat, readers) = (details("Mine", "left + *"), [copy ann, copy inventor])
+      id = ann.send(Server.proposals.propose(flat))
+
+      // Each reader has an expression to themselves, so their split is of their own reading.
+      asked = [posted(inventor, "a + b * c"), posted(inventor, "x + y * z")]
+      seen = tasks.map_index(3, i => {
+        if i == 2 {
+          _ = ann.send(Server.proposals.revise(id, Edit.of(flat, details("Mine", school))))
+          return (true, true)
+        }
+
+        was_revised = is_revised(readers[i])
+        give_reading(readers[i], asked[i], leftward)
+        (was_revised, is_revised(readers[i]))
+      })
+
+      for i, reader in readers {
+        (split, (before, after)) = (split_for(reader, id), seen[i])
+        expect split.when_saved.total + split.later.total == 1
+        if before { expect split.later.total == 1 }
+        if not after { expect split.when_saved.total == 1 }
+      }
+    })
+  })
+}
+
+fn is_revised(viewer: TestClient) -> Bool {
+  viewer.send(Server.standings.all()).entries[0].details.levels.size == 2
 }

@@ -109,6 +109,15 @@ def check_scores(viewer, posted, readings):
         assert entry["score"] == expected, (entry, expected)
 
 
+def check_split(viewer, posted, id, levels, earlier, later):
+    started = time.monotonic()
+    split = viewer.call("standings/with_split", id=id)["split"]
+    print(f"a table's own screen took {time.monotonic() - started:.3f} s")
+    for name, readings in [("when_saved", earlier), ("later", later)]:
+        score = sum(own[it] != bracket(levels, posted[it]) for own in readings for it in posted)
+        assert split[name] == {"score": score, "total": len(readings) * len(posted)}, (name, split)
+
+
 def check_search(viewer, posted, readings):
     if not chromium.PATH:
         return print("the search wasn't tried, since there's no Chromium")
@@ -150,11 +159,15 @@ def main():
         for id, grouping in own.items():
             reader.call("readings/give", id=id, grouping=grouping)
 
+    # The tables are saved when a third of the readers have read.
+    early, tables = READERS // 3, {}
     with ThreadPoolExecutor(READERS) as pool:
-        list(pool.map(read_everything, readers, readings))
-    for reader, instinct in zip(readers, instincts):
-        for levels in [instinct] + [random_table() for _ in range(TABLES_EACH - 1)]:
-            reader.call("proposals/propose", details={"title": "T", "reason": "", "levels": levels})
+        list(pool.map(read_everything, readers[:early], readings[:early]))
+        for reader, instinct in zip(readers, instincts):
+            for levels in [instinct] + [random_table() for _ in range(TABLES_EACH - 1)]:
+                details = {"title": "T", "reason": "", "levels": levels}
+                tables[reader.call("proposals/propose", details=details)] = levels
+        list(pool.map(read_everything, readers[early:], readings[early:]))
 
     for depth in [6, 60, 100_000]:
         deep = '{"pair":[' * depth + '"value"' + ',"value"]}' * depth
@@ -163,6 +176,9 @@ def main():
 
     check_scores(readers[0], posted, readings)
     check_scores(inventor, posted, readings=[])  # They haven't read anything.
+    for id in [min(tables), max(tables)]:
+        check_split(readers[0], posted, id, tables[id], readings[:early], readings[early:])
+        check_split(inventor, posted, id, tables[id], earlier=[], later=[])
     check_search(readers[0], posted, readings)
 
 
