@@ -2,13 +2,14 @@
 import calls { Edit }
 import tasks
 import test_tabs { BrowserTab, css }
-import server/scenarios { TestClient, becomes_true, kill, move_clock, start }
-import ./account { joined }
+import server/scenarios { TestClient, anonymous, becomes_true, checkpoint, kill, move_clock, start }
+import ./account { joined, mailed_code, signed_in }
 import ./expressions { inventor_of, posted }
 import ./main { play }
 import ./operators
 import ./proposals { details, proposed }
 import ./readings { give_reading, leftward, rightward }
+import ./reset
 import ./standings { Split }
 
 with scenarios, test_tabs
@@ -244,4 +245,48 @@ test "readings that race with a saving fall on the side that their readers saw" 
 
 fn is_revised(viewer: TestClient) -> Bool {
   viewer.send(Server.standings.all()).entries[0].details.levels.size == 2
+}
+
+// The last server that didn't number its readings wrote these, for the steps of `school_is_saved`.
+const old_snapshot: [u8] = embed "../test/unnumbered_data/state.0"
+const old_log: [u8] = embed "../test/unnumbered_data/state.1"
+const old_end: [u8] = embed "../test/unnumbered_data/state.end"
+
+// A scene can't check a real password hash, so they set their password again.
+fn returning(name: Str) -> TestClient {
+  since = checkpoint()
+  anonymous().send(Server.reset.send_link("{name}@example.com"))
+  anonymous().send(Server.reset.set_password(mailed_code(name, since), "a-password"))
+  signed_in(name)
+}
+
+test "an older server's table has neither line until it's saved afresh, and its readings are earlier" {
+  play(
+    files: [("data/state.0", old_snapshot), ("data/state.1", old_log), ("data/state.end", old_end)],
+    () => {
+      (ann, bo) = (returning("ann"), returning("bo"))
+      tab = ann.open_tab("/tables")
+      tab.click("School")
+      expect figures(tab) == ["1 of 3 readings differs"]
+
+      flat = bo.open_tab("/propose")
+      flat.type("Name", "Flat")
+      flat.click("Propose this table")
+      expect figures(flat) == lines("2 of 3 readings differ", "2 of 3", "no readings")
+      give_reading(joined("di"), bo.send(Server.expressions.list())[0].id, leftward)
+      expect becomes_true(
+        15s,
+        () => figures(flat) == lines("2 of 4 readings differ", "2 of 3", "0 of 1"),
+      )
+
+      tab.click("Revise")
+      tab.type("Name", "Old school")
+      tab.click("Save")
+      expect tab.texts(css("h1")) == ["Old school"] and figures(tab) == ["2 of 4 readings differ"]
+      tab.click("Revise")
+      tab.click("Group level 1 from the right")
+      tab.click("Save")
+      expect figures(tab) == lines("2 of 4 readings differ", "2 of 4", "no readings")
+    },
+  )
 }

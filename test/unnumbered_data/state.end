@@ -1,0 +1,2 @@
+
+178847154 12584 29 2 4785
