@@ -30,7 +30,7 @@ pub spec fn own_reading(db: State, user_id: Str, expression_id: Str) -> Grouping
 }
 
 // The readings that the user may see, which is all of them or none.
-spec fn open_readings(db: State, user_id: Str, expression_id: Str) -> [Reading] {
+pub spec fn open_readings(db: State, user_id: Str, expression_id: Str) -> [Reading] {
   if not has_read(db, user_id, expression_id) { return [] }
   saved_readings(db, expression_id).map(((_, reading)) => reading)
 }
@@ -52,20 +52,52 @@ pub spec fn true_total(db: State, user_id: Str) -> Int {
   db.expressions.entries().sum(((id, _)) => open_groupings(db, user_id, id).size)
 }
 
-// Whether a reading was given after a table whose `saved_after` is this.
+// Whether a reading was given after a table was saved. The claims on `give`, `propose` and `revise`
+// show that this agrees with the order that they were called in.
 pub spec fn is_later(reading: Reading, saved_after: Int) -> Bool { reading.number > saved_after }
 
-// The same score and total, for just the later readings or just the others.
-pub spec fn true_part(db: State, user_id: Str, levels: [Level], saved_after: Int, later: Bool)
-    -> (Int, Int) {
-  score = db.expressions.entries().sum(((id, posted)) => {
-    given = bracket(levels, posted.expression.operators)
-    open_readings(db, user_id, id).count(it => is_later(it, saved_after) == later and it.grouping != given)
-  })
+// Of the readings that the user may see, how many are later, or else how many aren't.
+pub spec fn total_in(db: State, user_id: Str, id: Str, saved_after: Int, later: Bool) -> Int {
+  open_readings(db, user_id, id).count(it => is_later(it, saved_after) == later)
+}
 
-  total = db.expressions.entries().sum(((id, _)) => {
-    open_readings(db, user_id, id).count(it => is_later(it, saved_after) == later)
-  })
+// How many of those differ from `given`.
+pub spec fn score_in(
+  db: State,
+  user_id: Str,
+  id: Str,
+  given: Grouping,
+  saved_after: Int,
+  later: Bool,
+) -> Int {
+  open_readings(db, user_id, id)
+    .count(it => is_later(it, saved_after) == later and it.grouping != given)
+}
 
-  (score, total)
+// The part of the true score that comes from just the later readings, or just the others.
+pub spec fn part_score(
+  db: State,
+  user_id: Str,
+  levels: [Level],
+  saved_after: Int,
+  later: Bool,
+) -> Int {
+  db.expressions.entries().sum(((id, posted)) => {
+    score_in(db, user_id, id, bracket(levels, posted.expression.operators), saved_after, later)
+  })
+}
+
+// How many readings that part is out of.
+pub spec fn part_total(db: State, user_id: Str, saved_after: Int, later: Bool) -> Int {
+  db.expressions.entries().sum(((id, _)) => total_in(db, user_id, id, saved_after, later))
+}
+
+// Every reading that a score counts is in just one of its two parts.
+pub proof fn parts_add_up(db: State, user_id: Str, levels: [Level], saved_after: Int) {
+  claim part_score(db, user_id, levels, saved_after, later: false)
+      + part_score(db, user_id, levels, saved_after, later: true)
+    == true_score(db, user_id, levels)
+  claim part_total(db, user_id, saved_after, later: false)
+      + part_total(db, user_id, saved_after, later: true)
+    == true_total(db, user_id)
 }

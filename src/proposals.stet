@@ -2,7 +2,9 @@
 import calls { Edit, Seen }
 import server/backend { Tx }
 import ../share/levels { Levels, bracket_alike, is_placed, places_just }
+import ../share/precedence { goes_first }
 import ./access
+import ./meaning { is_later, reading_in }
 import ./state { Proposal, Reason, State, Title }
 
 pub data Details { title: Title, reason: Reason, levels: Levels }
@@ -18,6 +20,7 @@ pub fn details_of(saved: Proposal) -> Details {
 
 export mutation propose(edit db: State, edit tx: Tx, details: Details) -> Text {
   claim if succeeds { is_saved_as(db, result, details) }
+  claim if succeeds and (old db).is_valid() { has_no_later_readings(db, result) }
 
   if db.proposals.count_by(it => it.author, tx.user_id) >= max_per_author {
     fail calls.invalid("You can have up to {max_per_author} tables. Revise or withdraw one.")
@@ -32,6 +35,20 @@ export mutation revise(edit db: State, edit tx: Tx, id: Text, change: Edit<Detai
   claim if succeeds { is_saved_as(db, id, result) }
   claim if succeeds {
     (old db).proposals.row(id) is some(was) and result == change.over(details_of(was))
+  }
+
+  claim if succeeds and (old db).is_valid() and (old db).proposals.row(id) is some(was) {
+    is_afresh = any x: Text, y: Text {
+      db.operators.row(x) is not none
+        and db.operators.row(y) is not none
+        and goes_first(was.levels, x, y) != goes_first(result.levels, x, y)
+    }
+
+    if is_afresh {
+      has_no_later_readings(db, id)
+    } else {
+      db.proposals.row(id)?.saved_after == was.saved_after
+    }
   }
 
   earlier = access.proposal(db, tx, id, :revise)
@@ -52,6 +69,12 @@ spec fn is_saved_as(db: State, id: Str, details: Details) -> Bool {
     and every symbol: Text {
       is_placed(saved.levels, symbol) == (db.operators.row(symbol) is not none)
     }
+}
+
+spec fn has_no_later_readings(db: State, id: Str) -> Bool {
+  db.proposals.row(id)?.saved_after is some(saved_after) and every key: (Text, Text) {
+    if db.readings.row(key) is some(given) { not is_later(reading_in(given), saved_after) }
+  }
 }
 
 fn checked(db: State, tx: Tx, details: Details) -> Proposal {

@@ -7,7 +7,7 @@ import ../share/grouping { Grouping }
 import ../share/precedence { bracket }
 import ./access
 import ./account
-import ./meaning { has_read, own_reading, saved_readings }
+import ./meaning { has_read, is_later, own_reading, reading_in, saved_readings }
 import ./operators { Operator }
 import ./state { Posted, Reading, State }
 
@@ -142,6 +142,15 @@ export mutation give(edit db: State, edit tx: Tx, id: Text, grouping: Grouping) 
       and (old db).expressions.row(id) is some(asked)
       and grouping.fits(asked.expression))
   claim if succeeds { own_reading(db, tx.user_id, id) == grouping }
+
+  // It's later than every table that there is.
+  claim if succeeds and (old db).is_valid() {
+    db.readings.row((id, tx.user_id)) is some(given) and every table_id: Text {
+      if db.proposals.row(table_id)?.saved_after is some(saved_after) {
+        is_later(reading_in(given), saved_after)
+      }
+    }
+  }
 
   posted = access.expression(db, id)
   if db.readings.has((id, tx.user_id)) {

@@ -3,15 +3,16 @@
 import server/backend { Tx, User }
 import server/private_rows { Private }
 import ../share/grouping { Grouping }
+import ../share/precedence { Level }
 import ./expressions
-import ./meaning { has_read, own_reading, saved_rows }
+import ./meaning { has_read, open_readings, own_reading, part_score, part_total, saved_rows }
 import ./operators
 import ./readings
 import ./standings
 import ./state { Reading, State }
 
-// If the user hasn't read the expression `id`, then changing how or when anyone else read it makes no
-// difference to what they're sent, whatever their role and whichever id they've `asked` about.
+// If the user hasn't read the expression `id`, then changing how or when anyone else read it makes
+// no difference to what they're sent, whatever their role and whichever id they've `asked` about.
 pub fn hidden_reading_changes_no_reply(
   edit db: State,
   user: User,
@@ -94,8 +95,25 @@ fn splits_agree(one: State, other: State, user: User, id: Text) -> ProofOnly<Boo
   (listed, other_listed) = (operators.in_order(one), operators.in_order(other))
   prove identical(polls, other_polls)
   prove identical(listed, other_listed)
+  prove every asked: Text {
+    open_readings(one, user.id, asked) == open_readings(other, user.id, asked)
+  }
+
+  prove every levels: List<Level>, saved_after: Int, later: Bool {
+    part_score(one, user.id, levels, saved_after, later)
+        == part_score(other, user.id, levels, saved_after, later)
+      and part_total(one, user.id, saved_after, later)
+        == part_total(other, user.id, saved_after, later)
+  }
+
+  prove identical(one.proposals.row(id), other.proposals.row(id))
   first = outcome(() => standings.with_split(user, one, id))
   second = outcome(() => standings.with_split(user, other, id))
+  if first is :replied(x) and second is :replied(y) {
+    prove identical(x.split, y.split)
+    prove identical(x.standings, y.standings) by { unfold standings.with_split }
+  }
+
   proof_only(identical(first, second))
 }
 

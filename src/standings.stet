@@ -4,14 +4,16 @@ import calls
 import server/backend { User }
 import ../share/grouping { Grouping }
 import ../share/poll { Poll, score }
-import ../share/precedence { bracket }
+import ../share/precedence { Level, bracket }
 import ./access
 import ./account
 import ./expressions
-import ./meaning { true_part, true_score, true_total }
+import ./meaning {
+  part_score, part_total, parts_add_up, score_in, total_in, true_score, true_total,
+}
 import ./operators
 import ./proposals { Details, details_of }
-import ./state { Proposal, Reading, State }
+import ./state { Proposal, State }
 
 pub data Entry {
   key id: Text,
@@ -120,9 +122,10 @@ fn ranked(entries: [Entry]) -> List<Entry> {
 spec fn is_the_split(sent: Split?, db: State, user_id: Str, saved: Proposal) -> Bool {
   saved_after = saved.saved_after else return sent is none
   Split { when_saved, later } = sent else return false
-  (when_saved.score, when_saved.total)
-      == true_part(db, user_id, saved.levels, saved_after, later: false)
-    and (later.score, later.total) == true_part(db, user_id, saved.levels, saved_after, later: true)
+  when_saved.score == part_score(db, user_id, saved.levels, saved_after, later: false)
+    and when_saved.total == part_total(db, user_id, saved_after, later: false)
+    and later.score == part_score(db, user_id, saved.levels, saved_after, later: true)
+    and later.total == part_total(db, user_id, saved_after, later: true)
     and when_saved.score + later.score == true_score(db, user_id, saved.levels)
     and when_saved.total + later.total == true_total(db, user_id)
 }
@@ -131,25 +134,37 @@ fn split_of(db: State, user: User, saved: Proposal) -> Split? {
   claim is_the_split(result, db, user.id, saved)
 
   saved_after = try saved.saved_after
-  splits = db.expressions.all().to_list().map(((id, posted)) => {
-    readings = (access.readings(db, user, id) else []).map(((_, reading)) => reading)
-    given = bracket(saved.levels, posted.expression.operators)
-    Split {
-      when_saved: part_of(readings.filter(it => it.number <= saved_after), given),
-      later: part_of(readings.filter(it => it.number > saved_after), given),
-    }
-  })
-
+  proof parts_add_up(db, user.id, saved.levels, saved_after)
   Split {
-    when_saved: sum_of(splits.map(it => it.when_saved)),
-    later: sum_of(splits.map(it => it.later)),
+    when_saved: part_of(db, user, saved.levels, saved_after, later: false),
+    later: part_of(db, user, saved.levels, saved_after, later: true),
   }
 }
 
-fn part_of(readings: [Reading], given: Grouping) -> Part {
-  Part { score: readings.count(it => it.grouping != given), total: readings.size }
+fn part_of(db: State, user: User, levels: [Level], saved_after: Size, later: Bool) -> Part {
+  claim result.score == part_score(db, user.id, levels, saved_after, later)
+  claim result.total == part_total(db, user.id, saved_after, later)
+
+  parts = db.expressions.all().to_list().map(((id, posted)) => {
+    part_in(db, user, id, bracket(levels, posted.expression.operators), saved_after, later)
+  })
+
+  Part { score: parts.sum(it => it.score), total: parts.sum(it => it.total) }
 }
 
-fn sum_of(parts: [Part]) -> Part {
-  Part { score: parts.sum(it => it.score), total: parts.sum(it => it.total) }
+// The same for one expression, which the table brackets as `given`.
+fn part_in(
+  db: State,
+  user: User,
+  id: Str,
+  given: Grouping,
+  saved_after: Size,
+  later: Bool,
+) -> Part {
+  claim result.score == score_in(db, user.id, id, given, saved_after, later)
+  claim result.total == total_in(db, user.id, id, saved_after, later)
+
+  readings = (access.readings(db, user, id) else []).map(((_, reading)) => reading)
+  counted = readings.filter(it => (it.number > saved_after) == later)
+  Part { score: counted.count(it => it.grouping != given), total: counted.size }
 }

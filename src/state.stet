@@ -7,6 +7,7 @@ import server/store
 import ../share/expression { Expression }
 import ../share/grouping { Grouping }
 import ../share/levels { Levels, bracket_alike, places_just }
+import ./meaning { reading_in }
 import ./roles { Role }
 
 // A form shows the message that follows each `where`.
@@ -167,7 +168,7 @@ pub State is saved_state.Stored {
 
   // These are proved too, and a new release tests them on all the rows that it starts with.
   fn invariants(before: State, after: State, edit checks: saved_state.Checks) {
-    State { operators, expressions, readings, .. } = after
+    State { operators, expressions, readings, proposals, .. } = after
 
     are_listed = expressions.all_new_values(
       before.expressions,
@@ -197,8 +198,61 @@ pub State is saved_state.Stored {
     )
     kept_stay_once_read = checks.keeps_rule("an expression stays once it's read", stay_once_read)
     proved require kept_stay_once_read
+
+    count = readings.size()
+    are_counted = readings.all_changes(before.readings, (key, _, reading) => {
+      saved = reading else return false
+      saved.read(private_rows.read_as(key.0)) is some(given) and given.number <= count
+    })
+
+    kept_are_counted = checks.keeps_rule(
+      "a reading's number is within the count",
+      are_counted and count >= before.readings.size(),
+    )
+    proved require kept_are_counted
+
+    none_ahead = proposals.all_new_values(
+      before.proposals,
+      proposal => proposal.saved_after,
+      saved_after => (saved_after else 0) <= count,
+    )
+    kept_none_ahead =
+      checks.keeps_rule("a table isn't saved after readings that are yet to come", none_ahead)
+    proved require kept_none_ahead
+
+    // A start tests its rows as if they were all new, and that shows them to be valid.
+    prove if checks.have_passed() {
+      every id: Text {
+        if proposals.row(id) is some(saved) and before.proposals.row(id) is none {
+          (saved.saved_after else 0) <= count
+        }
+      }
+    }
+
+    prove if checks.have_passed() {
+      every key: (Text, Text) {
+        if readings.row(key) is some(saved) and before.readings.row(key) is none {
+          reading_in(saved).number <= count
+        }
+      }
+    }
+
+    proved require if before.is_valid() and checks.have_passed() { after.is_valid() }
   }
 }
+
+// The count of readings can only tell earlier from later if nothing that's saved is ahead of it.
+pub spec fn State.is_valid(self) -> Bool {
+  count = @readings.count_in(:all)
+  (every key: (Text, Text) {
+    if @readings.row(key) is some(saved) { reading_in(saved).number <= count }
+  })
+    and every id: Text {
+      if @proposals.row(id)?.saved_after is some(saved_after) { saved_after <= count }
+    }
+}
+
+pub proof fn new_state_is_valid() { claim State {}.is_valid() }
 
 pub fn State.is_in_use(self, symbol: Str) -> Bool {
   claim result

@@ -119,3 +119,13 @@ test "a table is saved afresh just when it's new or brackets differently" {
   expect is_allowed("ann", before: before, db => db.proposals.put("flat", unlike)) == (now == 1)
   expect is_allowed("ann", before: before, db => db.proposals.put("new", alike)) == (now == 1)
 }
+
+test "a reading's number is within the count" {
+  number = each(2, 3)
+  reading = Private("sum", Reading { grouping: leftward, number })
+  expect is_allowed("bo", db => db.readings.put(("sum", "bo"), reading)) == (number == 2)
+}
+
+test "a table isn't saved after readings that are yet to come" {
+  expect not is_allowed("ann", db => db.proposals.put("new", table_by("ann", "left + * ^", 2)))
+}
