@@ -9,6 +9,8 @@ A score would give away the readings behind it, so the scores that you see count
 
 A low score can leave most of a table untested. So a table's screen and the editor list the pairs of operators that it guesses at, which are the ones to read or ask about next.
 
+A table that was fitted to the readings in hand may do worse on new ones. So its own screen splits its score in two: "Score when saved" and "Score on later readings". Like the score, both count only the expressions that you've read.
+
 ## Starting it
 You need Stet, and Node 22.15 or later.
 
@@ -27,17 +29,19 @@ These hold for every mutation, and are checked again as each change is saved (sr
 - Only the inventor changes the language's description, its operators or its expressions.
 - An expression is posted with listed operators only, and an operator that any expression uses isn't removed.
 - Only its author writes a table. Only they, a moderator or the inventor can withdraw it.
+- A table counts as saved afresh just when it's new, or then brackets some `a X b Y c` of the listed operators differently.
 - Only a moderator or the inventor sets someone else's name.
 
 These hold for every input, and for any saved rows. src/meaning.stet says what the rows mean.
 - **Groupings.** Every table gives every expression a grouping that obeys its levels and sides, and no other grouping does (share/precedence.stet). Fitting an older table to today's operators, as the editor and the ladder do, changes none of its groupings (share/levels.stet).
 - **Scores.** The standings list every saved table once. Its score is the number of saved readings that differ from it, in the expressions that the caller has read. The lowest comes first, and a table's place is one more than the number that beat it (src/standings.stet).
+- **Earlier and later readings.** A reading that's accepted counts as later for every table that has a split score, and a table that's saved afresh has no later readings (src/readings.stet, src/proposals.stet). No clock is used. The two parts that a table's screen is sent each count just their own side's readings, in the expressions that the caller has read, and they add up to its score and its total (src/standings.stet). That the screen puts each on the right line is only tested.
 - **The editor's figures.** The tallies that the page is sent count those same readings, so scoring any table on all of them gives the score that the server would (src/expressions.stet, share/poll.stet). That the editor passes in the whole table and all the tallies is only tested.
 - **The search.** No table scores lower than the floor that it returns, whether or not it's certain, and the score that it returns is its table's true one. That table is either the arrangement unchanged, or scores lower and places just the listed operators. It scores no higher than the tables that the search is given to beat, and "Improve it" finds no move from it (share/search.stet). That the editor passes in the counted readings and the leading table, and words the answer rightly, is only tested.
 - **Guesses.** A pair is listed exactly when some other table brackets every counted expression alike and that pair the other way, and the pairs come in the order of the operators that are passed in (share/guesses.stet). What the screens pass in, and the count and links that they draw, are only tested.
 - **An expression's results.** Once the caller has read it, they're sent every saved reading and every saved table, each under its own grouping. Until then they're sent none (src/readings.stet).
 - **Saving.** A reading is accepted just when it's that person's first and fits an expression that exists, and it's saved as it was given (src/readings.stet). An accepted table is saved as it was sent, and places the listed operators and no others (src/proposals.stet). Disabling an account changes no reading, table or name (src/people.stet).
-- **Secrecy.** How anyone read an expression makes no difference to someone who hasn't read it, whatever their role. That covers the replies and refusals of the four queries that open readings, and the refusals to give a reading or remove an expression (src/secrecy.stet). Any other query or mutation could open a reading only by calling one of those four, and can't seal a made-up reading to compare with one (src/main.stet). The search and the guesses run in the page, on what those queries send.
+- **Secrecy.** How anyone read an expression makes no difference to someone who hasn't read it, whatever their role. That covers the replies and refusals of the five queries that open readings, and the refusals to give a reading or remove an expression (src/secrecy.stet). Any other query or mutation could open a reading only by calling one of those five, and can't seal a made-up reading to compare with one (src/main.stet). The search and the guesses run in the page, on what those queries send.
 
 The proofs are about calls that return, and stop at what an export returns, so they say nothing of timing or of what the page draws. They take Stet's store and its sign-in on trust.
 
@@ -54,9 +58,10 @@ The proofs are about calls that return, and stop at what an export returns, so t
 - That the page sends the brackets that it shows, and the names and titles in the standings.
 - That Hebrew and Arabic words keep their order, and that long names and 576 guesses fit a phone (src/drawing.tests).
 - That valid tables are accepted, that withdrawing and removing take effect, and that each refusal says why. The server is also compared with plain lists over generated steps by three people (src/model.tests).
+- That data from before scores were split still opens, with neither line on its tables and its readings as earlier ones. test/unnumbered_data has what that server wrote, for made-up accounts (src/split.tests).
 - Races, lost replies, stale screens, crashes, and getting back a table that wasn't saved.
 - Reading an expression from text, the limits in NOTES.md, the order of tied tables, and accounts. One scene follows a disabled account's readings and table through to the screen.
-- The scores of the built server at 24 operators, 300 expressions, 3,600 readings and 60 tables, against a separate parser (test/full_size.py).
+- The scores of the built server at 24 operators, 300 expressions, 3,600 readings and 60 tables, and the split scores of two of those, against a separate parser (test/full_size.py).
 
 Nothing stops one person from making a second account, and then peeking or reading twice. The owner has chosen to leave joining open. Whoever holds the data folder can see every reading.
 
@@ -73,6 +78,6 @@ Stet's pages are experimental, and `stet doc KNOWN.pages` lists their known bugs
 For a hosting service, run `stet release --verify --target x86_64-linux-gnu` and then `stet deploy docker`, which adds a Dockerfile and out/backup. Ship everything in out/, and give it these settings. `stet doc DEPLOY BACKUPS` has the rest.
 - HOST=0.0.0.0 serves other machines, and PORT is 8080 by default. HOSTS lists the names that people call it by, separated by commas, such as notes.example.com or a router's nas.lan or nas.fritz.box. The server refuses any other, apart from an address or a local name such as localhost.
 - STET_BEHIND_PROXY=https says that a proxy in front of it handles TLS. With no proxy, as on a local network, set it to `none`. Passwords and cookies then travel unencrypted.
-- DATA is the folder that it saves in, which has to be on a disk that lasts. After the first start, set DATA_THERE=1, so that it won't start empty if that disk is missing. Back it up with `out/backup --from FOLDER --to NEW_FOLDER`, and never with cp.
+- DATA is the folder that it saves in, which has to be on a disk that lasts. After the first start, set DATA_THERE=1, so that it won't start empty if that disk is missing. Back it up with `out/backup --from FOLDER --to NEW_FOLDER`, and never with cp. A release from before scores were split refuses data that this one has added readings or tables to, so back up before you upgrade.
 - ADMIN_EMAIL and ADMIN_PASSWORD add the inventor. Use an address that's yours, since its mail can reset the password. If no inventor can sign in, a new address adds another. Any inventor can demote or disable the others.
 - SMTP is the mail relay's HOST:PORT, and SMTP_LOGIN is user:password@HOST if it needs a login. MAIL_FROM is the sender's address, and SITE_URL is where a mail's links lead. Without them the server starts, but nobody can join.
