@@ -214,6 +214,10 @@ test "the order is kept if the clock stands still or goes back" {
 
 test "readings that race with a saving fall on the side that their readers saw" {
   set_time_limit(2m)
+
+  // Each task takes a few turns before it writes, so that any of them can be first, or they can
+  // tie.
+  turns = each([1, 2, 0], [1, 1, 1], [1, 3, 2], [3, 1, 4])
   play(() => {
     simulate(only: [], () => {
       (inventor, ann) = (inventor_of("+ *"), joined("ann"))
@@ -224,11 +228,13 @@ test "readings that race with a saving fall on the side that their readers saw" 
       asked = [posted(inventor, "a + b * c"), posted(inventor, "x + y * z")]
       seen = tasks.map_index(3, i => {
         if i == 2 {
+          for _ in 0..turns[i] { expect not is_revised(ann) }
           _ = ann.send(Server.proposals.revise(id, Edit.of(flat, details("Mine", school))))
           return (true, true)
         }
 
-        was_revised = is_revised(readers[i])
+        var was_revised = false
+        for _ in 0..turns[i] { was_revised = is_revised(readers[i]) }
         give_reading(readers[i], asked[i], leftward)
         (was_revised, is_revised(readers[i]))
       })
