@@ -23,27 +23,28 @@ Open http://127.0.0.1:8081 and sign in with those, as the inventor. List your op
     stet accept                       # records the saved types, after they change
 
 ## What's proved
-These hold for every mutation, and are checked again as each change is saved (src/state.stet):
+These hold for every change that anyone can make, and are checked again as it's saved (src/state.stet):
 - A reading is never changed or removed, and is given only in its reader's own name.
 - A reading brackets the whole of an expression that exists. An expression never changes, and stays once it's read.
 - Only the inventor changes the language's description, its operators or its expressions.
 - An expression is posted with listed operators only, and an operator that any expression uses isn't removed.
 - Only its author writes a table. Only they, a moderator or the inventor can withdraw it.
-- A table counts as saved afresh just when it's new, or then brackets some `a X b Y c` of the listed operators differently.
+- A table counts as saved afresh just when it's new, or when a revision makes it bracket some `a X b Y c` differently, where X and Y are listed operators.
 - Only a moderator or the inventor sets someone else's name.
 
-These hold for every input, and for any saved rows. src/meaning.stet says what the rows mean.
-- **Groupings.** Every table gives every expression a grouping that obeys its levels and sides, and no other grouping does (share/precedence.stet). Fitting an older table to today's operators, as the editor and the ladder do, changes none of its groupings (share/levels.stet).
-- **Scores.** The standings list every saved table once. Its score is the number of saved readings that differ from it, in the expressions that the caller has read. The lowest comes first, and a table's place is one more than the number that beat it (src/standings.stet).
-- **Earlier and later readings.** A reading that's accepted counts as later for every table that has a split score, and a table that's saved afresh has no later readings (src/readings.stet, src/proposals.stet). No clock is used. The two parts that a table's screen is sent each count just their own side's readings, in the expressions that the caller has read, and they add up to its score and its total (src/standings.stet). That the screen puts each on the right line is only tested.
-- **The editor's figures.** The tallies that the page is sent count those same readings, so scoring any table on all of them gives the score that the server would (src/expressions.stet, share/poll.stet). That the editor passes in the whole table and all the tallies is only tested.
-- **The search.** No table scores lower than the floor that it returns, whether or not it's certain, and the score that it returns is its table's true one. That table is either the arrangement unchanged, or scores lower and places just the listed operators. It scores no higher than the tables that the search is given to beat, and "Improve it" finds no move from it (share/search.stet). That the editor passes in the counted readings and the leading table, and words the answer rightly, is only tested.
-- **Guesses.** A pair is listed exactly when some other table brackets every counted expression alike and that pair the other way, and the pairs come in the order of the operators that are passed in (share/guesses.stet). What the screens pass in, and the count and links that they draw, are only tested.
-- **An expression's results.** Once the caller has read it, they're sent every saved reading and every saved table, each under its own grouping. Until then they're sent none (src/readings.stet).
-- **Saving.** A reading is accepted just when it's that person's first and fits an expression that exists, and it's saved as it was given (src/readings.stet). An accepted table is saved as it was sent, and places the listed operators and no others (src/proposals.stet). Disabling an account changes no reading, table or name (src/people.stet).
-- **Secrecy.** How anyone read an expression makes no difference to someone who hasn't read it, whatever their role. That covers the replies and refusals of the five queries that open readings, and the refusals to give a reading or remove an expression (src/secrecy.stet). Any other query or mutation could open a reading only by calling one of those five, and can't seal a made-up reading to compare with one (src/main.stet). The search and the guesses run in the page, on what those queries send.
+These hold for any input and any saved data. An expression *counts* for you once you've read it, and src/meaning.stet defines the other terms.
+- **Groupings.** A table gives each expression exactly one grouping that obeys its levels and sides (share/precedence.stet). Bringing an older table up to date with today's operators changes none of its groupings (share/levels.stet).
+- **Scores.** The ranking has every saved table once, with the lowest score first. A score is the number of readings that differ from the table, in the expressions that count. A table's place is one more than the number that beat it (src/standings.stet).
+- **Earlier and later readings.** A new reading is a later one for every table that has a split score. A table that has just been saved afresh has no later readings. No clock is used (src/readings.stet, src/proposals.stet).
+- **The split score.** "Score when saved" counts just the earlier readings, and "Score on later readings" just the later ones, in the expressions that count. Together they add up to the score (src/standings.stet).
+- **The editor's score.** The counts that the page is sent give any table the score that the server would (src/expressions.stet, share/poll.stet).
+- **The search.** When it says that no table scores lower than some number, none does, and the score that it gives for its own table is right. It either leaves your arrangement alone, or gives a table that scores lower and has just the listed operators. That never scores higher than the saved table that it's compared with, and "Improve it" finds no move from it (share/search.stet). That it finds the best table in the cases above is only tested.
+- **Guesses.** A pair is listed exactly when some other table brackets every counted expression the same way, but that pair the other way (share/guesses.stet).
+- **An expression's results.** Once you've read it, you're sent every reading and every table, each under its own grouping. Until then you're sent none (src/readings.stet).
+- **Saving.** A reading is accepted just when it's your first of that expression and fits it, and it's saved as you gave it (src/readings.stet). An accepted table is saved as it was sent, and has just the listed operators (src/proposals.stet). Disabling an account changes no reading, table or name (src/people.stet).
+- **Secrecy.** Until you've read an expression, how others read it makes no difference to what you're sent, whatever your role. That's proved for the five queries that open readings, and for whether giving a reading or removing an expression is refused (src/secrecy.stet). For the server's other calls it's only tested. They can open a reading only through those five (src/main.stet), but one that misused them could leak it and still pass the proofs.
 
-The proofs are about calls that return, and stop at what an export returns, so they say nothing of timing or of what the page draws. They take Stet's store and its sign-in on trust.
+**No proof covers the screens.** It's only tested that they pass the right table, operators and readings to the proved code, show its answers on the right lines, and send what you arranged or bracketed. The proofs also say nothing of how long a call takes or whether it finishes, and they take Stet's store and its sign-in on trust.
 
 ## What's checked as it runs
 - A table that has an operator twice, or an empty level, is refused by its type. It's proved that the check finds just those tables.
