@@ -32,3 +32,32 @@ These are gaps that README.md or NOTES.md already name.
 - Revising from two devices, lost and late replies, two accounts' drafts in one browser, and holding Enter while bracketing.
 - Operators such as `&`, `#`, `%`, `\`, `</`, `toString`, and Hebrew and Japanese words, and odd numbers as values.
 - The screens for reading and for tables at 24 operators, 300 expressions, 11,700 readings and 390 tables. The slowest opened in 2.3 s.
+
+## 2027-01-09, a second review, at dde4f1d
+There are two more bugs. Both are in the page, and show only while it waits for the server. I found no wrong score, leaked reading or access fault. The code hasn't changed, so the three bugs above are still open.
+
+### Bugs
+1. **A reading that was undone on the screen is saved for good, in place of the one that's shown.**
+   - Input: Ann opens `a + b * c`, and then her connection drops or the server stops. She picks `+` and presses "Make it final", and the page says that it's waiting. She presses Undo, picks `*`, and presses "Make it final" again. The connection comes back.
+   - Right: the brackets that are shown as being saved are the ones that get saved. A reading can never be corrected, so if the first press stands, Undo mustn't seem to take it back.
+   - Seen: Undo clears the brackets, and the page then shows `a + (b * c)` over a spinning "Make it final". But `(a + b) * c` becomes her final reading, and nothing says that her correction was dropped. If she presses only Undo, the page asks which operator applies first, and then saves `(a + b) * c` all the same.
+2. **Operators that are dragged while a new table is being saved are thrown away.**
+   - Input: the operators are `+ * ^`. Cy opens "Propose a table", types a name, loses his connection, and presses "Propose this table". While it waits, he drags `*` to a new top level with the mouse. The connection comes back.
+   - Right: the drag is refused, as the editor's buttons and keys are at that point, or else it's kept. NOTES.md keeps an unsaved table until its author saves or discards it.
+   - Seen: the editor shows `*` above `+ ^`, but the table is saved with all three on one level. There's no message, and "Propose a table" has no draft to get back. The same steps in Revise do keep the drag as a draft.
+
+### For the owner to decide
+- **Checking the search's answer takes away its Undo.** Press "Find the best table", and then "Improve it". That moves nothing, but the Undo goes, so an arrangement that was made by hand and never saved can't be got back. A second press of "Find the best table" does the same, as NOTES.md says it should.
+
+### Tried, with nothing found
+All of this was on the built server, with the page in Chromium.
+- Signing out and in as someone else in one browser, with Back and with other tabs open. Disabling, demoting and promoting people whose pages were open, and two inventors demoting each other at once.
+- Joining and inviting through a mail relay, starting with no relay, and restarting with ADMIN_EMAIL set to a contributor, a disabled inventor and a new address.
+- A second server on the same data, and a data file that was cut short. Both are refused.
+- The editor, the search and saving at 24 operators, 300 expressions and 9,000 readings, while six more arrived each second. The map of pairs then matched a separate count in all 413 of its filled squares.
+- Drafts of two tables at once, a draft from before an operator was listed, withdrawing a table that had just been revised, and removing operators in the middle of a move.
+- Searching and proposing while the server was down, and "Skip for now" on a slow connection.
+- Tapping and dragging on a phone's screen, and double taps while bracketing, which never made a reading final.
+- Searching the list for operators, and text that's easy to misread, such as `1..2..3`, `2e+3*4-1` and `0x1e+2*3`.
+
+I couldn't try README.md's `stet deploy docker` or out/backup, since the copy of Stet that I had lacks the tool for them.
