@@ -1,7 +1,7 @@
 # Notes
 
 ## Open questions
-- Should "Score when saved" and "Score on later readings" count expressions that the viewer hasn't read? The ticket says that T is the number of readings that had been given, but a D that counted them all would give hidden readings away. So both lines count just what the score does, in D and in T, and someone who has read nothing sees "no readings" in both.
+There are none.
 
 ## Rules that always hold
 Who may do what:
@@ -27,6 +27,7 @@ Tables:
 - Operators that were listed after it was saved share one extra level until its author revises it. That level is the loosest and groups from the left, and the ranking and the table's own screen say so.
 - An expression *counts* once the viewer has read it. A table's score is the number of saved readings of the counted expressions that differ from its grouping, and the screen says how many it leaves out. The lowest score leads, and equal scores share a place.
 - A table's score is split between the readings that were given before it was last saved afresh, and those given since. No reading is ever put on the wrong side, however close together the two were.
+- "Score when saved" and "Score on later readings" count only the expressions that the viewer has read, in both of their numbers. So someone who has read nothing sees "no readings" in both.
 
 The best table, and guesses:
 - When the app says that no table scores lower than some number, none does.
