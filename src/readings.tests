@@ -180,6 +180,24 @@ test "a reading is saved once, with no complaint, whatever the network does" wit
   })
 }
 
+test "a reading can't be undone once it's on its way" with test_tabs {
+  play(() => {
+    (sum, ann) = (posted(inventor_of_arithmetic(), "a + b * c"), joined("ann"))
+    tab = ann.open_tab("/expressions/{sum}")
+    tab.click("Bracket b * c")
+    tab.click("Undo")
+    tab.click("Bracket a + b")
+    tab.set_network(:offline)
+    tab.click("Make it final")
+    wait(5s)
+    expect tab.is_disabled("Undo") and tab.texts(css(".stage")) == ["(a + b) * c"]
+
+    tab.set_network(:ok)
+    expect becomes_true(15s, () => tab.texts(css(".camp.mine h2")) == ["(a + b) * c"])
+    expect camps_seen_by(ann, sum) == ["(a + b) * c: ann"]
+  })
+}
+
 test "a second device's late reading is refused, and it shows the first" with test_tabs {
   play(() => {
     (sum, ann) = (posted(inventor_of_arithmetic(), "a + b * c"), joined("ann"))
