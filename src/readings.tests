@@ -1,5 +1,6 @@
 import tasks
-import test_tabs { css }
+import test_server { every_time }
+import test_tabs { BrowserTab, css }
 import server/scenarios { TestClient, anonymous, becomes_true, kill, start, wait }
 import ./account { joined }
 import ./expressions { inventor_of_arithmetic, posted }
@@ -195,6 +196,43 @@ test "a reading can't be undone once it's on its way" with test_tabs {
     tab.set_network(:ok)
     expect becomes_true(15s, () => tab.texts(css(".camp.mine h2")) == ["(a + b) * c"])
     expect camps_seen_by(ann, sum) == ["(a + b) * c: ann"]
+  })
+}
+
+// Ways to keep a page waiting for its next save, until its network is `:ok` again.
+pub type Delay = offline | lost_requests | lost_replies
+
+pub fn hold_up(tab: BrowserTab, delay: Delay) {
+  tab.set_network(match delay {
+    :offline => :offline
+    :lost_requests => :lost_request(every_time)
+    :lost_replies => :lost_reply(every_time)
+  })
+}
+
+// Each picks one of the buttons that can be pressed, going round if there are fewer.
+type Presses = List<u8> where it.size <= 5
+
+test "whatever is pressed while a reading waits, the brackets on show are the ones that are saved" (
+  delay: Delay,
+  presses: Presses,
+) with test_tabs {
+  play(() => {
+    sum = posted(inventor_of_arithmetic(), "a + b * c")
+    tab = joined("ann").open_tab("/expressions/{sum}")
+    tab.click("Bracket a + b")
+    hold_up(tab, delay)
+    tab.click("Make it final")
+    buttons = ".bracketing button:enabled"
+    for choice in presses {
+      wait(1s)
+      labels = tab.texts(css(buttons))
+      tab.click(css(buttons, text: labels[Int(choice) % labels.size]))
+      expect tab.texts(css(".stage")) == ["(a + b) * c"]
+    }
+
+    tab.set_network(:ok)
+    expect becomes_true(30s, () => tab.texts(css(".camp.mine h2")) == ["(a + b) * c"])
   })
 }
 
