@@ -12,6 +12,9 @@ Who may do what:
 - Only its author revises a table, and nobody proposes one in another's name. Its author, a moderator or the inventor may withdraw it.
 - Only moderators and the inventor see email addresses, invite people and disable them. Only the inventor gives roles.
 
+Saving:
+- What the page shows as being saved is what gets saved, however long the server takes. The first press of "Make it final" stands, and until the server answers, its brackets stay on show and can't be changed.
+
 Readings:
 - Nobody sees anyone's reading of an expression until they've given their own, whether directly or through a score, a ranking, a percentage, a suggested move, the search for the best table or a table's guesses.
 - That goes for the inventor too, who reads like anyone else, and whose reading counts as one.
@@ -52,6 +55,7 @@ The best table, and guesses:
 - An unsaved table is kept on its author's device, even through a sign-out, until they save it, discard it or leave it for six months.
 - A table's brackets for an expression that you haven't read are folded away, so that they don't sway you, but you can choose to show them.
 - An operator that's removed drops out of every table. If it's listed again, it goes back to its place in those that haven't been revised since.
+- If the server can't be reached for 30 seconds, the page stops trying to save a reading or a table, and says so. It can then be changed, or sent again.
 - The example can be loaded only while the language has no operators. It has no readings or tables.
 - People can change their names, and two may share one.
 - "Find the best table" is offered wherever "Improve it" is. It leaves the name and reason alone, and offers Undo. If nothing that it finds beats the arrangement, that stays exactly as it is, with no Undo.

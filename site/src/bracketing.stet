@@ -10,6 +10,9 @@ pub view Bracketing(id: Str, expression: Expression, children: view()) {
   var order: List<Size> = []
   live parts = grouping.parts_after(expression.operators.size, @order)
 
+  // A reading that's on its way can't be called back, so its brackets have to stay on show.
+  live is_saving = Server.readings.give.pending_for(id) is not none
+
   <section class="card bracketing" aria-label="Your reading" tabindex="-1">
     <p class="prompt" role="status">
       if @parts.size == 1 {
@@ -28,7 +31,7 @@ pub view Bracketing(id: Str, expression: Expression, children: view()) {
       }
     </div>
     <div class="row">
-      <button disabled={@order.is_empty()} on.click={_ = @order.pop()}>
+      <button disabled={@order.is_empty() or @is_saving} on.click={_ = @order.pop()}>
         <Icon name={icons.undo_2}/>
         "Undo"
       </button>
