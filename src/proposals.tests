@@ -95,7 +95,7 @@ test "one person can have up to 10 tables" {
 // ## Through the page
 
 // Picks up an operator by its handle, presses these keys, and puts it down.
-fn move_by_keys(tab: BrowserTab, symbol: Str, keys: [Str]) {
+pub fn move_by_keys(tab: BrowserTab, symbol: Str, keys: [Str]) {
   tab.press_in("Move {symbol}", "space")
   for key in keys { tab.press(key) }
   tab.press("space")

@@ -22,7 +22,7 @@ fn remark(tab: BrowserTab) -> Text { tab.texts(css(".adviser small")).join("") }
 fn score(tab: BrowserTab) -> Text { tab.texts(css(".score")).join("") }
 
 // The editor's table, as `levels_from` reads one.
-fn arrangement(tab: BrowserTab) -> Text {
+pub fn arrangement(tab: BrowserTab) -> Text {
   sides = tab.texts(css(".board .level [aria-pressed=true]"))
   levels = List.filled_by(sides.size, at => {
     "{sides[at]} {tab.texts(css(".board .level:nth-child({2 * at + 3}) code")).join(" ")}"

@@ -7,9 +7,10 @@ import ./account { joined, mailed_code, signed_in }
 import ./expressions { inventor_of, posted }
 import ./main { play }
 import ./operators
-import ./proposals { details, proposed }
+import ./proposals { details, move_by_keys, proposed }
 import ./readings { give_reading, leftward, rightward }
 import ./reset
+import ./search { arrangement }
 import ./standings { Split }
 
 with scenarios, test_tabs
@@ -162,6 +163,63 @@ test "leaving a new operator where the editor put it isn't a saving, but moving 
     expect tab.texts(css("h1")) == ["Renamed"]
     expect figures(tab)
       == if is_moved { lines("3 of 7 readings differ", "3 of 7", "no readings") } else { unchanged }
+  })
+}
+
+// The inventor lists the operator, or removes it if it's listed, and the editor hears of that.
+fn Story.list_or_remove(self, symbol: Str, editor: BrowserTab) {
+  was_listed = editor.is_visible("Move {symbol}")
+  if was_listed {
+    @inventor.send(Server.operators.remove(symbol))
+  } else {
+    @inventor.send(Server.operators.add(symbol, "something"))
+  }
+
+  expect becomes_true(15s, () => editor.is_visible("Move {symbol}") != was_listed)
+}
+
+fn save_with_long_name(editor: BrowserTab) {
+  editor.type("Name", "n".repeat(41))
+  editor.click("Save")
+  expect editor.is_visible("Enter a name of up to 40 characters.")
+}
+
+// Returns the figures that the table then has.
+fn saved_as_renamed(editor: BrowserTab) -> List<Text> {
+  editor.type("Name", "Renamed")
+  editor.click("Save")
+  expect editor.texts(css("h1")) == ["Renamed"]
+  figures(editor)
+}
+
+test "a refused Save, or a flip and a flip back, doesn't part operators that were listed later" {
+  play(() => {
+    story = school_is_tested()
+    story.inventor.send(Server.operators.add("??", "or else"))
+    tab = story.ann.open_tab("/tables/{story.school}/revise")
+    if each(true, false) {
+      save_with_long_name(tab)
+    } else {
+      tab.click("Group level 1 from the right")
+      tab.click("Group level 1 from the left")
+    }
+
+    story.list_or_remove("|>", tab)
+    expect arrangement(tab) == "left *; left +; left ?? |>"
+    expect saved_as_renamed(tab) == lines("3 of 7 readings differ", "1 of 3", "2 of 4")
+  })
+}
+
+test "parting those operators herself is a saving" {
+  play(() => {
+    story = school_is_tested()
+    story.inventor.send(Server.operators.add("??", "or else"))
+    tab = story.ann.open_tab("/tables/{story.school}/revise")
+    save_with_long_name(tab)
+    story.list_or_remove("|>", tab)
+    move_by_keys(tab, "|>", ["down"])
+    expect arrangement(tab) == "left *; left +; left ??; left |>"
+    expect saved_as_renamed(tab) == lines("3 of 7 readings differ", "3 of 7", "no readings")
   })
 }
 
