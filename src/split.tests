@@ -2,7 +2,9 @@
 import calls { Edit }
 import tasks
 import test_tabs { BrowserTab, css }
-import server/scenarios { TestClient, anonymous, becomes_true, checkpoint, kill, move_clock, start }
+import server/scenarios {
+  TestClient, anonymous, becomes_true, checkpoint, kill, move_clock, start, wait,
+}
 import ./account { joined, mailed_code, signed_in }
 import ./expressions { inventor_of, posted }
 import ./main { play }
@@ -221,6 +223,76 @@ test "parting those operators herself is a saving" {
     expect arrangement(tab) == "left *; left +; left ??; left |>"
     expect saved_as_renamed(tab) == lines("3 of 7 readings differ", "3 of 7", "no readings")
   })
+}
+
+// The table places `^`, and none of the others.
+const spare_symbols: List<Text> = ["^", "??", "|>", "%"]
+
+type Spare = Int where 0 <= it <= 3
+
+// What can happen in an editor without its author rearranging anything. `flip` turns a level to the
+// right, or turns it back.
+type Idle = list_or_remove(Spare) | flip(u8) | refused_save | unsent_save | reload
+type IdleSteps = List<Idle> where it.size <= 10
+
+// Returns whether there was a level to turn back.
+fn flip_back(editor: BrowserTab) -> Bool {
+  at = sides(editor).find("right") else return false
+  editor.click("Group level {at + 1} from the left")
+  true
+}
+
+fn sides(editor: BrowserTab) -> List<Text> { editor.texts(css(".level [aria-pressed=true]")) }
+
+fn expect_no_saving(steps: [Idle]) {
+  play(() => {
+    story = school_is_saved()
+    story.inventor.send(Server.operators.add("^", "power"))
+    id = proposed(story.ann, "Mine", "left ^; left *; left +")
+    give_reading(story.inventor, story.sum, leftward)
+    story.inventor.send(Server.operators.add("??", "or else"))
+    tab = story.ann.open_tab("/tables/{id}/revise")
+    tab.set_allowed(:dialogs, true)
+    for step in steps {
+      match step {
+        :list_or_remove(at) => story.list_or_remove(spare_symbols[at], tab)
+        :flip(choice) => if not flip_back(tab) {
+          tab.click("Group level {Int(choice) % sides(tab).size + 1} from the right")
+        }
+        :refused_save => save_with_long_name(tab)
+        :unsent_save => {
+          while flip_back(tab) {}
+          tab.type("Name", "Unsent")
+          tab.set_network(:offline)
+          tab.click("Save")
+          wait(35s)
+          tab.set_network(:ok)
+        }
+        :reload => tab.reload()
+      }
+
+      wait(1s)
+    }
+
+    while flip_back(tab) {}
+    expect saved_as_renamed(tab) == lines("2 of 4 readings differ", "1 of 3", "1 of 1")
+  })
+}
+
+test "a table that its author hasn't rearranged is never saved afresh" (steps: IdleSteps) {
+  set_time_limit(5m)
+  expect_no_saving(steps)
+}
+
+test "nor is it if the operators change between a flip and the flip back" {
+  expect_no_saving(
+    each(
+      [Idle.flip(0), :refused_save, :list_or_remove(2), :refused_save].list(),
+      [Idle.flip(3), :list_or_remove(2)].list(),
+      [Idle.unsent_save, :list_or_remove(2), :flip(1), :list_or_remove(3)].list(),
+      [Idle.list_or_remove(0), :flip(0), :list_or_remove(0), :reload].list(),
+    )
+  )
 }
 
 test "dropping a removed operator, or reordering a level, isn't a saving" {
