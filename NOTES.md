@@ -14,6 +14,7 @@ Who may do what:
 
 Saving:
 - What the page shows as being saved is what gets saved, however long the server takes. The first press of "Make it final" stands, and until the server answers, its brackets stay on show and can't be changed.
+- A table that its author hasn't rearranged is never saved afresh. A Save that doesn't go through, or a side that's flipped and flipped back, rearranges nothing, so operators that are listed meanwhile still share the one extra level.
 
 Readings:
 - Nobody sees anyone's reading of an expression until they've given their own, whether directly or through a score, a ranking, a percentage, a suggested move, the search for the best table or a table's guesses.

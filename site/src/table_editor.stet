@@ -4,7 +4,7 @@ import editing { Draft }
 import form_state
 import router
 import widgets/dialog
-import ../../share/levels { fitted }
+import ../../share/levels { after_move, fitted, refitted }
 import ../../share/poll { counted, score }
 import ../../share/precedence { Level }
 import ../../src/account
@@ -24,6 +24,7 @@ view ProposeScreen(from: Text = "") at "/propose" in Shell {
   live start =
     fitted(@all.entries.first_where(it => it.id == from)?.details.levels else [], @all.symbols)
   var draft = Draft<Details>.blank().preset((edit new) => new.levels.set(@start))
+  live arranged = fitted(@draft.levels.value() else [], @all.symbols)
 
   <title>"Propose a table"</title>
   <header><h1>"Propose a table"</h1></header>
@@ -31,20 +32,25 @@ view ProposeScreen(from: Text = "") at "/propose" in Shell {
     <p class="empty">"There are no operators to put in order yet."</p>
     return
   }
-  <Workbench standings={@all} table_levels={arranged(@draft, @all)} may_post={@is_inventor}>
+  <Workbench standings={@all} table_levels={@arranged} may_post={@is_inventor}>
     <form
       id="table-form"
       edits={edit @draft}
       key={from}
       on.submit={
         stop_search()
-        @draft.levels.set(arranged(@draft, @all))
+        @draft.levels.set(@arranged)
         id = await Server.proposals.propose(form)
         form.reset()
         router.push("/tables/{id}")
       }
     >
-      <TableFields draft={edit @draft} standings={@all}/>
+      <TableFields
+        draft={edit @draft}
+        table_levels={@arranged}
+        standings={@all}
+        on.move={@draft.levels.set(value)}
+      />
       <drafts.Autosave name="new table {from}"/>
       <footer><button class="primary">"Propose this table"</button></footer>
     </form>
@@ -67,20 +73,31 @@ view ReviseScreen(id: Text) at "/tables/{id}/revise" in Shell {
 
 view Revision(entry: Entry, standings: Standings, may_post: Bool) {
   var draft = Draft.of(entry.details)
+  live drafted = @draft.levels.value() else []
+  live arranged = refitted(@drafted, entry.details.levels, standings.symbols)
 
-  <Workbench standings={standings} table_levels={arranged(@draft, standings)} may_post={may_post}>
+  <Workbench standings={standings} table_levels={@arranged} may_post={may_post}>
     <form
       id="table-form"
       edits={edit @draft}
       key={entry.id}
       on.submit={
         stop_search()
-        @draft.levels.set(arranged(@draft, standings))
+
+        // A Save that's refused for its text mustn't count as placing the operators.
+        if @draft.value() is not none { @draft.levels.set(@arranged) }
         await Server.proposals.revise(entry.id, form)
         router.push("/tables/{entry.id}")
       }
     >
-      <TableFields draft={edit @draft} standings={standings}/>
+      <TableFields
+        draft={edit @draft}
+        table_levels={@arranged}
+        standings={standings}
+        on.move={@draft.levels.set(
+          after_move(@drafted, value, entry.details.levels, standings.symbols)
+        )}
+      />
       <drafts.Autosave name="revision"/>
       <footer>
         <button
@@ -103,20 +120,21 @@ view Revision(entry: Entry, standings: Standings, may_post: Bool) {
   </Workbench>
 }
 
-// The levels as they're shown and saved. The inventor may have changed the operators since the
-// draft began.
-fn arranged(draft: Draft<Details>, standings: Standings) -> List<Level> {
-  fitted(draft.levels.value() else [], standings.symbols)
-}
-
-view TableFields(edit draft: Draft<Details>, standings: Standings) {
+// `table_levels` are the draft's as they're shown and saved. The inventor may have changed the
+// operators since it began.
+view TableFields(
+  edit draft: Draft<Details>,
+  table_levels: List<Level>,
+  standings: Standings,
+  on.move: List<Level>,
+) {
   <p class="muted">
     "Drag an operator to another level, or between two to start a new one. You can also pick its handle and use the arrow keys."
   </p>
-  <LevelBoard table_levels={arranged(@draft, standings)} on.change={@draft.levels.set(value)}/>
+  <LevelBoard table_levels={table_levels} on.change={on.move(value)}/>
   if counted(standings.polls) > 0 {
     <Adviser
-      table_levels={arranged(@draft, standings)}
+      table_levels={table_levels}
       standings={standings}
       on.change={@draft.levels.set(value)}
     />
