@@ -2,11 +2,12 @@ import test_tabs { BrowserTab, css, role }
 import server/scenarios { TestClient, anonymous, becomes_true, wait }
 import ../share/precedence { bracket, levels_from }
 import ./account { joined }
-import ./expressions { inventor_of_arithmetic, posted }
+import ./expressions { inventor_of, inventor_of_arithmetic, posted }
 import ./main { play }
 import ./operators
 import ./people { invited }
 import ./readings { give_reading, rightward }
+import ./search { arrangement }
 import ./standings { Debate, debate }
 
 with scenarios
@@ -184,6 +185,38 @@ test "an operator is dragged into a gap to start a level, and onto a level to jo
     expect tab.texts(css(".score strong")) == ["3"]
     tab.drag("Move *", role(:list, name: "Level 2"))
     expect tab.count(css(".board .level")) == 1 and tab.texts(css(".score strong")) == ["5"]
+  })
+}
+
+test "a drag does nothing while the table is being saved, and works again after a refusal"
+    with test_tabs {
+  play(() => {
+    (inventor, cy) = (inventor_of("+ * ^"), joined("cy"))
+    (address, button) = each(
+      ("/propose", "Propose this table"),
+      ("/tables/{proposed(cy, "Old", "left + * ^")}/revise", "Save"),
+    )
+
+    tab = cy.open_tab(address)
+    top = role(:list, name: "A new level above level 1")
+    tab.type("Name", "Flat")
+    tab.set_network(:offline)
+    tab.click(button)
+    tab.drag("Move *", top)
+    expect arrangement(tab) == "left + * ^"
+
+    is_refused = each(false, true)
+    if is_refused { inventor.send(Server.operators.add("|>", "pipe")) }
+    tab.set_network(:ok)
+    if is_refused {
+      expect becomes_true(15s, () => tab.is_visible("Move |>"))
+      tab.drag("Move *", top)
+      expect arrangement(tab) == "left *; left + ^; left |>"
+    } else {
+      expect becomes_true(15s, () => tab.texts(css("h1")) == ["Flat"])
+      expect cy.send(Server.standings.all()).entries.last()?.details
+        == details("Flat", "left + * ^")
+    }
   })
 }
 
