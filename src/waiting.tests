@@ -1,0 +1,118 @@
+// The editor while its table is on its way to the server.
+import test_tabs { BrowserTab, css }
+import server/scenarios { becomes_true, wait }
+import ./main { play }
+import ./proposals { details }
+import ./search { arrangement }
+import ./standings { Debate, debate }
+
+with scenarios, test_tabs
+
+type Editor = proposing | revising
+
+// `press` picks any of the form's buttons, going round if there are fewer. The page treats a wait
+// of over 30 seconds differently, which `long_wait` brings about.
+type Attempt = drag | tap_twice | arrow_keys | press(u8) | long_wait
+type Attempts = List<Attempt> where it.size <= 4
+
+// A bare pointer reaches whatever is there, even a control that `click` would refuse.
+fn press_at(tab: BrowserTab, target: Str) {
+  tab.point_at(target, 4.0, 4.0)
+  tab.pointer_down()
+  tab.pointer_up()
+}
+
+const top_gap = ".board .gap:nth-child(2)"
+
+// Drags `*` to the gap above the first level, and holds it there.
+fn lift(tab: BrowserTab) {
+  tab.point_at(css(".board code", text: "*"), 4.0, 4.0)
+  tab.pointer_down()
+  for x in [4.0, 40.0] { tab.point_at(css(top_gap), x, 4.0) }
+}
+
+fn make(tab: BrowserTab, attempt: Attempt) {
+  match attempt {
+    :drag => {
+      lift(tab)
+      tab.pointer_up()
+    }
+    :tap_twice => {
+      press_at(tab, css("[aria-label='Move *']"))
+      press_at(tab, css(top_gap))
+    }
+    :arrow_keys => {
+      press_at(tab, css("[aria-label='Move *']"))
+      for key in ["up", "up", "space"] { tab.press(key) }
+    }
+    :press(choice) => {
+      boxes = tab.bounding_boxes(css("#table-form button"))
+      (form, box) = (tab.bounding_box(css("#table-form")), boxes[Int(choice) % boxes.size])
+      tab.point_at(css("#table-form"), box.x - form.x + 4.0, box.y - form.y + 4.0)
+      tab.pointer_down()
+      tab.pointer_up()
+    }
+    :long_wait => wait(40s)
+  }
+
+  wait(1s)
+}
+
+fn expect_no_move(editor: Editor, attempts: [Attempt]) {
+  play(() => {
+    Debate { ann, school_id, .. } = debate()
+    (address, button) = match editor {
+      :proposing => ("/propose?from={school_id}", "Propose this table")
+      :revising => ("/tables/{school_id}/revise", "Save")
+    }
+
+    shown = "right ^; right *; left + -"
+    tab = ann.open_tab(address)
+    tab.resize(1280, 1200)
+    tab.click("Group level 2 from the right")
+    tab.type("Name", "Mine")
+
+    // The request may have arrived, so the page waits for as long as the outage lasts.
+    tab.set_network(:lost_reply(1))
+    tab.click(button)
+    tab.set_network(:offline)
+    for attempt in attempts {
+      make(tab, attempt)
+      expect arrangement(tab) == shown
+    }
+
+    tab.set_network(:ok)
+    expect becomes_true(30s, () => tab.texts(css("h1")) == ["Mine"])
+    expect ann.send(Server.standings.all()).entries.any(it => it.details == details("Mine", shown))
+  })
+}
+
+test "whatever is tried while a table waits, the arrangement on show is the one that's saved" (
+  editor: Editor,
+  attempts: Attempts,
+) {
+  set_time_limit(5m)
+  expect_no_move(editor, attempts)
+}
+
+test "that goes for every button, however long it has waited" {
+  set_time_limit(2m)
+  presses = List.filled_by(24, at => Attempt.press(u8(at)))
+  expect_no_move(each(Editor.proposing, Editor.revising), [Attempt.long_wait].list() + presses)
+}
+
+test "a drag that's under way as the table is sent moves nothing" {
+  play(() => {
+    tab = debate().ann.open_tab("/propose")
+    tab.type("Name", "Mine")
+    lift(tab)
+    tab.set_network(:offline)
+    tab.press_in("Name", "enter")
+    expect arrangement(tab) == "left + - * ^"
+    tab.pointer_up()
+    expect arrangement(tab) == "left + - * ^"
+    tab.set_network(:ok)
+    expect becomes_true(30s, () => tab.texts(css("h1")) == ["Mine"])
+    expect tab.texts(css(".ladder li small")) == ["from the left"]
+  })
+}
