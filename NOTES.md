@@ -13,7 +13,7 @@ Who may do what:
 - Only moderators and the inventor see email addresses, invite people and disable them. Only the inventor gives roles.
 
 Saving:
-- What the page shows as being saved is what gets saved, however long the server takes. The first press of "Make it final" stands, and until the server answers, its brackets stay on show and can't be changed.
+- What the page shows as being saved is what gets saved, however long the server takes. The first press of "Make it final" stands, and until the server answers, its brackets stay on show and can't be changed. While a table is being proposed or revised and the server hasn't answered, nothing moves its operators.
 - A table that its author hasn't rearranged is never saved afresh. A Save that doesn't go through, or a side that's flipped and flipped back, rearranges nothing, so operators that are listed meanwhile still share the one extra level.
 
 Readings:

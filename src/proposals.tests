@@ -9,6 +9,7 @@ import ./people { invited }
 import ./readings { give_reading, rightward }
 import ./search { arrangement }
 import ./standings { Debate, debate }
+import ./waiting { attempt }
 
 with scenarios
 
@@ -198,11 +199,10 @@ test "a drag does nothing while the table is being saved, and works again after 
     )
 
     tab = cy.open_tab(address)
-    top = role(:list, name: "A new level above level 1")
     tab.type("Name", "Flat")
     tab.set_network(:offline)
     tab.click(button)
-    tab.drag("Move *", top)
+    attempt(tab, :drag_handle)
     expect arrangement(tab) == "left + * ^"
 
     is_refused = each(false, true)
@@ -210,7 +210,7 @@ test "a drag does nothing while the table is being saved, and works again after 
     tab.set_network(:ok)
     if is_refused {
       expect becomes_true(15s, () => tab.is_visible("Move |>"))
-      tab.drag("Move *", top)
+      attempt(tab, :drag_handle)
       expect arrangement(tab) == "left *; left + ^; left |>"
     } else {
       expect becomes_true(15s, () => tab.texts(css("h1")) == ["Flat"])

@@ -12,46 +12,51 @@ type Editor = proposing | revising
 
 // `press` picks any of the form's buttons, going round if there are fewer. The page treats a wait
 // of over 30 seconds differently, which `long_wait` brings about.
-type Attempt = drag | tap_twice | arrow_keys | press(u8) | long_wait
+pub type Attempt = drag | drag_handle | tap_twice | arrow_keys | press(u8) | long_wait
 type Attempts = List<Attempt> where it.size <= 4
 
-// A bare pointer reaches whatever is there, even a control that `click` would refuse.
-fn press_at(tab: BrowserTab, target: Str) {
-  tab.point_at(target, 4.0, 4.0)
+const symbol = ".board li:has([aria-label='Move *']) code"
+const handle = "[aria-label='Move *']"
+
+// Points at the middle of a match. It goes by the form, since a step refuses a disabled target.
+fn point_to(tab: BrowserTab, selector: Str, choice: Int = 0) {
+  (form, boxes) = (tab.bounding_box(css("#table-form")), tab.bounding_boxes(css(selector)))
+  box = boxes[choice % boxes.size]
+  tab.point_at(
+    css("#table-form"),
+    box.x + box.width / 2.0 - form.x,
+    box.y + box.height / 2.0 - form.y,
+  )
+}
+
+fn press_at(tab: BrowserTab, selector: Str, choice: Int = 0) {
+  point_to(tab, selector, choice)
   tab.pointer_down()
   tab.pointer_up()
 }
 
-const top_gap = ".board .gap:nth-child(2)"
-
 // Drags `*` to the gap above the first level, and holds it there.
-fn lift(tab: BrowserTab) {
-  tab.point_at(css(".board code", text: "*"), 4.0, 4.0)
+fn lift(tab: BrowserTab, grip: Str) {
+  point_to(tab, grip)
   tab.pointer_down()
-  for x in [4.0, 40.0] { tab.point_at(css(top_gap), x, 4.0) }
+  for gap in [1, 0] { point_to(tab, ".board .gap", gap) }
 }
 
-fn make(tab: BrowserTab, attempt: Attempt) {
-  match attempt {
-    :drag => {
-      lift(tab)
+pub fn attempt(tab: BrowserTab, tried: Attempt) {
+  match tried {
+    :drag | :drag_handle => {
+      lift(tab, if tried is :drag { symbol } else { handle })
       tab.pointer_up()
     }
     :tap_twice => {
-      press_at(tab, css("[aria-label='Move *']"))
-      press_at(tab, css(top_gap))
+      press_at(tab, handle)
+      press_at(tab, ".board .gap")
     }
     :arrow_keys => {
-      press_at(tab, css("[aria-label='Move *']"))
+      press_at(tab, handle)
       for key in ["up", "up", "space"] { tab.press(key) }
     }
-    :press(choice) => {
-      boxes = tab.bounding_boxes(css("#table-form button"))
-      (form, box) = (tab.bounding_box(css("#table-form")), boxes[Int(choice) % boxes.size])
-      tab.point_at(css("#table-form"), box.x - form.x + 4.0, box.y - form.y + 4.0)
-      tab.pointer_down()
-      tab.pointer_up()
-    }
+    :press(choice) => press_at(tab, "#table-form button", Int(choice))
     :long_wait => wait(40s)
   }
 
@@ -76,8 +81,8 @@ fn expect_no_move(editor: Editor, attempts: [Attempt]) {
     tab.set_network(:lost_reply(1))
     tab.click(button)
     tab.set_network(:offline)
-    for attempt in attempts {
-      make(tab, attempt)
+    for tried in attempts {
+      attempt(tab, tried)
       expect arrangement(tab) == shown
     }
 
@@ -95,17 +100,20 @@ test "whatever is tried while a table waits, the arrangement on show is the one 
   expect_no_move(editor, attempts)
 }
 
-test "that goes for every button, however long it has waited" {
+test "that goes for drags and every button, however long it has waited" {
   set_time_limit(2m)
   presses = List.filled_by(24, at => Attempt.press(u8(at)))
-  expect_no_move(each(Editor.proposing, Editor.revising), [Attempt.long_wait].list() + presses)
+  expect_no_move(
+    each(Editor.proposing, Editor.revising),
+    [Attempt.drag, :drag_handle, :long_wait].list() + presses,
+  )
 }
 
 test "a drag that's under way as the table is sent moves nothing" {
   play(() => {
     tab = debate().ann.open_tab("/propose")
     tab.type("Name", "Mine")
-    lift(tab)
+    lift(tab, symbol)
     tab.set_network(:offline)
     tab.press_in("Name", "enter")
     expect arrangement(tab) == "left + - * ^"

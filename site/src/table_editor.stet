@@ -17,6 +17,11 @@ import ./layout { Field, Shell }
 import ./level_board { LevelBoard }
 import ./ranking { PartialScoreNote, Score }
 
+// A table that's on its way can't be called back, so nothing may move its operators. A form that's
+// waiting doesn't see to that, since it lets drags through, and buttons too after 30 seconds.
+live is_saving =
+  not Server.proposals.propose.pending.is_empty() or not Server.proposals.revise.pending.is_empty()
+
 // `from` is the id of a table to start from. Without one, all the operators start on one level.
 view ProposeScreen(from: Text = "") at "/propose" in Shell {
   live all = await Server.standings.all()
@@ -102,6 +107,7 @@ view Revision(entry: Entry, standings: Standings, may_post: Bool) {
       <footer>
         <button
           type="button"
+          disabled={@is_saving}
           on.click={
             if form_state.is_dirty("table-form") {
               is_sure = await dialog.confirm("Discard your changes?", accept: "Discard them")
@@ -131,14 +137,17 @@ view TableFields(
   <p class="muted">
     "Drag an operator to another level, or between two to start a new one. You can also pick its handle and use the arrow keys."
   </p>
-  <LevelBoard table_levels={table_levels} on.change={on.move(value)}/>
-  if counted(standings.polls) > 0 {
-    <Adviser
-      table_levels={table_levels}
-      standings={standings}
-      on.change={@draft.levels.set(value)}
-    />
-  }
+  <fieldset class="arranging" disabled={@is_saving}>
+    // The key ends a drag that's under way.
+    <LevelBoard key={@is_saving} table_levels={table_levels} on.change={on.move(value)}/>
+    if counted(standings.polls) > 0 {
+      <Adviser
+        table_levels={table_levels}
+        standings={standings}
+        on.change={@draft.levels.set(value)}
+      />
+    }
+  </fieldset>
   <Field label="Name" value={edit @draft.title} required autocomplete="off"/>
   <div>
     <label>"Why this order? (optional)" <textarea value={edit @draft.reason}></textarea></label>
