@@ -17,9 +17,9 @@ import ./standings { Split }
 
 with scenarios, test_tabs
 
-const school = "left *; left +"
+pub const school = "left *; left +"
 
-data Story {
+pub data Story {
   inventor: TestClient,
   ann: TestClient,
   bo: TestClient,
@@ -47,7 +47,7 @@ fn Story.two_more_read(self) -> TestClient {
 }
 
 // After those two, Ann and Bo read an expression that was posted later.
-fn school_is_tested() -> Story {
+pub fn school_is_tested() -> Story {
   story = school_is_saved()
   _ = story.two_more_read()
   product = posted(story.inventor, "x * y + z")
@@ -59,9 +59,9 @@ fn school_is_tested() -> Story {
 fn Story.school_for(self, viewer: TestClient) -> BrowserTab { viewer.open_tab("/tables/{@school}") }
 
 // The score, and the lines under it.
-fn figures(tab: BrowserTab) -> List<Text> { tab.texts(css(".score, .score-parts p")) }
+pub fn figures(tab: BrowserTab) -> List<Text> { tab.texts(css(".score, .score-parts p")) }
 
-fn lines(score: Str, when_saved: Str, later: Str) -> List<Text> {
+pub fn lines(score: Str, when_saved: Str, later: Str) -> List<Text> {
   [Text(score), "Score when saved: {when_saved}", "Score on later readings: {later}"]
 }
 
@@ -169,7 +169,7 @@ test "leaving a new operator where the editor put it isn't a saving, but moving 
 }
 
 // The inventor lists the operator, or removes it if it's listed, and the editor hears of that.
-fn Story.list_or_remove(self, symbol: Str, editor: BrowserTab) {
+pub fn Story.list_or_remove(self, symbol: Str, editor: BrowserTab) {
   was_listed = editor.is_visible("Move {symbol}")
   if was_listed {
     @inventor.send(Server.operators.remove(symbol))
