@@ -1,10 +1,14 @@
 // Getting back a table that wasn't saved.
+import calls { Edit }
 import test_tabs { BrowserTab, css }
+import server/scenarios { TestClient, move_clock }
 import server/scenarios
+import ./account { signed_in }
 import ./main { play }
+import ./operators
 import ./proposals { details, withdraw_as }
 import ./search { arrangement }
-import ./split { figures, lines, school, school_is_tested }
+import ./split { Story, figures, lines, school, school_is_tested }
 
 with scenarios, test_tabs
 
@@ -66,4 +70,95 @@ test "a revision of a withdrawn table carries on as a new table" {
     tab.visit("/propose")
     expect offered(tab).is_empty()
   })
+}
+
+type Beginning = blank | from_school | revision
+type Change = arrangement_only | name_only | reason_only | everything
+
+// What can happen while the author is away.
+type Event = withdrawal | other_revision | new_operator | sign_out | five_months
+
+type Begun = List<(Beginning, Change)> where 1 <= it.size <= 3
+type Events = List<Event> where it.size <= 3
+
+// Ann begins a table, changes it and closes its tab. Returns what the editor had.
+fn abandoned(story: Story, beginning: Beginning, change: Change) -> (Text, Text, Text) {
+  tab = story.ann.open_tab(match beginning {
+    :blank => "/propose"
+    :from_school => "/propose?from={story.school}"
+    :revision => "/tables/{story.school}/revise"
+  })
+
+  if change is :arrangement_only | :everything { tab.click("Group level 1 from the right") }
+  if change is :name_only | :everything { tab.type("Name", beginning.name) }
+  if change is :reason_only | :everything { tab.type(reason_label, "Why {beginning.name}") }
+  left = contents(tab)
+  tab.close()
+  left
+}
+
+// Picks up everything that "Propose a table" offers, in turn, and returns what the editor has each
+// time.
+fn within_reach(author: TestClient) -> List<(Text, Text, Text)> {
+  tab = author.open_tab("/propose")
+  tab.set_allowed(:dialogs, true)
+  var found = List<(Text, Text, Text)>()
+  if tab.is_visible("Continue here") { tab.click("Continue here") }
+  if tab.has_text(css("#table-form"), "You typed this earlier") { found.push(contents(tab)) }
+  for row in 1..=offered(tab).size {
+    tab.click(css(".unsaved li:nth-child({row}) button", text: "Carry on"))
+    found.push(contents(tab))
+    tab.visit("/propose")
+  }
+
+  tab.close()
+  found.sorted()
+}
+
+fn expect_within_reach(begun: [(Beginning, Change)], events: [Event]) {
+  play(() => {
+    story = school_is_tested()
+    var wanted = Map<Beginning, (Text, Text, Text)>()
+    for (beginning, change) in begun {
+      if not wanted.has(beginning) { wanted[beginning] = abandoned(story, beginning, change) }
+    }
+
+    // A draft of a revision takes in another device's, so it wouldn't be just as it was left.
+    var ann = copy story.ann, saved = details("School", school)
+    if events.has(:other_revision) and not wanted.has(:revision) {
+      revision = Edit.of(saved, details("Turned", "left +; left *"))
+      saved = ann.send(Server.proposals.revise(story.school, revision))
+    }
+
+    if events.has(:new_operator) {
+      story.inventor.send(Server.operators.add("??", "or else"))
+      for _, edit left in wanted { left.0.add("; left ??") }
+    }
+
+    if events.has(:withdrawal) { withdraw_as(story.inventor, story.school, saved) }
+    if events.has(:sign_out) {
+      tab = ann.open_tab("/")
+      tab.click("Sign out")
+      tab.close()
+    }
+
+    if events.has(:five_months) { move_clock(150 * 24h) }
+    if events.has(:sign_out) or events.has(:five_months) { ann = signed_in("ann") }
+
+    // The second look shows that picking them up has changed none.
+    for _ in 0..2 { expect within_reach(ann) == wanted.values().sorted() }
+  })
+}
+
+test "every unsaved table stays within reach, just as it was left" (begun: Begun, events: Events) {
+  set_time_limit(5m)
+  expect_within_reach(begun, events)
+}
+
+test "that includes the parts of a withdrawn table that its author hadn't changed" {
+  change = each(Change.arrangement_only, Change.name_only, Change.reason_only)
+  expect_within_reach(
+    [(:blank, change), (:from_school, change), (:revision, change)],
+    [:new_operator, :withdrawal, :sign_out],
+  )
 }
