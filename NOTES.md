@@ -15,6 +15,7 @@ Who may do what:
 Saving:
 - What the page shows as being saved is what gets saved, however long the server takes. The first press of "Make it final" stands, and until the server answers, its brackets stay on show and can't be changed. While a table is being proposed or revised and the server hasn't answered, nothing moves its operators.
 - A table that its author hasn't rearranged is never saved afresh. A Save that doesn't go through, or a side that's flipped and flipped back, rearranges nothing, so operators that are listed meanwhile still share the one extra level.
+- An unsaved table stays within its author's reach until they save it, discard it or leave it for six months. From "Propose a table" they can carry on with any of theirs, with its arrangement, name and reason, or discard it. Picking one up overwrites no other.
 
 Readings:
 - Nobody sees anyone's reading of an expression until they've given their own, whether directly or through a score, a ranking, a percentage, a suggested move, the search for the best table or a table's guesses.
@@ -53,7 +54,8 @@ The best table, and guesses:
 - Under its score, a table's own screen says "Score when saved: D of T" and "Score on later readings: D of T", with "no readings" where T is 0. They add up to the score, so reading an old expression can raise the first as well as the second.
 - A table is saved afresh when it's proposed, even from another one, and when a revision brackets some `a X b Y c` of the listed operators differently than it did just before. A new name or reason doesn't count, and nor does listing or removing an operator.
 - A table from before those two lines were added has neither until it's saved afresh. Readings from before then are earlier than any such saving.
-- An unsaved table is kept on its author's device, even through a sign-out, until they save it, discard it or leave it for six months.
+- An unsaved table is kept on its author's device, even through a sign-out, and isn't offered on any other. If two were begun in the same editor, as in two tabs, it opens one and offers "Continue here" for the other.
+- An unsaved revision carries on in Revise, or as a new table if its own has been withdrawn. One that was last opened before "Propose a table" listed them then has only the parts that were changed.
 - A table's brackets for an expression that you haven't read are folded away, so that they don't sway you, but you can choose to show them.
 - An operator that's removed drops out of every table. If it's listed again, it goes back to its place in those that haven't been revised since.
 - If the server can't be reached for 30 seconds, the page stops trying to save a reading or a table, and says so. It can then be changed, or sent again.

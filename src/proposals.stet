@@ -1,5 +1,6 @@
 // Proposing a table, revising it and withdrawing it.
 import calls { Edit, Seen }
+import json { Json }
 import server/backend { Tx }
 import ../share/levels { Levels, bracket_alike, is_placed, places_just }
 import ../share/precedence { goes_first }
@@ -8,6 +9,9 @@ import ./meaning { is_later, reading_in }
 import ./state { Proposal, Reason, State, Title }
 
 pub data Details { title: Title, reason: Reason, levels: Levels }
+
+// The page stores these on the device.
+pub Details is Json
 
 // A table as someone saw it when they chose to withdraw it.
 pub data Shown { id: Text, details: Details }

@@ -1,13 +1,15 @@
 // Getting back a table that wasn't saved.
 import calls { Edit }
 import test_tabs { BrowserTab, css }
-import server/scenarios { TestClient, move_clock }
+import server/scenarios { TestClient, becomes_true, move_clock }
 import server/scenarios
-import ./account { signed_in }
+import ../share/precedence { levels_from }
+import ./account { sign_in_by_form }
 import ./main { play }
 import ./operators
-import ./proposals { details, withdraw_as }
+import ./proposals { details, proposed, withdraw_as }
 import ./search { arrangement }
+import ./standings
 import ./split { Story, figures, lines, school, school_is_tested }
 
 with scenarios, test_tabs
@@ -41,13 +43,15 @@ test "a table that was started from a withdrawn one comes back, and overwrites n
     expect offered(tab) == ["Mine"]
     tab.click("Carry on with Mine")
     expect contents(tab) == ("right *; left +", "Mine", "Try it") and offered(tab) == ["Flat"]
+    tab.set_network(:late_request(1s))
     tab.click("Propose this table")
+    expect tab.is_disabled("Carry on with Flat")
+    expect becomes_true(15s, () => tab.texts(css("h1")) == ["Mine"])
     expect figures(tab) == lines("3 of 7 readings differ", "3 of 7", "no readings")
 
     tab.click("Tables")
     tab.click("Propose a table")
-    expect contents(tab) == ("right + *", "Flat", "") and not tab.screen().contains("Mine\n")
-    expect offered(tab).is_empty()
+    expect contents(tab) == ("right + *", "Flat", "") and offered(tab).is_empty()
   })
 }
 
@@ -69,6 +73,123 @@ test "a revision of a withdrawn table carries on as a new table" {
     expect figures(tab) == lines("3 of 7 readings differ", "3 of 7", "no readings")
     tab.visit("/propose")
     expect offered(tab).is_empty()
+  })
+}
+
+test "the list says where each came from, and discards just the one that's chosen" {
+  play(() => {
+    story = school_is_tested()
+    for beginning in Beginning.all { _ = abandoned(story, beginning, :name_only) }
+    tab = story.ann.open_tab("/propose?from={proposed(story.bo, "Other", school)}")
+    expect tab.texts(css(".unsaved small")).sorted()
+      == ["A new table", "A revision of “School”", "Started from “School”"]
+    withdraw_as(story.inventor, story.school, details("School", school))
+    tab.reload()
+    expect tab.texts(css(".unsaved small")).sorted()
+      == ["A new table", "A revision of a withdrawn table", "Started from a withdrawn table"]
+
+    tab.click("Discard revision")
+    expect offered(tab).sorted() == ["blank", "from_school"]
+    tab.reload()
+    expect offered(tab).sorted() == ["blank", "from_school"]
+    expect offered(story.bo.open_tab("/propose")).is_empty()
+  })
+}
+
+test "picking one up keeps the one that was in the editor, with its latest changes" {
+  play(() => {
+    story = school_is_tested()
+    waiting = abandoned(story, each(Beginning.from_school, Beginning.revision), :everything)
+    if each(false, true) {
+      withdraw_as(story.inventor, story.school, details("School", school))
+    }
+
+    tab = story.ann.open_tab("/propose")
+    tab.click("Group level 1 from the right")
+    tab.type("Name", "Flat")
+    tab.click("Carry on with {waiting.1}")
+    expect contents(tab) == waiting and tab.count(css("#notices *")) == 0
+    tab.type(reason_label, "Later")
+    tab.close()
+    expect within_reach(story.ann)
+      == [("right *; left +", waiting.1, "Later"), ("right + *", "Flat", "")].map(
+        it => (Text(it.0), Text(it.1), Text(it.2))
+      )
+  })
+}
+
+test "two tabs' revisions of a withdrawn table both come back" {
+  play(() => {
+    story = school_is_tested()
+    tabs = List.filled_by(2, _ => story.ann.open_tab("/tables/{story.school}/revise"))
+    for at, tab in tabs {
+      tab.click("Group level {at + 1} from the right")
+      tab.type("Name", "Try {at + 1}")
+    }
+
+    for tab in tabs { tab.close() }
+    withdraw_as(story.inventor, story.school, details("School", school))
+    tab = story.ann.open_tab("/propose")
+    expect offered(tab).sorted() == ["Try 1", "Try 2"]
+    tab.click("Carry on with Try 2")
+    expect contents(tab) == ("left *; right +", "Try 2", "")
+    tab.click("Continue here")
+    expect contents(tab) == ("right *; left +", "Try 1", "")
+    tab.click("Propose this table")
+    tab.visit("/propose")
+    tab.click("Carry on with Try 2")
+    expect contents(tab) == ("left *; right +", "Try 2", "")
+  })
+}
+
+test "a withdrawn table's revision carries on as it was last shown, after another device's" {
+  play(() => {
+    story = school_is_tested()
+    change = each(Change.name_only, Change.everything)
+    _ = abandoned(story, :revision, change)
+    newer = details("School", "left +; left *")
+    _ = story.ann.send(
+      Server.proposals.revise(story.school, Edit.of(details("School", school), newer))
+    )
+    tab = story.ann.open_tab("/tables/{story.school}/revise")
+    tab.set_allowed(:dialogs, true)
+    shown = contents(tab)
+    expect shown.0 == if change is :name_only { "left +; left *" } else { "right *; left +" }
+    withdraw_as(story.inventor, story.school, newer)
+    expect becomes_true(15s, () => tab.is_visible("That table has been withdrawn."))
+
+    tab.click("Tables")
+    tab.click("Propose a table")
+    tab.click("Carry on with revision")
+    expect contents(tab) == shown
+    tab.click("Propose this table")
+
+    // Both devices moved operators, so she's asked which to keep, as she would have been in Revise.
+    if change is :everything {
+      tab.click("Keep mine")
+      tab.click("Propose this table")
+    }
+
+    expect story.ann.send(Server.standings.all()).entries.map(it => it.details.levels)
+      == [levels_from(shown.0)]
+  })
+}
+
+test "a revision whose Save arrives after the withdrawal carries on too" {
+  play(() => {
+    story = school_is_tested()
+    tab = story.ann.open_tab("/tables/{story.school}/revise")
+    tab.type("Name", "Second")
+    tab.set_network(:offline)
+    tab.click("Save")
+    withdraw_as(story.inventor, story.school, details("School", school))
+    tab.set_network(:ok)
+    expect becomes_true(15s, () => tab.texts(css("h1")) == ["That table has been withdrawn."])
+    tab.visit("/propose")
+    tab.click("Carry on with Second")
+    tab.click("Propose this table")
+    expect story.ann.send(Server.standings.all()).entries.map(it => it.details)
+      == [details("Second", school)]
   })
 }
 
@@ -124,7 +245,8 @@ fn expect_within_reach(begun: [(Beginning, Change)], events: [Event]) {
     }
 
     // A draft of a revision takes in another device's, so it wouldn't be just as it was left.
-    var ann = copy story.ann, saved = details("School", school)
+    ann = story.ann
+    var saved = details("School", school)
     if events.has(:other_revision) and not wanted.has(:revision) {
       revision = Edit.of(saved, details("Turned", "left +; left *"))
       saved = ann.send(Server.proposals.revise(story.school, revision))
@@ -137,13 +259,15 @@ fn expect_within_reach(begun: [(Beginning, Change)], events: [Event]) {
 
     if events.has(:withdrawal) { withdraw_as(story.inventor, story.school, saved) }
     if events.has(:sign_out) {
-      tab = ann.open_tab("/")
-      tab.click("Sign out")
-      tab.close()
+      leaving = ann.open_tab("/")
+      leaving.click("Sign out")
+      leaving.close()
     }
 
     if events.has(:five_months) { move_clock(150 * 24h) }
-    if events.has(:sign_out) or events.has(:five_months) { ann = signed_in("ann") }
+    tab = ann.open_tab("/")
+    if tab.is_visible("Sign in") { sign_in_by_form(tab, "ann", "a-password") }
+    tab.close()
 
     // The second look shows that picking them up has changed none.
     for _ in 0..2 { expect within_reach(ann) == wanted.values().sorted() }

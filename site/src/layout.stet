@@ -54,7 +54,9 @@ pub view Shell(children: view()) in Layout {
     </header>
     <main class="flow">
       children()
-      <drafts.UnsavedDrafts/>
+
+      // That screen has a list of its own.
+      if current("propose") is none { <drafts.UnsavedDrafts/> }
     </main>
   </div>
   <dialog.ConfirmDialog/>

@@ -4,18 +4,19 @@ import editing { Draft }
 import form_state
 import router
 import widgets/dialog
-import ../../share/levels { after_move, fitted, refitted }
+import ../../share/levels { Levels, after_move, fitted, refitted }
 import ../../share/poll { counted, score }
 import ../../share/precedence { Level }
 import ../../src/account
 import ../../src/proposals { Details }
-import ../../src/standings { Entry, Standings }
+import ../../src/standings { Standings }
 import ./adviser { Adviser, stop_search }
 import ./comparison { Comparison, Contender }
 import ./guess_list { GuessList }
 import ./layout { Field, Shell }
 import ./level_board { LevelBoard }
 import ./ranking { PartialScoreNote, Score }
+import ./unsaved_tables { Kind, Origin, StartKeeper, UnsavedTables, start_of, untitled }
 
 // A table that's on its way can't be called back, so nothing may move its operators. A form that's
 // waiting doesn't see to that, since it lets drags through, and buttons too after 30 seconds.
@@ -23,21 +24,40 @@ live is_saving =
   not Server.proposals.propose.pending.is_empty() or not Server.proposals.revise.pending.is_empty()
 
 // `from` is the id of a table to start from. Without one, all the operators start on one level.
-view ProposeScreen(from: Text = "") at "/propose" in Shell {
+// With `unsaved`, it carries on with that kind of draft, from the start that the draft had.
+view ProposeScreen(from: Text = "", unsaved: Kind? = none) at "/propose" in Shell {
   live all = await Server.standings.all()
   live is_inventor = await Server.account.is_inventor()
-  live start =
-    fitted(@all.entries.first_where(it => it.id == from)?.details.levels else [], @all.symbols)
-  var draft = Draft<Details>.blank().preset((edit new) => new.levels.set(@start))
-  live arranged = fitted(@draft.levels.value() else [], @all.symbols)
+  live kept = if unsaved is some(kind) { start_of(Origin { kind, id: from }) } else { none }
+  live start = @kept?.levels
+    else fitted(@all.entries.first_where(it => it.id == from)?.details.levels else [], @all.symbols)
 
   <title>"Propose a table"</title>
   <header><h1>"Propose a table"</h1></header>
+  <UnsavedTables entries={@all.entries} is_locked={@is_saving}/>
   if @all.symbols.is_empty() {
     <p class="empty">"There are no operators to put in order yet."</p>
-    return
+  } else if unsaved == Kind.revision {
+    <Revision
+      key={from}
+      id={from}
+      saved={@kept else untitled}
+      is_withdrawn={true}
+      standings={@all}
+      may_post={@is_inventor}
+    />
+  } else {
+    <NewTable key={from} from={from} start={@start} standings={@all} may_post={@is_inventor}/>
   }
-  <Workbench standings={@all} table_levels={@arranged} may_post={@is_inventor}>
+}
+
+view NewTable(from: Text, start: Levels, standings: Standings, may_post: Bool) {
+  var draft = Draft<Details>.blank().preset((edit new) => new.levels.set(start))
+  live origin = Origin { kind: :new_table, id: from }
+  live arranged = fitted(@draft.levels.value() else [], standings.symbols)
+
+  <StartKeeper origin={@origin} start={Details { ..untitled, levels: start }}/>
+  <Workbench standings={standings} table_levels={@arranged} may_post={may_post}>
     <form
       id="table-form"
       edits={edit @draft}
@@ -53,10 +73,10 @@ view ProposeScreen(from: Text = "") at "/propose" in Shell {
       <TableFields
         draft={edit @draft}
         table_levels={@arranged}
-        standings={@all}
+        standings={standings}
         on.move={@draft.levels.set(value)}
       />
-      <drafts.Autosave name="new table {from}"/>
+      <drafts.Autosave name={@origin.place()}/>
       <footer><button class="primary">"Propose this table"</button></footer>
     </form>
   </Workbench>
@@ -69,58 +89,76 @@ view ReviseScreen(id: Text) at "/tables/{id}/revise" in Shell {
   <title>"Revise your table"</title>
   if @all.entries.first_where(it => it.id == id and it.may_revise) is some(entry) {
     <header><h1>"Revise your table"</h1></header>
-    <Revision entry={entry} standings={@all} may_post={@is_inventor}/>
+    <Revision id={id} saved={entry.details} standings={@all} may_post={@is_inventor}/>
   } else {
     <h1>"Only its author can revise a table."</h1>
     <a href="/propose?from={id}">"Start your own from it"</a>
   }
 }
 
-view Revision(entry: Entry, standings: Standings, may_post: Bool) {
-  var draft = Draft.of(entry.details)
+// Once its table is withdrawn, a revision carries on as a new table.
+view Revision(
+  id: Text,
+  saved: Details,
+  standings: Standings,
+  may_post: Bool,
+  is_withdrawn: Bool = false,
+) {
+  var draft = Draft.of(saved)
+  live origin = Origin { kind: :revision, id }
   live drafted = @draft.levels.value() else []
-  live arranged = refitted(@drafted, entry.details.levels, standings.symbols)
+  live arranged = refitted(@drafted, saved.levels, standings.symbols)
 
+  <StartKeeper origin={@origin} start={saved}/>
   <Workbench standings={standings} table_levels={@arranged} may_post={may_post}>
     <form
       id="table-form"
       edits={edit @draft}
-      key={entry.id}
+      key={id}
       on.submit={
         stop_search()
 
         // A Save that's refused for its text mustn't count as placing the operators.
         if @draft.value() is not none { @draft.levels.set(@arranged) }
-        await Server.proposals.revise(entry.id, form)
-        router.push("/tables/{entry.id}")
+        if is_withdrawn {
+          // allow(unchecked-edit): It adds a table, and replaces nothing.
+          new_id = await Server.proposals.propose(form)
+          form.reset()
+          router.push("/tables/{new_id}")
+        } else {
+          await Server.proposals.revise(id, form)
+          router.push("/tables/{id}")
+        }
       }
     >
       <TableFields
         draft={edit @draft}
         table_levels={@arranged}
         standings={standings}
-        on.move={@draft.levels.set(
-          after_move(@drafted, value, entry.details.levels, standings.symbols)
-        )}
+        on.move={@draft.levels.set(after_move(@drafted, value, saved.levels, standings.symbols))}
       />
-      <drafts.Autosave name="revision"/>
+      <drafts.Autosave name={@origin.place()}/>
       <footer>
-        <button
-          type="button"
-          disabled={@is_saving}
-          on.click={
-            if form_state.is_dirty("table-form") {
-              is_sure = await dialog.confirm("Discard your changes?", accept: "Discard them")
-              if not is_sure { return }
-            }
+        if is_withdrawn {
+          <button class="primary">"Propose this table"</button>
+        } else {
+          <button
+            type="button"
+            disabled={@is_saving}
+            on.click={
+              if form_state.is_dirty("table-form") {
+                is_sure = await dialog.confirm("Discard your changes?", accept: "Discard them")
+                if not is_sure { return }
+              }
 
-            form.reset()
-            router.push("/tables/{entry.id}")
-          }
-        >
-          "Cancel"
-        </button>
-        <button class="primary">"Save"</button>
+              form.reset()
+              router.push("/tables/{id}")
+            }
+          >
+            "Cancel"
+          </button>
+          <button class="primary">"Save"</button>
+        }
       </footer>
     </form>
   </Workbench>
