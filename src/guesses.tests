@@ -128,3 +128,27 @@ test "many guesses can be narrowed to one first operator, until that's removed" 
     expect becomes_true(15s, () => shown_guesses(tab).size == 16)
   })
 }
+
+// Presses "Ask about …" on the map of pairs or in the editor's guesses, and posts what's filled in.
+fn ask_and_post(inventor: TestClient, is_on_map: Bool, pair: Str) {
+  tab = inventor.open_tab(if is_on_map { "/operators" } else { "/propose" })
+  if not is_on_map { open_guesses(tab) }
+  tab.click("Ask about {pair}")
+  expect tab.value("New expression") == pair
+  tab.click("Post")
+  expect inventor.send(Server.expressions.list()).last()?.expression.text() == pair
+  tab.close()
+}
+
+test "what Ask fills in has no operator for a value, and is accepted" with test_tabs {
+  play(() => {
+    (symbols, pair) = each(
+      ("+ * c", "a * b + d"),
+      ("+ * c", "a c b c d"),
+      ("a b c d e f g h i j k l m n o p q r s t u v w x", "y a z b A"),
+      ("+ *", "a * b + c"),
+    )
+
+    ask_and_post(inventor_of(symbols), is_on_map: each(true, false), pair)
+  })
+}
