@@ -152,3 +152,32 @@ test "what Ask fills in has no operator for a value, and is accepted" with test_
     ask_and_post(inventor_of(symbols), is_on_map: each(true, false), pair)
   })
 }
+
+const odd_symbols: List<Text> = ["a", "b", "c", "d", "A", "and", "+", "&", "#", "%", ".", "é"]
+
+type Odd = Int where 0 <= it < 12
+type Listed = List<Odd> where 1 <= it.size <= 6
+
+test "whatever the operators are, Ask posts the pair that it was pressed for" (
+  listed: Listed,
+  first: u8,
+  second: u8,
+  is_on_map: Bool,
+) with test_tabs {
+  play(() => {
+    symbols = Set.of(listed).map(at => odd_symbols[at])
+    (row, column) = (Int(first) % symbols.size, Int(second) % symbols.size)
+    inventor = inventor_of(symbols.join(" "))
+    tab = inventor.open_tab(if is_on_map { "/operators" } else { "/propose" })
+    if is_on_map {
+      tab.click(css(".pairs tbody tr:nth-child({row + 1}) > :nth-child({column + 2}) a"))
+    } else {
+      open_guesses(tab)
+      tab.click(css(".groups > div:nth-child({row + 1}) li:nth-child({column + 1}) a"))
+    }
+
+    tab.click("Post")
+    expect inventor.send(Server.expressions.list()).map(it => it.expression.operators)
+      == [[symbols[row], symbols[column]].list()]
+  })
+}
