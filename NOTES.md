@@ -69,3 +69,4 @@ The best table, and guesses:
 - What it said goes away when the arrangement, the operators or the counted readings change. Its Undo outlasts new readings, as that of "Improve it" does.
 - A table's screen and the editor say "This table guesses at G of P pairs", where P is the number of operators squared, or else "This table makes no guesses".
 - The guesses open as `a X b Y c` with no brackets, in the operators' listed order by X and then Y. Each links to the earliest posted expression that has just those two operators in that order. If there's none, the inventor, and nobody else, is offered to ask about it.
+- Wherever the map of pairs or the guesses write out a pair, its values are the first three of `a` to `z`, and then `A` to `Z`, that aren't listed operators. A word can be listed even if a posted expression has it as a value.

@@ -153,6 +153,19 @@ test "what Ask fills in has no operator for a value, and is accepted" with test_
   })
 }
 
+test "a posted value can still be listed, and pairs are then written without it" with test_tabs {
+  play(() => {
+    Language { inventor, table_id, .. } = two_expressions_read()
+    _ = posted(inventor, "x * y + z")
+    inventor.send(Server.operators.add("b", "something"))
+    tab = inventor.open_tab("/operators")
+    expect tab.is_visible("(a + c) * d: 1, and a + (c * d): 1") and tab.is_visible("Read a * c + d")
+    tab.visit("/tables/{table_id}")
+    open_guesses(tab)
+    expect tab.is_visible("Read a * c + d") and shown_guesses(tab).first() == "a + c + d"
+  })
+}
+
 const odd_symbols: List<Text> = ["a", "b", "c", "d", "A", "and", "+", "&", "#", "%", ".", "é"]
 
 type Odd = Int where 0 <= it < 12

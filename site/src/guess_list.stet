@@ -1,6 +1,7 @@
 // How many pairs of operators a table guesses at, and which, with a way to settle each one.
 import ../../share/expression { Expression }
 import ../../share/guesses { guesses }
+import ../../share/pairs { plain_values }
 import ../../share/poll { Poll }
 import ../../share/precedence { Level }
 import ./brackets { Unbracketed }
@@ -45,6 +46,7 @@ view Groups(rows: List<List<Text>>, polls: List<Poll>, symbols: List<Text>, may_
   var picked = ""
   live shown = if symbols.has(@picked) { @picked } else { "" }
   live posted = earliest_posts(polls)
+  live values = plain_values(symbols)
 
   <div class="stack">
     <p class="muted">
@@ -76,8 +78,7 @@ view Groups(rows: List<List<Text>>, polls: List<Poll>, symbols: List<Text>, may_
               for second in rows[at] {
                 <li>
                   <Guess
-                    first={first}
-                    second={second}
+                    plain={Expression { values: @values, operators: [first, second] }}
                     poll_id={@posted.get((first, second))}
                     may_post={may_post}
                   />
@@ -101,9 +102,7 @@ fn earliest_posts(polls: [Poll]) -> Map<(Text, Text), Text> {
   found
 }
 
-view Guess(first: Text, second: Text, poll_id: Text?, may_post: Bool) {
-  plain = Expression { values: ["a", "b", "c"], operators: [first, second] }
-
+view Guess(plain: Expression, poll_id: Text?, may_post: Bool) {
   if poll_id is some(id) {
     <a class="guess posted" href="/expressions/{id}" aria-label="Read {plain.text()}">
       <Unbracketed expression={plain}/>

@@ -4,7 +4,7 @@ import fields
 import icons { Icon }
 import extra/data_table
 import widgets/tooltips
-import ../../share/pairs { Contest, contests }
+import ../../share/pairs { Contest, contests, plain_values }
 import ../../share/poll { Poll }
 import ./figures { percent }
 
@@ -14,6 +14,7 @@ Row is fields.Fields
 
 pub view PairMap(symbols: List<Text>, polls: List<Poll>, may_post: Bool) {
   live found = contests(polls)
+  live values = plain_values(symbols)
   live rows = symbols.map(symbol => Row { symbol })
   live table = data_table.table(@rows, row => row.symbol, columns(symbols))
 
@@ -37,6 +38,7 @@ pub view PairMap(symbols: List<Text>, polls: List<Poll>, may_post: Bool) {
           <Square
             left={row.symbol}
             right={right}
+            values={@values}
             contest={@found.get((row.symbol, right))}
             may_post={may_post}
           />
@@ -59,11 +61,13 @@ fn columns(symbols: [Text]) -> List<data_table.Column> {
   shown
 }
 
-view Square(left: Str, right: Str, contest: Contest?, may_post: Bool) {
-  plain = "a {left} b {right} c"
+view Square(left: Str, right: Str, values: [Text], contest: Contest?, may_post: Bool) {
+  (a, b, c) = (values[0], values[1], values[2])
+  plain = "{a} {left} {b} {right} {c}"
 
   if contest is some(asked) and asked.left + asked.right > 0 {
-    story = "(a {left} b) {right} c: {asked.left}, and a {left} (b {right} c): {asked.right}"
+    story =
+      "({a} {left} {b}) {right} {c}: {asked.left}, and {a} {left} ({b} {right} {c}): {asked.right}"
     <a
       class="square"
       class.left={asked.left > asked.right}
