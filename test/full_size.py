@@ -2,67 +2,18 @@
 """Fills the built server with the largest language that it allows, and checks every score against
 a parser that shares no code with it. It also sends readings that are far too deep, and times the
 search for the best table in Chromium, where it runs in a real worker."""
-import http.client
 import json
-import os
 import random
-import re
-import subprocess
 import time
 from collections import Counter
 from concurrent.futures import ThreadPoolExecutor
 
 import chromium
+from server import ADDRESS, invited, running, signed_in
 
-PORT = int(os.environ["PORT"])
 SYMBOLS = "+ - * / % ^ ** == != < <= > >= and or xor .. ?? |> <> << >> & |".split()
 EXPRESSIONS, READERS, TABLES_EACH = 300, 12, 5
 rng = random.Random(1)
-
-
-class Client:
-    def __init__(self):
-        self.cookie = ""
-
-    def post(self, name, body):
-        connection = http.client.HTTPConnection("127.0.0.1", PORT, timeout=60)
-        headers = {"content-type": "application/json", "cookie": self.cookie}
-        connection.request("POST", f"/_calls/{name}", body, headers)
-        reply = connection.getresponse()
-        if cookies := reply.headers.get_all("set-cookie"):
-            self.cookie = "; ".join(cookie.split(";")[0] for cookie in cookies)
-        text = reply.read()
-        connection.close()
-        return reply.status, text
-
-    def call(self, export, **arguments):
-        status, text = self.post(export, json.dumps(arguments))
-        assert status == 200, (export, status, text)
-        return json.loads(text)
-
-
-def wait_for_log(pattern, count=1):
-    for _ in range(600):
-        with open("server.log") as log:
-            found = re.findall(pattern, log.read())
-        if len(found) >= count:
-            return found[-1]
-        time.sleep(0.05)
-    raise TimeoutError(pattern)
-
-
-def signed_in(email):
-    client = Client()
-    client.call("account/sign_in", email=email, password="a-password")
-    return client
-
-
-def invited(inventor, number):
-    email = f"reader{number}@example.com"
-    inventor.call("people/invite", name=f"Reader {number}", email=email, role="contributor")
-    code = wait_for_log(r"/reset#([\w-]+)", number + 1)
-    Client().call("reset/set_password", code=code, password="a-password")
-    return signed_in(email)
 
 
 def random_table():
@@ -122,10 +73,8 @@ def check_search(viewer, posted, readings):
     if not chromium.PATH:
         return print("the search wasn't tried, since there's no Chromium")
     with chromium.Chromium() as browser:
-        for cookie in viewer.cookie.split("; "):
-            name, value = cookie.split("=", 1)
-            browser.send("Network.setCookie", name=name, value=value, url=f"http://127.0.0.1:{PORT}")
-        browser.send("Page.navigate", url=f"http://127.0.0.1:{PORT}/propose")
+        viewer.sign_in_on(browser)
+        browser.send("Page.navigate", url=f"{ADDRESS}/propose")
         button = "[...document.querySelectorAll('button')].find(it => it.innerText == 'Find the best table')"
         browser.wait_for(f"!!{button}", 60)
         started = time.monotonic()
@@ -148,7 +97,6 @@ def check_search(viewer, posted, readings):
 
 
 def main():
-    wait_for_log(r"ready \d+")
     inventor = signed_in("inventor@example.com")
     posted = post_language(inventor)
     readers = [invited(inventor, number) for number in range(READERS)]
@@ -182,11 +130,5 @@ def main():
     check_search(readers[0], posted, readings)
 
 
-settings = {"ADMIN_EMAIL": "inventor@example.com", "ADMIN_PASSWORD": "a-password", "SMTP": "log"}
-with open("server.log", "w") as log:
-    server = subprocess.Popen(os.environ["PROGRAM"], env=os.environ | settings, stdout=log, stderr=log)
-    try:
-        main()
-    finally:
-        server.terminate()
-        server.wait()
+with running():
+    main()
