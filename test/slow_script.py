@@ -62,6 +62,26 @@ def check_guesses(browser, id):
     browser.wait_for(f"!{GUESSES}.open", 10)
 
 
+def check_every_fold(browser, path):
+    """Any fold ends up the same, whether it's pressed before the script comes or after."""
+    open_without_script(browser, path)
+    count = browser.evaluate("document.querySelectorAll('summary').length")
+    assert count > 0, path
+    for at in range(count):
+        summary = f"document.querySelectorAll('summary')[{at}]"
+        for presses in [1, 2]:
+            shown = []
+            for early in range(presses + 1):
+                open_without_script(browser, path)
+                for _ in range(early):
+                    press(browser, summary)
+                let_script_arrive(browser)
+                for _ in range(presses - early):
+                    press(browser, summary)
+                shown.append(browser.evaluate(f"{summary}.parentElement.innerText"))
+            assert len(set(shown)) == 1, (path, shown)
+
+
 if not chromium.PATH:
     with open(os.environ["SKIP_FILE"], "w") as reason:
         reason.write("there's no Chromium")
@@ -69,4 +89,6 @@ else:
     with running(), chromium.Chromium() as browser:
         ann, id = school_scene()
         ann.sign_in_on(browser)
+        for path in [f"/tables/{id}", f"/tables/{id}/revise", f"/propose?from={id}"]:
+            check_every_fold(browser, path)
         check_guesses(browser, id)
