@@ -1,4 +1,5 @@
 // How many pairs of operators a table guesses at, and which, with a way to settle each one.
+import browser
 import ../../share/expression { Expression }
 import ../../share/guesses { guesses }
 import ../../share/pairs { plain_values }
@@ -23,7 +24,14 @@ pub view GuessList(
     if @count == 0 {
       <p class="figure">"This table makes no guesses"</p>
     } else {
-      <details open={@is_open}>
+      // A press before the page's script has come opens it without a click, and is heard as a
+      // toggle.
+      <details
+        open={@is_open}
+        on.toggle={
+          @is_open = browser.event_of(event.handle)?.as<ToggleEvent>()?.new_state == "open"
+        }
+      >
         <summary
           class="figure"
           on.click={
