@@ -5,6 +5,7 @@ import ./main { play }
 import ./operators
 import ./people { invited }
 import ./readings { give_reading, leftward, rightward }
+import ./split { returning }
 
 with scenarios
 
@@ -60,6 +61,45 @@ test "a mistake or a repeat is explained, and what was typed stays" with test_ta
     tab.click("Post")
     expect tab.is_visible("That expression has already been posted.")
   })
+}
+
+// The same expression, with `é` as one character and as `e` and an accent.
+const composed = "\u{e9} + p * q"
+const decomposed = "e\u{301} + p * q"
+
+const already_posted = "That expression has already been posted."
+
+test "an expression can't be posted again with its accents encoded another way" {
+  play(() => {
+    inventor = inventor_of("+ *")
+    (first, second) = each((composed, decomposed), (decomposed, composed))
+    _ = posted(inventor, first)
+    expect posted(inventor, second) fails e and e.message == already_posted
+    _ = posted(inventor, "e + p * q")
+    expect inventor.send(Server.expressions.list()).map(it => it.expression.text())
+      == [Text(first), "e + p * q"]
+  })
+}
+
+// The last server that took both wrote these. Its inventor read each differently, and also listed
+// `ö` in both encodings.
+const old_snapshot: [u8] = embed "../test/twice_posted_data/state.0"
+const old_log: [u8] = embed "../test/twice_posted_data/state.1"
+const old_end: [u8] = embed "../test/twice_posted_data/state.end"
+
+test "a server whose data has both keeps them, with their readings" {
+  play(
+    files: [("data/state.0", old_snapshot), ("data/state.1", old_log), ("data/state.end", old_end)],
+    () => {
+      inventor = returning("inventor")
+      expect posted(inventor, each(composed, decomposed)) fails e and e.message == already_posted
+      _ = posted(inventor, "a \u{f6} b o\u{308} c")
+      polls = inventor.send(Server.expressions.list())
+      expect polls[..2].map(it => (it.expression.text(), it.mine))
+        == [(Text(composed), some(leftward)), (Text(decomposed), some(rightward))]
+      expect polls[2].expression.operators == ["\u{f6}", "o\u{308}"]
+    },
+  )
 }
 
 test "nobody else can post or remove an expression" {

@@ -389,7 +389,7 @@ const old_log: [u8] = embed "../test/unnumbered_data/state.1"
 const old_end: [u8] = embed "../test/unnumbered_data/state.end"
 
 // A scene can't check a real password hash, so they set their password again.
-fn returning(name: Str) -> TestClient {
+pub fn returning(name: Str) -> TestClient {
   since = checkpoint()
   anonymous().send(Server.reset.send_link("{name}@example.com"))
   anonymous().send(Server.reset.set_password(mailed_code(name, since), "a-password"))
