@@ -81,6 +81,46 @@ test "an expression can't be posted again with its accents encoded another way" 
   })
 }
 
+// Unicode counts the spellings in a row as the same word. The rows differ, however alike they look.
+const spellings: List<List<Text>> = [
+  ["\u{e9}", "e\u{301}"],
+  ["\u{c5}", "A\u{30a}", "\u{212b}"],
+  ["\u{1ead}", "a\u{323}\u{302}", "a\u{302}\u{323}"],
+  ["\u{d55c}", "\u{1112}\u{1161}\u{11ab}"],
+  ["\u{c9}"],
+  ["fi"],
+  ["\u{fb01}"],
+]
+
+type Row = Int where 0 <= it <= 6
+data Word { row: Row, spelling: u8 }
+
+fn Word.text(self) -> Text { spellings[@row][Int(@spelling) % spellings[@row].size] }
+
+test "a word is the same word however it's encoded, as a value and as an operator" (
+  one: Word,
+  other: Word,
+) {
+  play(() => {
+    inventor = inventor_of("+ *")
+    is_same = one.row == other.row
+    _ = posted(inventor, "{one.text()} + p * q")
+    expect is_refused(inventor, "{other.text()} + p * q", already_posted) == is_same
+
+    inventor.send(Server.operators.add(one.text(), "something"))
+    _ = posted(inventor, "x {one.text()} y * z")
+    expect is_refused(inventor, "x {other.text()} y * z", already_posted) == is_same
+    expect is_refused(inventor, "x + y * {other.text()}", "Put a value before") == is_same
+    listing = inventor.post_call(Server.operators.add(other.text(), "something"))
+    expect (listing.status() >= 400) == is_same
+  })
+}
+
+fn is_refused(inventor: TestClient, text: Str, reason: Str) -> Bool {
+  _ = posted(inventor, text) catch e { return e.message.starts_with(reason) }
+  false
+}
+
 // The last server that took both wrote these. Its inventor read each differently, and also listed
 // `ö` in both encodings.
 const old_snapshot: [u8] = embed "../test/twice_posted_data/state.0"
