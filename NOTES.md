@@ -46,7 +46,8 @@ The best table, and guesses:
 - An expression has 2 to 5 operators, each between two values. A value is a name or a number of up to 16 characters. It may repeat one operator, as in `a - b - c`, since that's how a side is tested.
 - A number may have a decimal point and an exponent, as in `2.5e-3`. Any other point or sign is an operator, so `p1.0` is `p1 . 0`, and a number can't be negative.
 - An expression is always drawn from left to right, even if its words are in Hebrew or Arabic.
-- The same expression can't be posted twice, however it's spaced. One with other names for its values can.
+- The same expression can't be posted twice, however it's spaced or encoded, as with `é` and `e` with an accent. One with other names for its values can, even if only their case differs.
+- An operator is also the same however it's encoded, so it can't be listed twice, and either encoding of it can be typed. Repeats that were saved before encodings were compared stay.
 - Everyone sees how many people have read an expression. Those who have read it also see who read it which way, by name.
 - The map of pairs counts each place where a pair appears, so one reading of `a - b - c - d` counts twice.
 - A disabled account's tables stay.
@@ -55,7 +56,7 @@ The best table, and guesses:
 - A table is saved afresh when it's proposed, even from another one, and when a revision brackets some `a X b Y c` of the listed operators differently than it did just before. A new name or reason doesn't count, and nor does listing or removing an operator.
 - A table from before those two lines were added has neither until it's saved afresh. Readings from before then are earlier than any such saving.
 - An unsaved table is kept on its author's device, even through a sign-out, and isn't offered on any other. If two were begun in the same editor, as in two tabs, it opens one and offers "Continue here" for the other.
-- An unsaved revision carries on in Revise, or as a new table if its own has been withdrawn. One that was last opened before "Propose a table" listed them then has only the parts that were changed.
+- An unsaved revision carries on in Revise, or as a new table if its own has been withdrawn. One that was last opened before "Propose a table" listed them then has only the parts that were changed, and may ask once whether to keep them.
 - A table's brackets for an expression that you haven't read are folded away, so that they don't sway you, but you can choose to show them.
 - An operator that's removed drops out of every table. If it's listed again, it goes back to its place in those that haven't been revised since.
 - If the server can't be reached for 30 seconds, the page stops trying to save a reading or a table, and says so. It can then be changed, or sent again.

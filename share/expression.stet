@@ -1,6 +1,6 @@
 // An expression with no brackets, and how one is read from what the inventor types.
 import unicode
-import ./symbols { is_bracket, is_punctuation, is_word_char }
+import ./symbols { as_listed, is_bracket, is_punctuation, is_word_char }
 
 // With one operator there'd be nothing to choose, and with six nobody has an instinct.
 pub const min_operators = 2
@@ -31,8 +31,8 @@ pub fn parse(typed: Str, symbols: [Text]) -> Expression {
     if values.size == operators.size {
       check_value(token, symbols)
       values.push(token)
-    } else if symbols.has(token) {
-      operators.push(token)
+    } else if as_listed(token, symbols) is some(symbol) {
+      operators.push(symbol)
     } else {
       fail Mistake { message: "“{token}” isn't one of the language's operators." }
     }
@@ -50,7 +50,7 @@ pub fn parse(typed: Str, symbols: [Text]) -> Expression {
 }
 
 fn check_value(token: Str, symbols: [Text]) {
-  if symbols.has(token) or token.chars.list().all(is_punctuation) {
+  if as_listed(token, symbols) is not none or is_punctuation(token.chars.list()[0]) {
     fail Mistake { message: "Put a value before “{token}”." }
   }
 
@@ -67,7 +67,10 @@ fn tokens(typed: Str) -> List<Text> {
   var found = List<Text>(), previous = Kind.space
   for at, char in chars {
     is_in_number = previous is :word and continues_number(found[found.size - 1], chars[at..])
-    kind = if is_in_number { :word } else { kind_of(char) }
+
+    // `≠` can be encoded as `=` and a stroke, which would otherwise begin a word.
+    is_in_sign = previous is :punctuation and unicode.compose_chars(chars[at - 1], char) is not none
+    kind = if is_in_number or is_in_sign { previous } else { kind_of(char) }
     if kind != :space and kind != previous { found.push("") }
     if kind != :space { found[found.size - 1].push_char(char) }
     previous = kind

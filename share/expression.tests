@@ -16,6 +16,14 @@ test "spacing makes no difference" {
   expect parse("f∘g and android", listed).text() == "f ∘ g and android"
 }
 
+test "an operator is found however it's encoded" {
+  for typed in ["a \u{2260} b \u{f6} c", "a=\u{338}b o\u{308} c"] {
+    expect parse(typed, listed + ["=", "\u{2260}", "\u{f6}"]).text() == "a \u{2260} b \u{f6} c"
+  }
+
+  expect mistake_in("=\u{338} + b * c") == "Put a value before “=\u{338}”."
+}
+
 test "a number keeps its exponent" {
   expect parse("x * 1e-5 + 2.5E+3", listed).values == ["x", "1e-5", "2.5E+3"]
 }

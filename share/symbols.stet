@@ -15,6 +15,17 @@ pub fn is_symbol(text: Str) -> Bool {
   chars.size <= max_symbol_length and (is_word or chars.all(is_punctuation))
 }
 
+// Whether they differ at most in their encoding, as `é` does from `e` and an accent.
+pub fn is_same_text(one: Str, other: Str) -> Bool { unicode.nfc(one) == unicode.nfc(other) }
+
+// Returns the symbol as it's listed. An older list may have it in two encodings.
+pub fn as_listed(typed: Text, listed: [Text]) -> Text? {
+  claim if result is some(symbol) { listed.has(symbol) }
+
+  if listed.has(typed) { return typed }
+  listed.first_where(symbol => is_same_text(symbol, typed))
+}
+
 pub fn is_word_char(char: Char) -> Bool {
   char == '_' or (unicode.is_word_char(char) and not unicode.is_default_ignorable(char))
 }

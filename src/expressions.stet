@@ -4,6 +4,7 @@ import server/backend { Tx, User }
 import ../share/expression { Expression }
 import ../share/poll { Poll, is_tally_of, tallied_score, tallied_total, tally }
 import ../share/precedence { Level }
+import ../share/symbols { is_same_text }
 import ./access
 import ./meaning { open_groupings, own_reading, true_score, true_total }
 import ./state { Posted, State }
@@ -73,7 +74,8 @@ export mutation post(edit db: State, edit tx: Tx, text: Text) -> Text {
     fail calls.invalid(mistake.message, field: "text")
   }
 
-  if db.expressions.find(it => it.text, parsed.text()) is not none {
+  // The index of texts goes by their bytes, since older data may have one in two encodings.
+  if db.expressions.all().values().any(it => is_same_text(it.expression.text(), parsed.text())) {
     fail calls.invalid("That expression has already been posted.", field: "text")
   }
 

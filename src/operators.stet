@@ -1,7 +1,7 @@
 // The language's operators. Everyone sees the list, and the inventor keeps it.
 import calls { Edit }
 import server/backend { Tx, User }
-import ../share/symbols { Symbol }
+import ../share/symbols { Symbol, as_listed }
 import ./access
 import ./state { State }
 
@@ -29,7 +29,7 @@ export query list(_: User, db: State) -> List<Operator> { in_order(db) }
 
 export mutation add(edit db: State, edit tx: Tx, symbol: Symbol, meaning: Meaning) {
   access.check_inventor(tx)
-  if db.operators.has(symbol) {
+  if as_listed(symbol, db.operators.all().keys()) is not none {
     fail calls.invalid("{symbol} is already on the list.", field: "symbol")
   }
 
