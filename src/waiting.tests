@@ -72,10 +72,15 @@ fn expect_no_move(editor: Editor, attempts: [Attempt]) {
     }
 
     shown = "right ^; right *; left + -"
-    tab = ann.open_tab(address)
-    tab.resize(1280, 1200)
+    (other, tab) = (ann.open_tab(address), ann.open_tab(address))
+    tab.resize(1280, 1400)
     tab.click("Group level 2 from the right")
     tab.type("Name", "Mine")
+
+    // Another tab's draft adds buttons to the form.
+    other.click("Group level 1 from the left")
+    other.close()
+    expect becomes_true(15s, () => tab.is_visible("Continue here"))
 
     // The request may have arrived, so the page waits for as long as the outage lasts.
     tab.set_network(:lost_reply(1))
@@ -102,7 +107,7 @@ test "whatever is tried while a table waits, the arrangement on show is the one 
 
 test "that goes for drags and every button, however long it has waited" {
   set_time_limit(2m)
-  presses = List.filled_by(24, at => Attempt.press(u8(at)))
+  presses = List.filled_by(26, at => Attempt.press(u8(at)))
   expect_no_move(
     each(Editor.proposing, Editor.revising),
     [Attempt.drag, :drag_handle, :long_wait].list() + presses,
