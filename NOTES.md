@@ -54,6 +54,7 @@ The best table, and guesses:
 - One person can have up to 10 tables at a time. Two tables may have the same name or the same levels.
 - Under its score, a table's own screen says "Score when saved: D of T" and "Score on later readings: D of T", with "no readings" where T is 0. They add up to the score, so reading an old expression can raise the first as well as the second.
 - A table is saved afresh when it's proposed, even from another one, and when a revision brackets some `a X b Y c` of the listed operators differently than it did just before. A new name or reason doesn't count, and nor does listing or removing an operator.
+- In Revise, an operator that's listed after the author has moved the extra level's operators, or turned that level to the right, gets a new last level. It rejoins them if that's undone, unless its own level has been changed too.
 - A table from before those two lines were added has neither until it's saved afresh. Readings from before then are earlier than any such saving.
 - An unsaved table is kept on its author's device, even through a sign-out, and isn't offered on any other. If two were begun in the same editor, as in two tabs, it opens one and offers "Continue here" for the other.
 - An unsaved revision carries on in Revise, or as a new table if its own has been withdrawn. One that was last opened before "Propose a table" listed them then has only the parts that were changed, and may ask once whether to keep them.

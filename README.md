@@ -11,6 +11,9 @@ A low score can leave most of a table untested. So a table's screen and the edit
 
 A table that was fitted to the readings in hand may do worse on new ones. So its own screen splits its score in two: "Score when saved" and "Score on later readings". Like the score, both count only the expressions that you've read.
 
+## Unsaved tables
+A table that you've begun or revised, and haven't saved, is kept on your device. "Propose a table" offers each one, to carry on with or discard, even if the table that it came from has been withdrawn.
+
 ## Starting it
 You need Stet, and Node 22.15 or later.
 
@@ -34,6 +37,7 @@ These hold for every change that anyone can make, and are checked again as it's 
 
 These hold for any input and any saved data. An expression *counts* for you once you've read it, and src/meaning.stet defines the other terms.
 - **Groupings.** A table gives each expression exactly one grouping that obeys its levels and sides (share/precedence.stet). Bringing an older table up to date with today's operators changes none of its groupings (share/levels.stet).
+- **Revising.** Unless a draft brackets some pair of the listed operators that it places differently from the saved table, it's shown bracketing every pair as that table does, whichever operators have been listed since. Otherwise it's shown with its own brackets (share/levels.stet). That the editor puts just the author's moves in the draft is only tested.
 - **Scores.** The ranking has every saved table once, with the lowest score first. A score is the number of readings that differ from the table, in the expressions that count. A table's place is one more than the number that beat it (src/standings.stet).
 - **Earlier and later readings.** A new reading is a later one for every table that has a split score. A table that has just been saved afresh has no later readings. No clock is used (src/readings.stet, src/proposals.stet).
 - **The split score.** "Score when saved" counts just the earlier readings, and "Score on later readings" just the later ones, in the expressions that count. Together they add up to the score (src/standings.stet).
@@ -57,10 +61,16 @@ These hold for any input and any saved data. An expression *counts* for you once
 - That a late answer overwrites nothing, that Undo works, and that the remark goes when it should (src/search.tests).
 - That the search answers within ten seconds. At 24 operators and 300 expressions, it took 0.6 seconds in Chromium with 12 readers (test/full_size.py), and under 2 as plain JavaScript with 200 who read at random. Its work is counted and not timed, so a slow device takes longer.
 - That the page sends the brackets that it shows, and the names and titles in the standings.
+- That nothing changes a reading or moves an operator while its save waits, over generated presses, drags and keys (src/readings.tests, src/waiting.tests).
+- That a table which wasn't rearranged isn't saved afresh, over generated flips, failed Saves, reloads and changes to the operators (src/split.tests).
+- That every unsaved table can be got back as it was left, over generated drafts, withdrawals, sign-outs and a wait of five months (src/unsaved.tests). Erasing one after six is left to Stet.
+- That "Ask" fills in an expression that's accepted, and which letters it uses (src/guesses.tests). It's proved only that none of them is an operator.
+- That a repeated expression or operator is refused however it's encoded, and that data which already has one still opens (src/expressions.tests).
+- That the guesses open if they're pressed before the page's script has come (test/slow_script.py).
 - That Hebrew and Arabic words keep their order, and that long names and 576 guesses fit a phone (src/drawing.tests).
 - That valid tables are accepted, that withdrawing and removing take effect, and that each refusal says why. The server is also compared with plain lists over generated steps by three people (src/model.tests).
 - That data from before scores were split still opens, with neither line on its tables and its readings as earlier ones. test/unnumbered_data has what that server wrote, for made-up accounts (src/split.tests).
-- Races, lost replies, stale screens, crashes, and getting back a table that wasn't saved.
+- Races, lost replies, stale screens and crashes.
 - Reading an expression from text, the limits in NOTES.md, the order of tied tables, and accounts. One scene follows a disabled account's readings and table through to the screen.
 - The scores of the built server at 24 operators, 300 expressions, 3,600 readings and 60 tables, and the split scores of two of those, against a separate parser (test/full_size.py).
 
@@ -69,9 +79,9 @@ Nothing stops one person from making a second account, and then peeking or readi
 ## The code
 - share/ has the rules that the server and the page both use. Start with grouping.stet and precedence.stet. search.stet and guesses.stet both build on deductions.stet, which works out what follows from some groupings.
 - src/ is the server. state.stet has the saved data and its rules, and access.stet says who may see and do what. meaning.stet and secrecy.stet are only for proofs. The .tests files beside them open the real page as several people.
-- site/ is the page, which starts in site/src/app.stet. It uses Stet's look, data_table, sortable, code_view, dialog, toasts, tooltips, drafts and icons.
+- site/ is the page, which starts in site/src/app.stet. It uses Stet's look, data_table, sortable, code_view, dialog, toasts, tooltips, drafts, storage and icons.
 
-Some of Stet's parts were left out. tree_view draws an outline to open and select from, so a grouping's tree is a small SVG. code_view has no way to tint nested brackets or put buttons in a line, so it draws only the Bison declarations. diff_view compares two texts, where this app compares several tables with their readers. The ranking is a list of cards and not a data_table, since it has only one order, and the list of people is the starter's own. The guesses aren't a data_table either. Its groups have a row for each item, and 576 short expressions are easier to scan several to a row.
+Some of Stet's parts were left out. tree_view draws an outline to open and select from, so a grouping's tree is a small SVG. code_view has no way to tint nested brackets or put buttons in a line, so it draws only the Bison declarations. diff_view compares two texts, where this app compares several tables with their readers. The ranking is a list of cards and not a data_table, since it has only one order, and the list of people is the starter's own. The unsaved tables are a plain list, since there are few and they have no columns to sort. It takes the place of drafts' own list on that screen, which can only quote a draft whose form isn't there. The guesses aren't a data_table either. Its groups have a row for each item, and 576 short expressions are easier to scan several to a row.
 
 ## Putting it online
 Stet's pages are experimental, and `stet doc KNOWN.pages` lists their known bugs.
