@@ -38,6 +38,12 @@ test "an arrangement that's as good as any stays exactly as it is" {
   expect finding.verdict() == "No table scores lower than 2."
 }
 
+test "a finding says that it's certain only if its score is its floor" {
+  expect Finding { levels: [], score: 3, floor: 2 }.verdict()
+    == "Best found: 3. No table can score lower than 2."
+  expect Finding { levels: [], score: 3, floor: 3 }.verdict() == "No table scores lower than 3."
+}
+
 test "unused operators stay near where they were" {
   listed: List<Text> = ["+", "-", "*", "^", "??", "and", "or"]
   finding = found_from(

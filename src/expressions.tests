@@ -48,6 +48,20 @@ test "the inventor posts and removes expressions, and a contributor's list follo
   })
 }
 
+test "someone who's looking at an expression is told when it's removed, and can't read it"
+    with test_tabs {
+  play(() => {
+    (inventor, bo) = (inventor_of("+ *"), joined("bo"))
+    id = posted(inventor, "p + q + r")
+    tab = bo.open_tab("/expressions/{id}")
+    expect tab.is_visible("Bracket p + q")
+    inventor.send(Server.expressions.remove(id))
+    removed = "That expression has been removed."
+    expect scenarios.becomes_true(15s, () => tab.texts(css("h1")) == [removed])
+    expect give_reading(bo, id, leftward) fails e and e.message == removed
+  })
+}
+
 test "a mistake or a repeat is explained, and what was typed stays" with test_tabs {
   play(() => {
     inventor = inventor_of_arithmetic()

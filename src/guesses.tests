@@ -102,6 +102,24 @@ test "the figure follows each move in the editor" with test_tabs {
   })
 }
 
+test "the leading table and another each list their own guesses" with test_tabs {
+  play(() => {
+    (inventor, ann) = (inventor_of("+ * ^"), joined("ann"))
+    for text in ["a + b * c", "a * b ^ c"] { give_reading(ann, posted(inventor, text), rightward) }
+    _ = proposed(ann, "School", "left ^; left *; left +")
+    _ = proposed(ann, "Star", "left *; left ^; left +")
+    tab = ann.open_tab("/tables")
+    expect tab.texts(css(".leading h3")) == ["School"]
+    for (title, count) in [("School", 6), ("Star", 7)] {
+      tab.visit("/tables")
+      tab.click(title)
+      expect figure(tab) == "This table guesses at {count} of 9 pairs"
+      open_guesses(tab)
+      expect shown_guesses(tab).has("a + b ^ c") == (title == "Star")
+    }
+  })
+}
+
 test "a table that the counted expressions settle makes no guesses" with test_tabs {
   play(() => {
     (inventor, ann) = (inventor_of("-"), joined("ann"))

@@ -225,6 +225,39 @@ test "parting those operators herself is a saving" {
   })
 }
 
+// Returns the id of Ann's table, which doesn't place `??`.
+fn Story.worse_is_saved(self) -> Text {
+  id = proposed(@ann, "Worse", "left +; left *")
+  @inventor.send(Server.operators.add("??", "or else"))
+  id
+}
+
+test "a move by hand leaves the extra level open to the next operator, but Improve it doesn't" {
+  play(() => {
+    story = school_is_tested()
+    tab = story.ann.open_tab("/tables/{story.worse_is_saved()}/revise")
+    (button, shown) = each(
+      ("Loosen level 1", "left *; left +; left ?? |>"),
+      ("Improve it", "left *; left +; left ??; left |>"),
+    )
+
+    tab.click(button)
+    story.list_or_remove("|>", tab)
+    expect arrangement(tab) == shown
+  })
+}
+
+test "a new table places the extra level of the one that it starts from" {
+  play(() => {
+    story = school_is_tested()
+    tab = story.ann.open_tab("/tables/{story.worse_is_saved()}")
+    tab.click("Start from this")
+    tab.type("Name", "Mine")
+    story.list_or_remove("|>", tab)
+    expect arrangement(tab) == "left +; left *; left ??; left |>"
+  })
+}
+
 // The table places `^`, and none of the others.
 const spare_symbols: List<Text> = ["^", "??", "|>", "%"]
 

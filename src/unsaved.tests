@@ -1,6 +1,6 @@
 // Getting back a table that wasn't saved.
 import calls { Edit }
-import test_tabs { BrowserTab, css }
+import test_tabs { BrowserTab, css, open_tab }
 import server/scenarios { TestClient, becomes_true, move_clock }
 import server/scenarios
 import ../share/precedence { levels_from }
@@ -93,6 +93,83 @@ test "the list says where each came from, and discards just the one that's chose
     tab.reload()
     expect offered(tab).sorted() == ["blank", "from_school"]
     expect offered(story.bo.open_tab("/propose")).is_empty()
+  })
+}
+
+// Ann makes `*` group from the right in a table that's started from School, and in School's Revise.
+fn two_are_left_unnamed() -> Story {
+  story = school_is_tested()
+  for beginning in [Beginning.from_school, :revision] {
+    _ = abandoned(story, beginning, :arrangement_only)
+  }
+
+  story
+}
+
+fn footer_buttons(tab: BrowserTab) -> List<Text> { tab.texts(css("#table-form > footer button")) }
+
+test "an unsaved table with no name typed is offered as Untitled, or by its saved table's name" {
+  play(() => {
+    tab = two_are_left_unnamed().ann.open_tab("/propose")
+    origins = tab.texts(css(".unsaved small"))
+    expect List.filled_by(origins.size, at => "{offered(tab)[at]}: {origins[at]}").sorted()
+      == ["School: A revision of “School”", "Untitled: Started from “School”"]
+    tab.click("Carry on with Untitled")
+    expect contents(tab) == ("right *; left +", "", "")
+  })
+}
+
+test "an unsaved revision opens in Revise, or in Propose a table once its table is withdrawn" {
+  play(() => {
+    story = two_are_left_unnamed()
+    var tab = story.ann.open_tab("/propose")
+    tab.click("Carry on with School")
+    expect tab.texts(css("h1")) == ["Revise your table"]
+      and footer_buttons(tab) == ["Cancel", "Save"]
+    tab.close()
+
+    withdraw_as(story.inventor, story.school, details("School", school))
+    tab = story.ann.open_tab("/propose")
+    tab.click("Carry on with School")
+    expect tab.texts(css("h1")) == ["Propose a table"]
+    expect contents(tab) == ("right *; left +", "School", "")
+    expect footer_buttons(tab) == ["Propose this table"]
+  })
+}
+
+// Every plain `open_tab` is in the same browser.
+fn signed_in_at(address: Str, name: Str) -> BrowserTab {
+  tab = open_tab("/")
+  sign_in_by_form(tab, name, "a-password")
+  tab.visit(address)
+  tab
+}
+
+fn sign_out_in(tab: BrowserTab) {
+  tab.click("Sign out")
+  tab.close()
+}
+
+test "two people who share a browser each keep their own unsaved tables" {
+  play(() => {
+    story = school_is_tested()
+    var tab = signed_in_at("/tables/{story.school}", "bo")
+    tab.click("Start from this")
+    tab.type("Name", "Bo's")
+    tab.close()
+    sign_out_in(open_tab("/"))
+
+    tab = signed_in_at("/propose", "ann")
+    expect offered(tab).is_empty() and tab.value("Name") == ""
+    tab.type("Name", "Ann's")
+    tab.close()
+    withdraw_as(story.ann, story.school, details("School", school))
+    sign_out_in(open_tab("/"))
+
+    tab = signed_in_at("/propose", "bo")
+    expect offered(tab) == ["Bo's"] and tab.value("Name") == ""
+    tab.click("Carry on with Bo's")
+    expect contents(tab) == ("left *; left +", "Bo's", "")
   })
 }
 
@@ -258,12 +335,7 @@ fn expect_within_reach(begun: [(Beginning, Change)], events: [Event]) {
     }
 
     if events.has(:withdrawal) { withdraw_as(story.inventor, story.school, saved) }
-    if events.has(:sign_out) {
-      leaving = ann.open_tab("/")
-      leaving.click("Sign out")
-      leaving.close()
-    }
-
+    if events.has(:sign_out) { sign_out_in(ann.open_tab("/")) }
     if events.has(:five_months) { move_clock(150 * 24h) }
     tab = ann.open_tab("/")
     if tab.is_visible("Sign in") { sign_in_by_form(tab, "ann", "a-password") }

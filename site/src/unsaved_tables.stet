@@ -29,6 +29,9 @@ fn origin_of(place: Str) -> Origin? {
   Origin { kind: :revision, id }
 }
 
+expect Origin { kind: :new_table, id: "x" }.place() == "/propose#new table x"
+expect Origin { kind: :revision, id: "x" }.place() == "/tables/x/revise#revision"
+
 test "a draft's place says where it came from" (origin: Origin) {
   expect origin_of(origin.place()) == origin
 }
