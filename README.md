@@ -37,7 +37,7 @@ These hold for every change that anyone can make, and are checked again as it's 
 
 These hold for any input and any saved data. An expression *counts* for you once you've read it, and src/meaning.stet defines the other terms.
 - **Groupings.** A table gives each expression exactly one grouping that obeys its levels and sides (share/precedence.stet). Bringing an older table up to date with today's operators changes none of its groupings (share/levels.stet).
-- **Revising.** Unless a draft brackets some pair of the listed operators that it places differently from the saved table, it's shown bracketing every pair as that table does, whichever operators have been listed since. Otherwise it's shown with its own brackets (share/levels.stet). That the editor puts just the author's moves in the draft is only tested.
+- **Revising.** Unless a draft brackets some pair of the listed operators that it places differently from the saved table, it's shown bracketing every pair as that table does, whichever operators have been listed since. Otherwise it's shown with its own brackets (share/drafting.stet). That the editor puts just the author's moves in the draft is only tested.
 - **Scores.** The ranking has every saved table once, with the lowest score first. A score is the number of readings that differ from the table, in the expressions that count. A table's place is one more than the number that beat it (src/standings.stet).
 - **Earlier and later readings.** A new reading is a later one for every table that has a split score. A table that has just been saved afresh has no later readings. No clock is used (src/readings.stet, src/proposals.stet).
 - **The split score.** "Score when saved" counts just the earlier readings, and "Score on later readings" just the later ones, in the expressions that count. Together they add up to the score (src/standings.stet).

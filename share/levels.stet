@@ -71,7 +71,7 @@ pub fn fitted(table_levels: [Level], listed: [Text]) -> List<Level> {
   kept.filter(level => not level.symbols.is_empty())
 }
 
-fn extra_level(table_levels: [Level], listed: [Text]) -> Level {
+pub fn extra_level(table_levels: [Level], listed: [Text]) -> Level {
   Level { symbols: unplaced(table_levels, listed), side: :left }
 }
 
@@ -81,41 +81,6 @@ pub fn bracket_alike(one: [Level], other: [Level], listed: [Text]) -> Bool {
     == every x in listed, y in listed { goes_first(one, x, y) == goes_first(other, x, y) }
 
   listed.all(x => listed.all(y => bracket(one, [x, y]) == bracket(other, [x, y])))
-}
-
-// ## Revising a table while the operators change
-
-// The same as `fitted`, for a draft that revises `saved`. Unless the draft has rearranged the
-// operators that it places, the others go where `saved` has them.
-pub fn refitted(draft: [Level], saved: [Level], listed: [Text]) -> List<Level> {
-  claim every symbol: Text { listed.has(symbol) == is_placed(result, symbol) }
-  claim bracket_alike(
-    result,
-    if is_rearranged(draft, saved, listed) { draft } else { saved },
-    listed,
-  )
-
-  plain = fitted(draft, listed)
-  known = listed.filter(symbol => draft.any(level => level.symbols.has(symbol)))
-  if bracket_alike(plain, saved, listed) or not bracket_alike(draft, saved, known) { return plain }
-  fitted(saved, listed)
-}
-
-spec fn is_rearranged(draft: [Level], saved: [Level], listed: [Text]) -> Bool {
-  any x in listed, y in listed {
-    is_placed(draft, x)
-      and is_placed(draft, y)
-      and goes_first(draft, x, y) != goes_first(saved, x, y)
-  }
-}
-
-// Returns the draft once its author has changed the table on show to `moved`. An extra level that
-// they've left alone is left out, so that the next operator to be listed still joins it.
-pub fn after_move(draft: [Level], moved: [Level], saved: [Level], listed: [Text]) -> List<Level> {
-  last = moved.last() else return []
-  is_left_alone = last == extra_level(saved, listed)
-    or (last == extra_level(draft, listed) and refitted(draft, saved, listed).last() == last)
-  (if is_left_alone { moved[..moved.size - 1] } else { moved }).list()
 }
 
 // ## Why fitting changes no grouping

@@ -1,4 +1,3 @@
-import ./arranging { moved }
 import ./precedence { Pick, Side, bracket, levels_from, levels_picked }
 
 test "a table has no operator twice, and no empty level" {
@@ -36,34 +35,5 @@ test "tables bracket alike unless they differ on a pair of listed operators" {
     "left *; left + -; right ??",
   ] {
     expect not bracket_alike(school, levels_from(unlike), listed)
-  }
-}
-
-test "a revision's new operators go where the saved table has them, unless it's rearranged" {
-  saved = levels_from("right ^; left * /; left +")
-  listed: List<Text> = ["+", "*", "/", "^", "??", "|>"]
-  for (draft, shown) in [
-    ("right ^; left * /; left +; left ??", "right ^; left * /; left +; left ?? |>"),
-    ("left * /; left +", "right ^; left * /; left +; left ?? |>"),
-    ("right ^; left / *; left +", "right ^; left / *; left +; left ?? |>"),
-    ("right ^; left * /; left +; right ??", "right ^; left * /; left +; right ??; left |>"),
-    ("right ^; left * /; left + ??", "right ^; left * /; left + ??; left |>"),
-  ] {
-    expect refitted(levels_from(draft), saved, listed) == levels_from(shown)
-  }
-}
-
-test "with no change to the operators, a revision shows each move just as it was made" (
-  saved_picks: List<(List<Pick>, Side)>,
-  moves: List<(Pick, u8)>,
-) {
-  listed: List<Text> = ["+", "*", "^", "new", "newer", "??"]
-  saved = levels_picked(saved_picks)
-  var draft = copy saved
-  for (pick, slot) in moves {
-    shown = refitted(draft, saved, listed)
-    wanted = moved(shown, listed[pick], Int(slot) % (2 * shown.size + 1))
-    draft = after_move(draft, wanted, saved, listed)
-    expect refitted(draft, saved, listed) == wanted
   }
 }

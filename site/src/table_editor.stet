@@ -4,7 +4,8 @@ import editing { Draft }
 import form_state
 import router
 import widgets/dialog
-import ../../share/levels { Levels, after_move, fitted, refitted }
+import ../../share/drafting { Drafting }
+import ../../share/levels { Levels, fitted }
 import ../../share/poll { counted, score }
 import ../../share/precedence { Level }
 import ../../src/account
@@ -54,7 +55,13 @@ view ProposeScreen(from: Text = "", unsaved: Kind? = none) at "/propose" in Shel
 view NewTable(from: Text, start: Levels, standings: Standings, may_post: Bool) {
   var draft = Draft<Details>.blank().preset((edit new) => new.levels.set(start))
   live origin = Origin { kind: :new_table, id: from }
-  live arranged = fitted(@draft.levels.value() else [], standings.symbols)
+  live drafting = Drafting {
+    held: @draft.levels.value() else [],
+    saved: none,
+    listed: standings.symbols,
+  }
+
+  live arranged = @drafting.shown()
 
   <StartKeeper origin={@origin} start={Details { ..untitled, levels: start }}/>
   <Workbench standings={standings} table_levels={@arranged} may_post={may_post}>
@@ -74,7 +81,7 @@ view NewTable(from: Text, start: Levels, standings: Standings, may_post: Bool) {
         draft={edit @draft}
         table_levels={@arranged}
         standings={standings}
-        on.move={@draft.levels.set(value)}
+        on.move={@draft.levels.set(@drafting.held_after(value))}
       />
       <drafts.Autosave name={@origin.place()}/>
       <footer><button class="primary">"Propose this table"</button></footer>
@@ -106,8 +113,13 @@ view Revision(
 ) {
   var draft = Draft.of(saved)
   live origin = Origin { kind: :revision, id }
-  live drafted = @draft.levels.value() else []
-  live arranged = refitted(@drafted, saved.levels, standings.symbols)
+  live drafting = Drafting {
+    held: @draft.levels.value() else [],
+    saved: saved.levels,
+    listed: standings.symbols,
+  }
+
+  live arranged = @drafting.shown()
 
   <StartKeeper origin={@origin} start={saved}/>
   <Workbench standings={standings} table_levels={@arranged} may_post={may_post}>
@@ -135,7 +147,7 @@ view Revision(
         draft={edit @draft}
         table_levels={@arranged}
         standings={standings}
-        on.move={@draft.levels.set(after_move(@drafted, value, saved.levels, standings.symbols))}
+        on.move={@draft.levels.set(@drafting.held_after(value))}
       />
       <drafts.Autosave name={@origin.place()}/>
       <footer>
