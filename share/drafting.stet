@@ -7,7 +7,8 @@
 //
 // A revision mustn't part operators that its author hasn't, or it would be saved afresh. So it
 // starts by holding just what was saved, and a move by hand adds as little as it can. A new table
-// has no earlier score to lose, and holds all that's on show at the start and after each move.
+// has no earlier score to lose, and holds all that's on show at the start and after each move. So
+// does either kind when it takes the adviser's table, and when it's sent.
 import ./levels { bracket_alike, extra_level, fitted, is_placed }
 import ./precedence { Level, goes_first }
 

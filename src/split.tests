@@ -258,6 +258,19 @@ test "a new table places the extra level of the one that it starts from" {
   })
 }
 
+test "a new table that's refused for having no name has still placed every operator on show" {
+  play(() => {
+    story = school_is_tested()
+    tab = story.ann.open_tab("/propose")
+    tab.click("Group level 1 from the right")
+    story.list_or_remove("??", tab)
+    tab.click("Propose this table")
+    expect tab.is_visible("Enter a name of up to 40 characters.")
+    story.list_or_remove("|>", tab)
+    expect arrangement(tab) == "right + *; left ??; left |>"
+  })
+}
+
 // The table places `^`, and none of the others.
 const spare_symbols: List<Text> = ["^", "??", "|>", "%"]
 

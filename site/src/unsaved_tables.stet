@@ -4,6 +4,7 @@ import drafts
 import form_state
 import router
 import storage
+import ../../share/levels { Levels }
 import ../../src/proposals { Details }
 import ../../src/standings { Entry }
 
@@ -36,7 +37,16 @@ test "a draft's place says where it came from" (origin: Origin) {
   expect origin_of(origin.place()) == origin
 }
 
-pub const untitled = Details { title: "Untitled", reason: "", levels: [] }
+// The editor's label for a table's name. A draft's texts are stored by their labels, so this mustn't
+// change either.
+pub const name_label = "Name"
+
+const untitled = "Untitled"
+
+// A start that has only its levels. `Details` can't have a blank name.
+pub fn unnamed(table_levels: Levels) -> Details {
+  Details { title: untitled, reason: "", levels: table_levels }
+}
 
 // By place. Like the drafts, these outlast a sign-out.
 live starts = storage.slot("starts of unsaved tables", Map<Text, Details>(), area: :unsent)
@@ -44,14 +54,14 @@ live starts = storage.slot("starts of unsaved tables", Map<Text, Details>(), are
 // It's none for a draft from before starts were kept.
 pub fn start_of(origin: Origin) -> Details? { @starts.value.get(origin.place()) }
 
-// Goes in an editor, and keeps `start` once that has a draft.
-pub view StartKeeper(origin: Origin, start: Details) {
+// Goes in an editor, and keeps `start` once its form has a draft.
+pub view StartKeeper(form_id: Str, origin: Origin, start: Details) {
   // A revision follows its saved table, but a new table stays with the start that it began with.
   live follows = origin.kind is :revision
   live is_begun_here = drafts.all.any(it => it.place == origin.place() and it.status is :editing)
 
   task keep {
-    run while form_state.is_dirty("table-form") and (@follows or @is_begun_here)
+    run while form_state.is_dirty(form_id) and (@follows or @is_begun_here)
     restart on if @follows { some(start) } else { none }
 
     (place, in_use, kept) = (origin.place(), drafts.all.map(it => it.place), copy start)
@@ -87,8 +97,8 @@ pub view UnsavedTables(entries: List<Entry>, is_locked: Bool) {
 // `source` is the name of the table that it came from, if that's still there.
 view Row(draft: drafts.Summary, origin: Origin, is_locked: Bool, source: Text?) {
   live typed_name =
-    draft.unshown.first_where(it => it.label == "Name" and not it.text.is_blank())?.text
-  live name = @typed_name else (start_of(origin) else untitled).title
+    draft.unshown.first_where(it => it.label == name_label and not it.text.is_blank())?.text
+  live name = @typed_name else start_of(origin)?.title else untitled
 
   // A link would ask about leaving the table in the editor, but that joins this list.
   fn carry_on() {
