@@ -3,14 +3,18 @@ import server/scenarios { TestClient, anonymous }
 import server/two_worlds
 import ../share/precedence { bracket, levels_from }
 import ./account { joined, signed_in }
-import ./main { play }
-import ./people { invited }
-import ./proposals { Shown, apl, details, proposed, school, smalltalk }
-import ./readings { give_reading, leftward, rightward }
-import ./expressions { inventor_of_arithmetic, posted }
-import ./operators
 import ./example
+import ./expressions
+import ./main { play }
+import ./operators
+import ./people { invited }
+import ./proposals { Shown }
+import ./readings
 import ./reset
+import ./scenes/steps {
+  details, give_reading, inventor_of_arithmetic, leftward, posted, proposed, rightward,
+}
+import ./scenes/stories { apl, school, smalltalk }
 
 // This fails if a user can see or change what's another's, or use what's only for staff. It finds
 // each export by itself. What the app is meant to share is listed here.

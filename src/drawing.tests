@@ -4,11 +4,11 @@ import calls { Edit }
 import test_tabs { BrowserTab, css }
 import server/scenarios
 import ./account { joined }
-import ./expressions { inventor_of, inventor_of_arithmetic, posted }
 import ./main { play }
 import ./operators
-import ./proposals { proposed }
-import ./readings { give_reading, leftward }
+import ./scenes/steps {
+  give_reading, inventor_of, inventor_of_arithmetic, leftward, posted, proposed,
+}
 
 with scenarios
 

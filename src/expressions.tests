@@ -1,34 +1,15 @@
 import test_tabs { css }
 import server/scenarios { TestClient }
-import ./account { joined, signed_in }
+import ./account { joined }
 import ./main { play }
 import ./operators
 import ./people { invited }
-import ./readings { give_reading, leftward, rightward }
-import ./split { returning }
+import ./scenes/old_data { returning }
+import ./scenes/steps {
+  give_reading, inventor_of, inventor_of_arithmetic, leftward, posted, rightward,
+}
 
 with scenarios
-
-// Signs the inventor in, and has them list + - * and ^.
-pub fn inventor_of_arithmetic() -> TestClient {
-  inventor = signed_in("admin")
-  for (symbol, meaning) in [("+", "add"), ("-", "subtract"), ("*", "multiply"), ("^", "power")] {
-    inventor.send(Server.operators.add(symbol, meaning))
-  }
-
-  inventor
-}
-
-// The same with other operators, which are given with spaces between them.
-pub fn inventor_of(symbols: Str) -> TestClient {
-  inventor = signed_in("admin")
-  for symbol in symbols.words() { inventor.send(Server.operators.add(symbol, "something")) }
-  inventor
-}
-
-pub fn posted(inventor: TestClient, text: Str) -> Text {
-  inventor.send(Server.expressions.post(text))
-}
 
 test "the inventor posts and removes expressions, and a contributor's list follows" with test_tabs {
   play(() => {

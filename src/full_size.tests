@@ -7,15 +7,15 @@ import server/scenarios { TestClient }
 import ../share/expression { Expression }
 import ../share/grouping { Grouping, all_groupings }
 import ../share/guesses { guesses }
-import ../share/precedence { Level, by_hand, levels_from }
+import ../share/precedence { Level, by_hand }
 import ./account { joined, signed_in }
-import ./expressions { posted }
+import ./expressions
 import ./main { play }
 import ./operators
 import ./proposals { Details }
-import ./readings { give_reading }
-import ./search { search_in }
 import ./standings
+import ./scenes/screens { score, search_in }
+import ./scenes/steps { give_reading, posted }
 
 with scenarios
 

@@ -1,12 +1,11 @@
 import test_tabs { BrowserTab, css }
 import server/scenarios { TestClient, becomes_true }
 import ./account { joined }
-import ./expressions { inventor_of, posted }
+import ./expressions
 import ./main { play }
 import ./operators
 import ./people { invited }
-import ./proposals { proposed }
-import ./readings { give_reading, leftward, rightward }
+import ./scenes/steps { give_reading, inventor_of, leftward, posted, proposed, rightward }
 
 with scenarios
 

@@ -1,12 +1,10 @@
 import test_tabs { css }
 import server/scenarios { becomes_true }
 import ./account { joined, signed_in }
-import ./expressions { posted }
 import ./main { play }
 import ./people { invited }
-import ./proposals { apl, proposed }
-import ./readings { give_reading, leftward }
-import ./standings { Debate, debate }
+import ./scenes/steps { give_reading, leftward, posted, proposed }
+import ./scenes/stories { Debate, apl, debate }
 
 with scenarios
 

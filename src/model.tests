@@ -4,13 +4,14 @@ import calls { Edit, Seen }
 import server/scenarios { Reply, TestClient, kill, start }
 import ../share/grouping { Grouping, all_groupings }
 import ../share/precedence { Level, Side, by_hand }
-import ./expressions { inventor_of_arithmetic, posted }
+import ./expressions
 import ./main { play }
 import ./operators
 import ./people { invited }
 import ./proposals { Details, Shown }
-import ./readings { give_reading }
+import ./readings
 import ./standings { Part, Split }
+import ./scenes/steps { inventor_of_arithmetic, posted }
 
 type Person = inventor | mo | ann
 type Symbol = Int where 0 <= it <= 3

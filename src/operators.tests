@@ -1,10 +1,10 @@
 import test_tabs { css }
 import server/scenarios { anonymous }
 import ./account { joined, signed_in }
-import ./expressions { inventor_of_arithmetic, posted }
 import ./main { play }
 import ./people { invited }
-import ./standings { debate }
+import ./scenes/steps { inventor_of_arithmetic, posted }
+import ./scenes/stories { debate }
 
 with scenarios
 

@@ -1,34 +1,18 @@
-import test_tabs { BrowserTab, css, role }
-import server/scenarios { TestClient, anonymous, becomes_true, wait }
+import test_tabs { css, role }
+import server/scenarios { anonymous, becomes_true, wait }
 import ../share/precedence { bracket, levels_from }
 import ./account { joined }
-import ./expressions { inventor_of, inventor_of_arithmetic, posted }
 import ./main { play }
 import ./operators
 import ./people { invited }
-import ./readings { give_reading, rightward }
-import ./search { arrangement }
-import ./standings { Debate, debate }
-import ./waiting { attempt }
+import ./standings
+import ./scenes/screens { move_by_keys }
+import ./scenes/steps {
+  details, give_reading, inventor_of_arithmetic, posted, proposed, rightward, withdraw_as,
+}
+import ./scenes/stories { Debate, apl, debate, school, smalltalk }
 
 with scenarios
-
-// Three tables for the operators of `inventor_of_arithmetic`.
-pub const school = "right ^; left *; left + -"
-pub const smalltalk = "left + - * ^"
-pub const apl = "right + - * ^"
-
-pub fn details(title: Str, table_text: Str) -> Details {
-  Details { title, reason: "", levels: levels_from(table_text) }
-}
-
-pub fn proposed(author: TestClient, title: Str, table_text: Str) -> Text {
-  author.send(Server.proposals.propose(details(title, table_text)))
-}
-
-pub fn withdraw_as(person: TestClient, id: Str, seen: Details) {
-  person.send(Server.proposals.withdraw(Seen.of(Shown { id, details: seen })))
-}
 
 test "anyone who is signed in can propose a table, and only they can revise it" {
   play(() => {
@@ -95,13 +79,6 @@ test "one person can have up to 10 tables" {
 }
 
 // ## Through the page
-
-// Picks up an operator by its handle, presses these keys, and puts it down.
-pub fn move_by_keys(tab: BrowserTab, symbol: Str, keys: [Str]) {
-  tab.press_in("Move {symbol}", "space")
-  for key in keys { tab.press(key) }
-  tab.press("space")
-}
 
 test "a contributor arranges a table, watches its score, and proposes it" with test_tabs {
   play(() => {
@@ -186,37 +163,6 @@ test "an operator is dragged into a gap to start a level, and onto a level to jo
     expect tab.texts(css(".score strong")) == ["3"]
     tab.drag("Move *", role(:list, name: "Level 2"))
     expect tab.count(css(".board .level")) == 1 and tab.texts(css(".score strong")) == ["5"]
-  })
-}
-
-test "a drag does nothing while the table is being saved, and works again after a refusal"
-    with test_tabs {
-  play(() => {
-    (inventor, cy) = (inventor_of("+ * ^"), joined("cy"))
-    (address, button) = each(
-      ("/propose", "Propose this table"),
-      ("/tables/{proposed(cy, "Old", "left + * ^")}/revise", "Save"),
-    )
-
-    tab = cy.open_tab(address)
-    tab.type("Name", "Flat")
-    tab.set_network(:offline)
-    tab.click(button)
-    attempt(tab, :drag_handle)
-    expect arrangement(tab) == "left + * ^"
-
-    is_refused = each(false, true)
-    if is_refused { inventor.send(Server.operators.add("|>", "pipe")) }
-    tab.set_network(:ok)
-    if is_refused {
-      expect becomes_true(15s, () => tab.is_visible("Move |>"))
-      attempt(tab, :drag_handle)
-      expect arrangement(tab) == "left *; left + ^; left |>"
-    } else {
-      expect becomes_true(15s, () => tab.texts(css("h1")) == ["Flat"])
-      expect cy.send(Server.standings.all()).entries.last()?.details
-        == details("Flat", "left + * ^")
-    }
   })
 }
 

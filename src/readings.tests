@@ -3,19 +3,14 @@ import test_server { every_time }
 import test_tabs { BrowserTab, css }
 import server/scenarios { TestClient, anonymous, becomes_true, kill, start, wait }
 import ./account { joined }
-import ./expressions { inventor_of_arithmetic, posted }
+import ./expressions
 import ./main { play }
-import ./proposals { apl, proposed, school, smalltalk }
+import ./scenes/steps {
+  give_reading, inventor_of_arithmetic, leftward, posted, proposed, rightward,
+}
+import ./scenes/stories { apl, school, smalltalk }
 
 with scenarios
-
-// The two ways to read `a + b * c`.
-pub const leftward: Grouping = :pair(:pair(:value, :value), :value)
-pub const rightward: Grouping = :pair(:value, :pair(:value, :value))
-
-pub fn give_reading(reader: TestClient, id: Str, grouping: Grouping) {
-  reader.send(Server.readings.give(id, grouping))
-}
 
 fn camps_seen_by(reader: TestClient, id: Str) -> List<Text> {
   detail = reader.send(Server.readings.of_expression(id))

@@ -1,54 +1,18 @@
 import test_tabs { BrowserTab, css }
-import server/scenarios { TestClient, becomes_true, wait }
-import ../share/grouping { Grouping }
+import server/scenarios { becomes_true, wait }
 import ../share/precedence { by_hand, levels_from }
 import ./account { joined }
-import ./expressions { inventor_of, posted }
+import ./expressions
 import ./main { play }
 import ./operators
-import ./proposals { proposed }
-import ./readings { give_reading, leftward, rightward }
 import ./standings
+import ./scenes/screens { arrangement, score, search_in }
+import ./scenes/steps { give_reading, inventor_of, leftward, posted, proposed, rightward }
+import ./scenes/stories { Circle, circle }
 
 with scenarios
 
-pub fn search_in(tab: BrowserTab) {
-  tab.click("Find the best table")
-  expect becomes_true(10s, () => not tab.is_visible("Searching…"))
-}
-
 fn remark(tab: BrowserTab) -> Text { tab.texts(css(".adviser small")).join("") }
-
-fn score(tab: BrowserTab) -> Text { tab.texts(css(".score")).join("") }
-
-// The editor's table, as `levels_from` reads one.
-pub fn arrangement(tab: BrowserTab) -> Text {
-  sides = tab.texts(css(".board .level [aria-pressed=true]"))
-  levels = List.filled_by(sides.size, at => {
-    "{sides[at]} {tab.texts(css(".board .level:nth-child({2 * at + 3}) code")).join(" ")}"
-  })
-
-  levels.join("; ")
-}
-
-data Circle { inventor: TestClient, ann: TestClient, cy: TestClient, di: TestClient }
-
-// Most readers put * above +, and + above ^. Ann and Bo close the circle if they read `a * b ^ c`
-// rightward. Cy and Di haven't read that one.
-fn circle(power: Grouping = rightward) -> Circle {
-  inventor = inventor_of("+ * ^")
-  people = ["ann", "bo", "cy", "di"].map(name => joined(name))
-  for (text, count, grouping) in [
-    ("a + b * c", 3, rightward),
-    ("a * b ^ c", 2, power),
-    ("a + b ^ c", 4, leftward),
-  ] {
-    id = posted(inventor, text)
-    for reader in people[..count] { give_reading(reader, id, grouping) }
-  }
-
-  Circle { inventor, ann: people[0], cy: people[2], di: people[3] }
-}
 
 test "the search fills the editor, saves nothing, and can be undone" with test_tabs {
   play(() => {

@@ -2,74 +2,29 @@
 import calls { Edit }
 import tasks
 import test_tabs { BrowserTab, css }
-import server/scenarios {
-  TestClient, anonymous, becomes_true, checkpoint, kill, move_clock, start, wait,
-}
-import ./account { joined, mailed_code, signed_in }
-import ./expressions { inventor_of, posted }
+import server/scenarios { TestClient, becomes_true, kill, move_clock, start, wait }
+import ./account { joined }
+import ./expressions
 import ./main { play }
 import ./operators
-import ./proposals { details, move_by_keys, proposed }
-import ./readings { give_reading, leftward, rightward }
-import ./reset
-import ./search { arrangement }
+import ./proposals
 import ./standings { Split }
+import ./scenes/old_data { returning }
+import ./scenes/screens { arrangement, figures, lines, move_by_keys, sides }
+import ./scenes/steps { details, give_reading, inventor_of, leftward, posted, proposed, rightward }
+import ./scenes/stories { SchoolScene, school_is_saved, school_is_tested, small_school }
 
 with scenarios, test_tabs
 
-pub const school = "left *; left +"
-
-pub data Story {
-  inventor: TestClient,
-  ann: TestClient,
-  bo: TestClient,
-  cy: TestClient,
-  sum: Text,
-  school: Text,
-}
-
-// Three people read `a + b * c`, and then Ann saves School.
-fn school_is_saved() -> Story {
-  (inventor, ann, bo, cy) = (inventor_of("+ *"), joined("ann"), joined("bo"), joined("cy"))
-  sum = posted(inventor, "a + b * c")
-  for reader in [copy ann, copy bo] { give_reading(reader, sum, rightward) }
-  give_reading(cy, sum, leftward)
-  id = proposed(ann, "School", school)
-  Story { inventor, ann, bo, cy, sum, school: id }
-}
-
-// Returns Di.
-fn Story.two_more_read(self) -> TestClient {
-  di = joined("di")
-  give_reading(di, @sum, leftward)
-  give_reading(joined("ed"), @sum, rightward)
-  di
-}
-
-// After those two, Ann and Bo read an expression that was posted later.
-pub fn school_is_tested() -> Story {
-  story = school_is_saved()
-  _ = story.two_more_read()
-  product = posted(story.inventor, "x * y + z")
-  give_reading(story.ann, product, leftward)
-  give_reading(story.bo, product, rightward)
-  story
-}
-
-fn Story.school_for(self, viewer: TestClient) -> BrowserTab { viewer.open_tab("/tables/{@school}") }
-
-// The score, and the lines under it.
-pub fn figures(tab: BrowserTab) -> List<Text> { tab.texts(css(".score, .score-parts p")) }
-
-pub fn lines(score: Str, when_saved: Str, later: Str) -> List<Text> {
-  [Text(score), "Score when saved: {when_saved}", "Score on later readings: {later}"]
+fn SchoolScene.school_for(self, viewer: TestClient) -> BrowserTab {
+  viewer.open_tab("/tables/{@school_id}")
 }
 
 test "a table that has just been saved has no later readings" {
   play(() => {
-    story = school_is_saved()
-    for viewer in [copy story.ann, copy story.bo, copy story.cy] {
-      expect figures(story.school_for(viewer))
+    scene = school_is_saved()
+    for viewer in [copy scene.ann, copy scene.bo, copy scene.cy] {
+      expect figures(scene.school_for(viewer))
         == lines("1 of 3 readings differs", "1 of 3", "no readings")
     }
   })
@@ -77,25 +32,25 @@ test "a table that has just been saved has no later readings" {
 
 test "the lines keep up with new readings" {
   play(() => {
-    story = school_is_saved()
-    tab = story.school_for(story.ann)
-    di = story.two_more_read()
+    scene = school_is_saved()
+    tab = scene.school_for(scene.ann)
+    di = scene.two_more_read()
     wanted = lines("2 of 5 readings differ", "1 of 3", "1 of 2")
     expect becomes_true(15s, () => figures(tab) == wanted)
-    expect figures(story.school_for(di)) == wanted
+    expect figures(scene.school_for(di)) == wanted
   })
 }
 
 test "readings of a later expression are later ones, and a restart changes nothing" {
   play(() => {
-    story = school_is_tested()
+    scene = school_is_tested()
     if each(false, true) {
       kill()
       start([])
     }
 
-    for viewer in [copy story.ann, copy story.bo] {
-      expect figures(story.school_for(viewer))
+    for viewer in [copy scene.ann, copy scene.bo] {
+      expect figures(scene.school_for(viewer))
         == lines("3 of 7 readings differ", "1 of 3", "2 of 4")
     }
   })
@@ -103,14 +58,14 @@ test "readings of a later expression are later ones, and a restart changes nothi
 
 test "the lines leave out what you haven't read, as the score does" {
   play(() => {
-    story = school_is_tested()
-    expect figures(story.school_for(story.cy))
+    scene = school_is_tested()
+    expect figures(scene.school_for(scene.cy))
       == lines("2 of 5 readings differ", "1 of 3", "1 of 2")
-    tab = story.school_for(story.inventor)
+    tab = scene.school_for(scene.inventor)
     expect figures(tab) == lines("No score yet", "no readings", "no readings")
 
     // Their own reading is a later one, and it opens the earlier ones.
-    give_reading(story.inventor, story.sum, leftward)
+    give_reading(scene.inventor, scene.sum, leftward)
     expect becomes_true(
       15s,
       () => figures(tab) == lines("3 of 6 readings differ", "1 of 3", "2 of 3"),
@@ -120,8 +75,8 @@ test "the lines leave out what you haven't read, as the score does" {
 
 test "a new name and reason aren't a saving, but a new side is" {
   play(() => {
-    story = school_is_tested()
-    tab = story.school_for(story.ann)
+    scene = school_is_tested()
+    tab = scene.school_for(scene.ann)
     tab.click("Revise")
     tab.type("Name", "Old school")
     tab.type("Why this order? (optional)", "It's what we were taught.")
@@ -138,22 +93,22 @@ test "a new name and reason aren't a saving, but a new side is" {
 
 test "a table that's started from another is a new one" {
   play(() => {
-    story = school_is_tested()
-    tab = story.school_for(story.bo)
+    scene = school_is_tested()
+    tab = scene.school_for(scene.bo)
     tab.click("Start from this")
     tab.type("Name", "Bo's")
     tab.click("Propose this table")
     expect figures(tab) == lines("3 of 7 readings differ", "3 of 7", "no readings")
-    tab.visit("/tables/{story.school}")
+    tab.visit("/tables/{scene.school_id}")
     expect figures(tab) == lines("3 of 7 readings differ", "1 of 3", "2 of 4")
   })
 }
 
 test "leaving a new operator where the editor put it isn't a saving, but moving it is" {
   play(() => {
-    story = school_is_tested()
-    story.inventor.send(Server.operators.add("??", "or else"))
-    tab = story.school_for(story.ann)
+    scene = school_is_tested()
+    scene.inventor.send(Server.operators.add("??", "or else"))
+    tab = scene.school_for(scene.ann)
     unchanged = lines("3 of 7 readings differ", "1 of 3", "2 of 4")
     expect figures(tab) == unchanged
 
@@ -166,18 +121,6 @@ test "leaving a new operator where the editor put it isn't a saving, but moving 
     expect figures(tab)
       == if is_moved { lines("3 of 7 readings differ", "3 of 7", "no readings") } else { unchanged }
   })
-}
-
-// The inventor lists the operator, or removes it if it's listed, and the editor hears of that.
-pub fn Story.list_or_remove(self, symbol: Str, editor: BrowserTab) {
-  was_listed = editor.is_visible("Move {symbol}")
-  if was_listed {
-    @inventor.send(Server.operators.remove(symbol))
-  } else {
-    @inventor.send(Server.operators.add(symbol, "something"))
-  }
-
-  expect becomes_true(15s, () => editor.is_visible("Move {symbol}") != was_listed)
 }
 
 fn save_with_long_name(editor: BrowserTab) {
@@ -196,9 +139,9 @@ fn saved_as_renamed(editor: BrowserTab) -> List<Text> {
 
 test "a refused Save, or a flip and a flip back, doesn't part operators that were listed later" {
   play(() => {
-    story = school_is_tested()
-    story.inventor.send(Server.operators.add("??", "or else"))
-    tab = story.ann.open_tab("/tables/{story.school}/revise")
+    scene = school_is_tested()
+    scene.inventor.send(Server.operators.add("??", "or else"))
+    tab = scene.ann.open_tab("/tables/{scene.school_id}/revise")
     if each(true, false) {
       save_with_long_name(tab)
     } else {
@@ -206,7 +149,7 @@ test "a refused Save, or a flip and a flip back, doesn't part operators that wer
       tab.click("Group level 1 from the left")
     }
 
-    story.list_or_remove("|>", tab)
+    scene.list_or_remove("|>", tab)
     expect arrangement(tab) == "left *; left +; left ?? |>"
     expect saved_as_renamed(tab) == lines("3 of 7 readings differ", "1 of 3", "2 of 4")
   })
@@ -214,11 +157,11 @@ test "a refused Save, or a flip and a flip back, doesn't part operators that wer
 
 test "parting those operators herself is a saving" {
   play(() => {
-    story = school_is_tested()
-    story.inventor.send(Server.operators.add("??", "or else"))
-    tab = story.ann.open_tab("/tables/{story.school}/revise")
+    scene = school_is_tested()
+    scene.inventor.send(Server.operators.add("??", "or else"))
+    tab = scene.ann.open_tab("/tables/{scene.school_id}/revise")
     save_with_long_name(tab)
-    story.list_or_remove("|>", tab)
+    scene.list_or_remove("|>", tab)
     move_by_keys(tab, "|>", ["down"])
     expect arrangement(tab) == "left *; left +; left ??; left |>"
     expect saved_as_renamed(tab) == lines("3 of 7 readings differ", "3 of 7", "no readings")
@@ -226,7 +169,7 @@ test "parting those operators herself is a saving" {
 }
 
 // Returns the id of Ann's table, which doesn't place `??`.
-fn Story.worse_is_saved(self) -> Text {
+fn SchoolScene.worse_is_saved(self) -> Text {
   id = proposed(@ann, "Worse", "left +; left *")
   @inventor.send(Server.operators.add("??", "or else"))
   id
@@ -234,39 +177,39 @@ fn Story.worse_is_saved(self) -> Text {
 
 test "a move by hand leaves the extra level open to the next operator, but Improve it doesn't" {
   play(() => {
-    story = school_is_tested()
-    tab = story.ann.open_tab("/tables/{story.worse_is_saved()}/revise")
+    scene = school_is_tested()
+    tab = scene.ann.open_tab("/tables/{scene.worse_is_saved()}/revise")
     (button, shown) = each(
       ("Loosen level 1", "left *; left +; left ?? |>"),
       ("Improve it", "left *; left +; left ??; left |>"),
     )
 
     tab.click(button)
-    story.list_or_remove("|>", tab)
+    scene.list_or_remove("|>", tab)
     expect arrangement(tab) == shown
   })
 }
 
 test "a new table places the extra level of the one that it starts from" {
   play(() => {
-    story = school_is_tested()
-    tab = story.ann.open_tab("/tables/{story.worse_is_saved()}")
+    scene = school_is_tested()
+    tab = scene.ann.open_tab("/tables/{scene.worse_is_saved()}")
     tab.click("Start from this")
     tab.type("Name", "Mine")
-    story.list_or_remove("|>", tab)
+    scene.list_or_remove("|>", tab)
     expect arrangement(tab) == "left +; left *; left ??; left |>"
   })
 }
 
 test "a new table that's refused for having no name has still placed every operator on show" {
   play(() => {
-    story = school_is_tested()
-    tab = story.ann.open_tab("/propose")
+    scene = school_is_tested()
+    tab = scene.ann.open_tab("/propose")
     tab.click("Group level 1 from the right")
-    story.list_or_remove("??", tab)
+    scene.list_or_remove("??", tab)
     tab.click("Propose this table")
     expect tab.is_visible("Enter a name of up to 40 characters.")
-    story.list_or_remove("|>", tab)
+    scene.list_or_remove("|>", tab)
     expect arrangement(tab) == "right + *; left ??; left |>"
   })
 }
@@ -288,20 +231,18 @@ fn flip_back(editor: BrowserTab) -> Bool {
   true
 }
 
-fn sides(editor: BrowserTab) -> List<Text> { editor.texts(css(".level [aria-pressed=true]")) }
-
 fn expect_no_saving(steps: [Idle]) {
   play(() => {
-    story = school_is_saved()
-    story.inventor.send(Server.operators.add("^", "power"))
-    id = proposed(story.ann, "Mine", "left ^; left *; left +")
-    give_reading(story.inventor, story.sum, leftward)
-    story.inventor.send(Server.operators.add("??", "or else"))
-    tab = story.ann.open_tab("/tables/{id}/revise")
+    scene = school_is_saved()
+    scene.inventor.send(Server.operators.add("^", "power"))
+    id = proposed(scene.ann, "Mine", "left ^; left *; left +")
+    give_reading(scene.inventor, scene.sum, leftward)
+    scene.inventor.send(Server.operators.add("??", "or else"))
+    tab = scene.ann.open_tab("/tables/{id}/revise")
     tab.set_allowed(:dialogs, true)
     for step in steps {
       match step {
-        :list_or_remove(at) => story.list_or_remove(spare_symbols[at], tab)
+        :list_or_remove(at) => scene.list_or_remove(spare_symbols[at], tab)
         :flip(choice) => if not flip_back(tab) {
           tab.click("Group level {Int(choice) % sides(tab).size + 1} from the right")
         }
@@ -380,7 +321,7 @@ test "the order is kept if the clock stands still or goes back" {
     (sum, jump) = (posted(inventor, "a + b * c"), each(0s, -1h))
     give_reading(ann, sum, rightward)
     move_clock(jump)
-    id = proposed(ann, "School", school)
+    id = proposed(ann, "School", small_school)
     move_clock(jump)
     give_reading(bo, sum, leftward)
     expect figures(ann.open_tab("/tables/{id}"))
@@ -405,7 +346,7 @@ test "readings that race with a saving fall on the side that their readers saw" 
       seen = tasks.map_index(3, i => {
         if i == 2 {
           for _ in 0..turns[i] { expect not is_revised(ann) }
-          _ = ann.send(Server.proposals.revise(id, Edit.of(flat, details("Mine", school))))
+          _ = ann.send(Server.proposals.revise(id, Edit.of(flat, details("Mine", small_school))))
           return (true, true)
         }
 
@@ -433,14 +374,6 @@ fn is_revised(viewer: TestClient) -> Bool {
 const old_snapshot: [u8] = embed "../test/unnumbered_data/state.0"
 const old_log: [u8] = embed "../test/unnumbered_data/state.1"
 const old_end: [u8] = embed "../test/unnumbered_data/state.end"
-
-// A scene can't check a real password hash, so they set their password again.
-pub fn returning(name: Str) -> TestClient {
-  since = checkpoint()
-  anonymous().send(Server.reset.send_link("{name}@example.com"))
-  anonymous().send(Server.reset.set_password(mailed_code(name, since), "a-password"))
-  signed_in(name)
-}
 
 test "an older server's table has neither line until it's saved afresh, and its readings are earlier" {
   play(

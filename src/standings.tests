@@ -1,50 +1,17 @@
 import test_tabs { BrowserTab, css, role }
-import server/scenarios { TestClient, becomes_true, kill, start }
+import server/scenarios { becomes_true, kill, start }
 import ./account { joined, signed_in }
-import ./expressions { inventor_of_arithmetic, posted }
+import ./expressions
 import ./main { play }
+import ./operators
 import ./people { id_of }
-import ./proposals { apl, details, proposed, school, smalltalk, withdraw_as }
-import ./readings { give_reading, leftward, rightward }
+import ./scenes/steps {
+  details, give_reading, inventor_of_arithmetic, leftward, posted, posted_and_read, proposed,
+  rightward, withdraw_as,
+}
+import ./scenes/stories { Debate, apl, debate, school }
 
 with scenarios
-
-pub data Debate {
-  inventor: TestClient,
-  ann: TestClient,
-  bo: TestClient,
-  power: Text,
-  school_id: Text,
-}
-
-// Ann has read everything, Bo hasn't read the power, and the inventor has read nothing.
-//
-//                 leftward     rightward     School    Smalltalk    APL
-//     a + b * c   bo           ann cy di     1         3            1
-//     a - b - c   ann bo cy    di            1         1            3
-//     a ^ b ^ c   ann di       cy            2         1            2
-pub fn debate() -> Debate {
-  inventor = inventor_of_arithmetic()
-  (ann, bo, cy, di) = (joined("ann"), joined("bo"), joined("cy"), joined("di"))
-  _ = posted_and_read(inventor, "a + b * c", [copy bo], [copy ann, copy cy, copy di])
-  _ = posted_and_read(inventor, "a - b - c", [copy ann, copy bo, copy cy], [copy di])
-  power = posted_and_read(inventor, "a ^ b ^ c", [copy ann, copy di], [copy cy])
-  _ = (proposed(cy, "APL", apl), proposed(bo, "Smalltalk", smalltalk))
-  school_id = proposed(ann, "School", school)
-  Debate { inventor, ann, bo, power, school_id }
-}
-
-fn posted_and_read(
-  inventor: TestClient,
-  text: Str,
-  lefts: [TestClient],
-  rights: [TestClient],
-) -> Text {
-  id = posted(inventor, text)
-  for reader in lefts { give_reading(reader, id, leftward) }
-  for reader in rights { give_reading(reader, id, rightward) }
-  id
-}
 
 test "someone who has read everything sees the full scores, lowest first" with test_tabs {
   play(() => {

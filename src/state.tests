@@ -2,7 +2,7 @@
 // rule were weakened or removed.
 
 import ../share/precedence { levels_from }
-import ./readings { leftward, rightward }
+import ./scenes/steps { leftward, rightward }
 
 // Ann has read `a + b * c`, and nobody has read `a * b * c`. She then proposed one table.
 fn sample_state() -> State {

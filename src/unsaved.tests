@@ -2,15 +2,15 @@
 import calls { Edit }
 import test_tabs { BrowserTab, css, open_tab }
 import server/scenarios { TestClient, becomes_true, move_clock }
-import server/scenarios
 import ../share/precedence { levels_from }
 import ./account { sign_in_by_form }
 import ./main { play }
 import ./operators
-import ./proposals { details, proposed, withdraw_as }
-import ./search { arrangement }
+import ./proposals
 import ./standings
-import ./split { Story, figures, lines, school, school_is_tested }
+import ./scenes/screens { arrangement, figures, lines }
+import ./scenes/steps { details, proposed, withdraw_as }
+import ./scenes/stories { SchoolScene, school_is_tested, small_school }
 
 with scenarios, test_tabs
 
@@ -25,20 +25,20 @@ fn offered(tab: BrowserTab) -> List<Text> { tab.texts(css(".unsaved strong")) }
 
 test "a table that was started from a withdrawn one comes back, and overwrites no other" {
   play(() => {
-    story = school_is_tested()
-    var tab = story.bo.open_tab("/propose")
+    scene = school_is_tested()
+    var tab = scene.bo.open_tab("/propose")
     tab.click("Group level 1 from the right")
     tab.type("Name", "Flat")
     tab.close()
-    tab = story.bo.open_tab("/tables/{story.school}")
+    tab = scene.bo.open_tab("/tables/{scene.school_id}")
     tab.click("Start from this")
     tab.click("Group level 1 from the right")
     tab.type("Name", "Mine")
     tab.type(reason_label, "Try it")
     tab.close()
-    withdraw_as(story.ann, story.school, details("School", school))
+    withdraw_as(scene.ann, scene.school_id, details("School", small_school))
 
-    tab = story.bo.open_tab("/tables")
+    tab = scene.bo.open_tab("/tables")
     tab.click("Propose a table")
     expect offered(tab) == ["Mine"]
     tab.click("Carry on with Mine")
@@ -57,14 +57,14 @@ test "a table that was started from a withdrawn one comes back, and overwrites n
 
 test "a revision of a withdrawn table carries on as a new table" {
   play(() => {
-    story = school_is_tested()
-    var tab = story.ann.open_tab("/tables/{story.school}/revise")
+    scene = school_is_tested()
+    var tab = scene.ann.open_tab("/tables/{scene.school_id}/revise")
     tab.click("Group level 2 from the right")
     tab.type("Name", "Second")
     tab.close()
-    withdraw_as(story.inventor, story.school, details("School", school))
+    withdraw_as(scene.inventor, scene.school_id, details("School", small_school))
 
-    tab = story.ann.open_tab("/propose")
+    tab = scene.ann.open_tab("/propose")
     expect offered(tab) == ["Second"]
     tab.click("Carry on with Second")
     expect contents(tab) == ("left *; right +", "Second", "")
@@ -78,12 +78,12 @@ test "a revision of a withdrawn table carries on as a new table" {
 
 test "the list says where each came from, and discards just the one that's chosen" {
   play(() => {
-    story = school_is_tested()
-    for beginning in Beginning.all { _ = abandoned(story, beginning, :name_only) }
-    tab = story.ann.open_tab("/propose?from={proposed(story.bo, "Other", school)}")
+    scene = school_is_tested()
+    for beginning in Beginning.all { _ = abandoned(scene, beginning, :name_only) }
+    tab = scene.ann.open_tab("/propose?from={proposed(scene.bo, "Other", small_school)}")
     expect tab.texts(css(".unsaved small")).sorted()
       == ["A new table", "A revision of “School”", "Started from “School”"]
-    withdraw_as(story.inventor, story.school, details("School", school))
+    withdraw_as(scene.inventor, scene.school_id, details("School", small_school))
     tab.reload()
     expect tab.texts(css(".unsaved small")).sorted()
       == ["A new table", "A revision of a withdrawn table", "Started from a withdrawn table"]
@@ -92,18 +92,18 @@ test "the list says where each came from, and discards just the one that's chose
     expect offered(tab).sorted() == ["blank", "from_school"]
     tab.reload()
     expect offered(tab).sorted() == ["blank", "from_school"]
-    expect offered(story.bo.open_tab("/propose")).is_empty()
+    expect offered(scene.bo.open_tab("/propose")).is_empty()
   })
 }
 
 // Ann makes `*` group from the right in a table that's started from School, and in School's Revise.
-fn two_are_left_unnamed() -> Story {
-  story = school_is_tested()
+fn two_are_left_unnamed() -> SchoolScene {
+  scene = school_is_tested()
   for beginning in [Beginning.from_school, :revision] {
-    _ = abandoned(story, beginning, :arrangement_only)
+    _ = abandoned(scene, beginning, :arrangement_only)
   }
 
-  story
+  scene
 }
 
 fn footer_buttons(tab: BrowserTab) -> List<Text> { tab.texts(css("#table-form > footer button")) }
@@ -121,15 +121,15 @@ test "an unsaved table with no name typed is offered as Untitled, or by its save
 
 test "an unsaved revision opens in Revise, or in Propose a table once its table is withdrawn" {
   play(() => {
-    story = two_are_left_unnamed()
-    var tab = story.ann.open_tab("/propose")
+    scene = two_are_left_unnamed()
+    var tab = scene.ann.open_tab("/propose")
     tab.click("Carry on with School")
     expect tab.texts(css("h1")) == ["Revise your table"]
       and footer_buttons(tab) == ["Cancel", "Save"]
     tab.close()
 
-    withdraw_as(story.inventor, story.school, details("School", school))
-    tab = story.ann.open_tab("/propose")
+    withdraw_as(scene.inventor, scene.school_id, details("School", small_school))
+    tab = scene.ann.open_tab("/propose")
     tab.click("Carry on with School")
     expect tab.texts(css("h1")) == ["Propose a table"]
     expect contents(tab) == ("right *; left +", "School", "")
@@ -152,8 +152,8 @@ fn sign_out_in(tab: BrowserTab) {
 
 test "two people who share a browser each keep their own unsaved tables" {
   play(() => {
-    story = school_is_tested()
-    var tab = signed_in_at("/tables/{story.school}", "bo")
+    scene = school_is_tested()
+    var tab = signed_in_at("/tables/{scene.school_id}", "bo")
     tab.click("Start from this")
     tab.type("Name", "Bo's")
     tab.close()
@@ -163,7 +163,7 @@ test "two people who share a browser each keep their own unsaved tables" {
     expect offered(tab).is_empty() and tab.value("Name") == ""
     tab.type("Name", "Ann's")
     tab.close()
-    withdraw_as(story.ann, story.school, details("School", school))
+    withdraw_as(scene.ann, scene.school_id, details("School", small_school))
     sign_out_in(open_tab("/"))
 
     tab = signed_in_at("/propose", "bo")
@@ -175,20 +175,20 @@ test "two people who share a browser each keep their own unsaved tables" {
 
 test "picking one up keeps the one that was in the editor, with its latest changes" {
   play(() => {
-    story = school_is_tested()
-    waiting = abandoned(story, each(Beginning.from_school, Beginning.revision), :everything)
+    scene = school_is_tested()
+    waiting = abandoned(scene, each(Beginning.from_school, Beginning.revision), :everything)
     if each(false, true) {
-      withdraw_as(story.inventor, story.school, details("School", school))
+      withdraw_as(scene.inventor, scene.school_id, details("School", small_school))
     }
 
-    tab = story.ann.open_tab("/propose")
+    tab = scene.ann.open_tab("/propose")
     tab.click("Group level 1 from the right")
     tab.type("Name", "Flat")
     tab.click("Carry on with {waiting.1}")
     expect contents(tab) == waiting and tab.count(css("#notices *")) == 0
     tab.type(reason_label, "Later")
     tab.close()
-    expect within_reach(story.ann)
+    expect within_reach(scene.ann)
       == [("right *; left +", waiting.1, "Later"), ("right + *", "Flat", "")].map(
         it => (Text(it.0), Text(it.1), Text(it.2))
       )
@@ -197,16 +197,16 @@ test "picking one up keeps the one that was in the editor, with its latest chang
 
 test "two tabs' revisions of a withdrawn table both come back" {
   play(() => {
-    story = school_is_tested()
-    tabs = List.filled_by(2, _ => story.ann.open_tab("/tables/{story.school}/revise"))
+    scene = school_is_tested()
+    tabs = List.filled_by(2, _ => scene.ann.open_tab("/tables/{scene.school_id}/revise"))
     for at, tab in tabs {
       tab.click("Group level {at + 1} from the right")
       tab.type("Name", "Try {at + 1}")
     }
 
     for tab in tabs { tab.close() }
-    withdraw_as(story.inventor, story.school, details("School", school))
-    tab = story.ann.open_tab("/propose")
+    withdraw_as(scene.inventor, scene.school_id, details("School", small_school))
+    tab = scene.ann.open_tab("/propose")
     expect offered(tab).sorted() == ["Try 1", "Try 2"]
     tab.click("Carry on with Try 2")
     expect contents(tab) == ("left *; right +", "Try 2", "")
@@ -221,18 +221,18 @@ test "two tabs' revisions of a withdrawn table both come back" {
 
 test "a withdrawn table's revision carries on as it was last shown, after another device's" {
   play(() => {
-    story = school_is_tested()
+    scene = school_is_tested()
     change = each(Change.name_only, Change.everything)
-    _ = abandoned(story, :revision, change)
+    _ = abandoned(scene, :revision, change)
     newer = details("School", "left +; left *")
-    _ = story.ann.send(
-      Server.proposals.revise(story.school, Edit.of(details("School", school), newer))
+    _ = scene.ann.send(
+      Server.proposals.revise(scene.school_id, Edit.of(details("School", small_school), newer))
     )
-    tab = story.ann.open_tab("/tables/{story.school}/revise")
+    tab = scene.ann.open_tab("/tables/{scene.school_id}/revise")
     tab.set_allowed(:dialogs, true)
     shown = contents(tab)
     expect shown.0 == if change is :name_only { "left +; left *" } else { "right *; left +" }
-    withdraw_as(story.inventor, story.school, newer)
+    withdraw_as(scene.inventor, scene.school_id, newer)
     expect becomes_true(15s, () => tab.is_visible("That table has been withdrawn."))
 
     tab.click("Tables")
@@ -247,26 +247,26 @@ test "a withdrawn table's revision carries on as it was last shown, after anothe
       tab.click("Propose this table")
     }
 
-    expect story.ann.send(Server.standings.all()).entries.map(it => it.details.levels)
+    expect scene.ann.send(Server.standings.all()).entries.map(it => it.details.levels)
       == [levels_from(shown.0)]
   })
 }
 
 test "a revision whose Save arrives after the withdrawal carries on too" {
   play(() => {
-    story = school_is_tested()
-    tab = story.ann.open_tab("/tables/{story.school}/revise")
+    scene = school_is_tested()
+    tab = scene.ann.open_tab("/tables/{scene.school_id}/revise")
     tab.type("Name", "Second")
     tab.set_network(:offline)
     tab.click("Save")
-    withdraw_as(story.inventor, story.school, details("School", school))
+    withdraw_as(scene.inventor, scene.school_id, details("School", small_school))
     tab.set_network(:ok)
     expect becomes_true(15s, () => tab.texts(css("h1")) == ["That table has been withdrawn."])
     tab.visit("/propose")
     tab.click("Carry on with Second")
     tab.click("Propose this table")
-    expect story.ann.send(Server.standings.all()).entries.map(it => it.details)
-      == [details("Second", school)]
+    expect scene.ann.send(Server.standings.all()).entries.map(it => it.details)
+      == [details("Second", small_school)]
   })
 }
 
@@ -280,11 +280,11 @@ type Begun = List<(Beginning, Change)> where 1 <= it.size <= 3
 type Events = List<Event> where it.size <= 3
 
 // Ann begins a table, changes it and closes its tab. Returns what the editor had.
-fn abandoned(story: Story, beginning: Beginning, change: Change) -> (Text, Text, Text) {
-  tab = story.ann.open_tab(match beginning {
+fn abandoned(scene: SchoolScene, beginning: Beginning, change: Change) -> (Text, Text, Text) {
+  tab = scene.ann.open_tab(match beginning {
     :blank => "/propose"
-    :from_school => "/propose?from={story.school}"
-    :revision => "/tables/{story.school}/revise"
+    :from_school => "/propose?from={scene.school_id}"
+    :revision => "/tables/{scene.school_id}/revise"
   })
 
   if change is :arrangement_only | :everything { tab.click("Group level 1 from the right") }
@@ -315,26 +315,26 @@ fn within_reach(author: TestClient) -> List<(Text, Text, Text)> {
 
 fn expect_within_reach(begun: [(Beginning, Change)], events: [Event]) {
   play(() => {
-    story = school_is_tested()
+    scene = school_is_tested()
     var wanted = Map<Beginning, (Text, Text, Text)>()
     for (beginning, change) in begun {
-      if not wanted.has(beginning) { wanted[beginning] = abandoned(story, beginning, change) }
+      if not wanted.has(beginning) { wanted[beginning] = abandoned(scene, beginning, change) }
     }
 
     // A draft of a revision takes in another device's, so it wouldn't be just as it was left.
-    ann = story.ann
-    var saved = details("School", school)
+    ann = scene.ann
+    var saved = details("School", small_school)
     if events.has(:other_revision) and not wanted.has(:revision) {
       revision = Edit.of(saved, details("Turned", "left +; left *"))
-      saved = ann.send(Server.proposals.revise(story.school, revision))
+      saved = ann.send(Server.proposals.revise(scene.school_id, revision))
     }
 
     if events.has(:new_operator) {
-      story.inventor.send(Server.operators.add("??", "or else"))
+      scene.inventor.send(Server.operators.add("??", "or else"))
       for _, edit left in wanted { left.0.add("; left ??") }
     }
 
-    if events.has(:withdrawal) { withdraw_as(story.inventor, story.school, saved) }
+    if events.has(:withdrawal) { withdraw_as(scene.inventor, scene.school_id, saved) }
     if events.has(:sign_out) { sign_out_in(ann.open_tab("/")) }
     if events.has(:five_months) { move_clock(150 * 24h) }
     tab = ann.open_tab("/")

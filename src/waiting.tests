@@ -1,10 +1,13 @@
 // The editor while its table is on its way to the server.
 import test_tabs { BrowserTab, css }
 import server/scenarios { becomes_true, wait }
+import ./account { joined }
 import ./main { play }
-import ./proposals { details }
-import ./search { arrangement }
-import ./standings { Debate, debate }
+import ./operators
+import ./standings
+import ./scenes/screens { arrangement }
+import ./scenes/steps { details, inventor_of, proposed }
+import ./scenes/stories { Debate, debate }
 
 with scenarios, test_tabs
 
@@ -12,7 +15,7 @@ type Editor = proposing | revising
 
 // `press` picks any of the form's buttons, going round if there are fewer. The page treats a wait
 // of over 30 seconds differently, which `long_wait` brings about.
-pub type Attempt = drag | drag_handle | tap_twice | arrow_keys | press(u8) | long_wait
+type Attempt = drag | drag_handle | tap_twice | arrow_keys | press(u8) | long_wait
 type Attempts = List<Attempt> where it.size <= 4
 
 const symbol = ".board li:has([aria-label='Move *']) code"
@@ -42,7 +45,7 @@ fn lift(tab: BrowserTab, grip: Str) {
   for gap in [1, 0] { point_to(tab, ".board .gap", gap) }
 }
 
-pub fn attempt(tab: BrowserTab, tried: Attempt) {
+fn attempt(tab: BrowserTab, tried: Attempt) {
   match tried {
     :drag | :drag_handle => {
       lift(tab, if tried is :drag { symbol } else { handle })
@@ -127,5 +130,35 @@ test "a drag that's under way as the table is sent moves nothing" {
     tab.set_network(:ok)
     expect becomes_true(30s, () => tab.texts(css("h1")) == ["Mine"])
     expect tab.texts(css(".ladder li small")) == ["from the left"]
+  })
+}
+
+test "a drag does nothing while the table is being saved, and works again after a refusal" {
+  play(() => {
+    (inventor, cy) = (inventor_of("+ * ^"), joined("cy"))
+    (address, button) = each(
+      ("/propose", "Propose this table"),
+      ("/tables/{proposed(cy, "Old", "left + * ^")}/revise", "Save"),
+    )
+
+    tab = cy.open_tab(address)
+    tab.type("Name", "Flat")
+    tab.set_network(:offline)
+    tab.click(button)
+    attempt(tab, :drag_handle)
+    expect arrangement(tab) == "left + * ^"
+
+    is_refused = each(false, true)
+    if is_refused { inventor.send(Server.operators.add("|>", "pipe")) }
+    tab.set_network(:ok)
+    if is_refused {
+      expect becomes_true(15s, () => tab.is_visible("Move |>"))
+      attempt(tab, :drag_handle)
+      expect arrangement(tab) == "left *; left + ^; left |>"
+    } else {
+      expect becomes_true(15s, () => tab.texts(css("h1")) == ["Flat"])
+      expect cy.send(Server.standings.all()).entries.last()?.details
+        == details("Flat", "left + * ^")
+    }
   })
 }

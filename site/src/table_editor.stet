@@ -41,7 +41,13 @@ view ProposeScreen(from: Text = "", unsaved: Kind? = none) at "/propose" in Shel
   if @all.symbols.is_empty() {
     <p class="empty">"There are no operators to put in order yet."</p>
   } else if unsaved == Kind.revision {
-    <Revision key={from} id={from} original={:withdrawn(@kept)} standings={@all} may_post={@is_inventor}/>
+    <Revision
+      key={from}
+      id={from}
+      original={:withdrawn(@kept)}
+      standings={@all}
+      may_post={@is_inventor}
+    />
   } else {
     <NewTable key={from} from={from} start={@start} standings={@all} may_post={@is_inventor}/>
   }

@@ -37,8 +37,8 @@ test "a draft's place says where it came from" (origin: Origin) {
   expect origin_of(origin.place()) == origin
 }
 
-// The editor's label for a table's name. A draft's texts are stored by their labels, so this mustn't
-// change either.
+// The editor's label for a table's name. A draft's texts are stored by their labels, so this
+// mustn't change either.
 pub const name_label = "Name"
 
 const untitled = "Untitled"
