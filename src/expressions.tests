@@ -4,7 +4,7 @@ import ./account { joined }
 import ./main { play }
 import ./operators
 import ./people { invited }
-import ./scenes/old_data { returning }
+import ./scenes/old_data { play_on, returning, twice_posted_data }
 import ./scenes/steps {
   give_reading, inventor_of, inventor_of_arithmetic, leftward, posted, rightward,
 }
@@ -116,25 +116,16 @@ fn is_refused(inventor: TestClient, text: Str, reason: Str) -> Bool {
   false
 }
 
-// The last server that took both wrote these. Its inventor read each differently, and also listed
-// `ö` in both encodings.
-const old_snapshot: [u8] = embed "../test/twice_posted_data/state.0"
-const old_log: [u8] = embed "../test/twice_posted_data/state.1"
-const old_end: [u8] = embed "../test/twice_posted_data/state.end"
-
 test "a server whose data has both keeps them, with their readings" {
-  play(
-    files: [("data/state.0", old_snapshot), ("data/state.1", old_log), ("data/state.end", old_end)],
-    () => {
-      inventor = returning("inventor")
-      expect posted(inventor, each(composed, decomposed)) fails e and e.message == already_posted
-      _ = posted(inventor, "a \u{f6} b o\u{308} c")
-      polls = inventor.send(Server.expressions.list())
-      expect polls[..2].map(it => (it.expression.text(), it.mine))
-        == [(Text(composed), some(leftward)), (Text(decomposed), some(rightward))]
-      expect polls[2].expression.operators == ["\u{f6}", "o\u{308}"]
-    },
-  )
+  play_on(twice_posted_data, () => {
+    inventor = returning("inventor")
+    expect posted(inventor, each(composed, decomposed)) fails e and e.message == already_posted
+    _ = posted(inventor, "a \u{f6} b o\u{308} c")
+    polls = inventor.send(Server.expressions.list())
+    expect polls[..2].map(it => (it.expression.text(), it.mine))
+      == [(Text(composed), some(leftward)), (Text(decomposed), some(rightward))]
+    expect polls[2].expression.operators == ["\u{f6}", "o\u{308}"]
+  })
 }
 
 test "nobody else can post or remove an expression" {

@@ -14,7 +14,7 @@ import ./main { play }
 import ./operators
 import ./proposals { Details }
 import ./standings
-import ./scenes/screens { score, search_in }
+import ./scenes/screens { scores, search_in, split_score }
 import ./scenes/steps { give_reading, posted }
 
 with scenarios
@@ -89,8 +89,15 @@ fn Asked.note(self, levels: [Level]) -> Text {
 
 fn Language.score(self, levels: [Level]) -> Int { @asked.sum(it => it.surprises(levels)) }
 
+fn Language.total(self) -> Int { @asked.sum(it => it.readings.size) }
+
 fn Language.score_text(self, levels: [Level]) -> Text {
-  "{@score(levels)} of {@asked.sum(it => it.readings.size)} readings differ"
+  "{@score(levels)} of {@total()} readings differ"
+}
+
+// The scores on the screen of a table that no reading has come after.
+fn Language.just_saved(self, levels: [Level]) -> List<Text> {
+  split_score(@score_text(levels), "{@score(levels)} of {@total()}", "no readings")
 }
 
 // Returns the texts of what `selector` matches, on each page of the comparison in turn.
@@ -113,7 +120,7 @@ test "every screen gives a table the same score and the same brackets" with test
     for address in ["/", "/tables"] {
       tab.visit(address)
       expect tab.texts(css(".ranking h3")) == ranked.map(it => it.title)
-      expect tab.texts(css(".score")) == ranked.map(it => language.score_text(it.levels))
+      expect scores(tab) == ranked.map(it => language.score_text(it.levels))
     }
 
     read = language.asked.filter(it => not it.readings.is_empty())
@@ -122,7 +129,7 @@ test "every screen gives a table the same score and the same brackets" with test
 
     tall = language.tables[0]
     tab.visit("/tables/{tall.id}")
-    expect tab.texts(css(".score")) == [language.score_text(tall.levels)]
+    expect scores(tab) == language.just_saved(tall.levels)
     expect tab.texts(css(".ladder .symbol")) == symbols
     expect tab.texts(css(".ladder li small")) == tall.levels.map(it => "from the {it.side.name}")
     worst_first = read.sorted_by(it => -it.surprises(tall.levels))
@@ -162,10 +169,12 @@ test "a table's screen splits its score at the saving" with test_tabs {
     }
 
     differing = read.count(it => it.brackets([]) != it.brackets(tall.levels))
-    expect language.ann.open_tab("/tables/{tall.id}").texts(css(".score-parts p")) == [
-      "Score when saved: {language.score(tall.levels)} of {read.sum(it => it.readings.size)}",
-      "Score on later readings: {differing} of {read.size}",
-    ]
+    (earlier, total) = (language.score(tall.levels), language.total())
+    expect scores(language.ann.open_tab("/tables/{tall.id}")) == split_score(
+      "{earlier + differing} of {total + read.size} readings differ",
+      "{earlier} of {total}",
+      "{differing} of {read.size}",
+    )
   })
 }
 
@@ -178,7 +187,7 @@ test "the score in the editor is the one that the table gets when it's saved" wi
     tab = language.ann.open_tab(
       if is_revision { "/tables/{tall.id}/revise" } else { "/propose?from={tall.id}" }
     )
-    expect tab.texts(css(".score")) == [language.score_text(tall.levels)]
+    expect scores(tab) == [language.score_text(tall.levels)]
 
     var arranged = copy tall.levels
     for at in reverse 1..24 {
@@ -189,20 +198,20 @@ test "the score in the editor is the one that the table gets when it's saved" wi
     tab.click("Group level 1 from the right")
     arranged[0].side = :right
     expect language.score(arranged) != language.score(tall.levels)
-    expect tab.texts(css(".score")) == [language.score_text(arranged)]
+    expect scores(tab) == [language.score_text(arranged)]
     read = language.asked.filter(it => not it.readings.is_empty())
     expect on_every_page(tab, ".outcome code") == read.map(it => it.brackets(arranged))
 
     tab.click("Improve it")
-    (advice, promised) = (tab.texts(css(".adviser span")), tab.texts(css(".score")))
+    (advice, promised) = (tab.texts(css(".adviser span")), scores(tab))
     tab.type("Name", "Saved")
     tab.click(if is_revision { "Save" } else { "Propose this table" })
-    expect tab.texts(css("h1")) == ["Saved"] and tab.texts(css(".score")) == promised
+    expect tab.texts(css("h1")) == ["Saved"]
 
     entries = language.ann.send(Server.standings.all()).entries
     saved = (entries.first_where(it => it.details.title == "Saved")
       else panic("not saved")).details.levels
-    expect promised == [language.score_text(saved)]
+    expect promised == [language.score_text(saved)] and scores(tab) == language.just_saved(saved)
     gain = language.score(arranged) - language.score(saved)
     expect gain > 0 and advice[0].contains(", for {gain} fewer surprise")
   })
@@ -250,7 +259,7 @@ test "the search finds a table of eight levels that nobody has saved" with test_
 
     tab = ann.open_tab("/propose")
     search_in(tab)
-    expect tab.texts(css(".score")) == ["40 of 900 readings differ"]
+    expect scores(tab) == ["40 of 900 readings differ"]
     expect tab.is_visible("No table scores lower than 40.")
   })
 }

@@ -6,7 +6,7 @@ import ./main { play }
 import ./operators
 import ./people { invited }
 import ./standings
-import ./scenes/screens { move_by_keys }
+import ./scenes/screens { move_by_keys, scores, split_score }
 import ./scenes/steps {
   details, give_reading, inventor_of_arithmetic, posted, proposed, rightward, withdraw_as,
 }
@@ -83,15 +83,15 @@ test "one person can have up to 10 tables" {
 test "a contributor arranges a table, watches its score, and proposes it" with test_tabs {
   play(() => {
     tab = debate().ann.open_tab("/propose")
-    expect tab.texts(css(".score")) == ["5 of 11 readings differ"]
+    expect scores(tab) == ["5 of 11 readings differ"]
     expect tab.is_visible("The best so far is “School”, with 4.")
     move_by_keys(tab, "+", ["down", "down"])  // to the end of its level, and then into the gap
     expect tab.texts(css(".outcome code")) == ["a + (b * c)", "(a - b) - c", "(a ^ b) ^ c"]
-    expect tab.texts(css(".score strong")) == ["3"]
+    expect scores(tab) == ["3 of 11 readings differ"]
     tab.click("Group level 1 from the right")
-    expect tab.texts(css(".score strong")) == ["6"]
+    expect scores(tab) == ["6 of 11 readings differ"]
     tab.click("Tighten level 2")
-    expect tab.texts(css(".score strong")) == ["8"]
+    expect scores(tab) == ["8 of 11 readings differ"]
 
     tab.click("Propose this table")
     expect tab.count(css(".field-error")) == 1
@@ -102,7 +102,7 @@ test "a contributor arranges a table, watches its score, and proposes it" with t
       and tab.is_visible("To see what happens.")
     expect tab.texts(css(".ladder .symbol")) == ["+", "-", "*", "^"]
     expect tab.texts(css(".ladder li small")) == ["from the left", "from the right"]
-    expect tab.texts(css(".score strong")) == ["8"]
+    expect scores(tab) == split_score("8 of 11 readings differ", "8 of 11", "no readings")
   })
 }
 
@@ -133,7 +133,8 @@ test "an operator that's listed while a table is being revised joins it" with te
     expect becomes_true(15s, () => tab.is_visible("Move |>"))
     tab.click("Save")
     expect tab.texts(css(".ladder .symbol")) == ["^", "*", "+", "-", "|>"]
-    expect tab.texts(css(".score strong")) == ["3"] and tab.count(css(".unplaced")) == 0
+    expect scores(tab) == split_score("3 of 11 readings differ", "3 of 11", "no readings")
+    expect tab.count(css(".unplaced")) == 0
   })
 }
 
@@ -150,7 +151,7 @@ test "a revision doesn't overwrite one from another device until its author says
     expect ann.send(Server.standings.all()).entries[0].score == 3
     phone.click("Keep mine")
     phone.click("Save")
-    expect phone.texts(css(".score strong")) == ["6"]
+    expect scores(phone) == split_score("6 of 11 readings differ", "6 of 11", "no readings")
   })
 }
 
@@ -160,9 +161,9 @@ test "an operator is dragged into a gap to start a level, and onto a level to jo
     tab = debate().ann.open_tab("/propose")
     tab.drag("Move *", role(:list, name: "A new level above level 1"))
     expect tab.texts(css(".board .level:nth-child(3) code")) == ["*"]
-    expect tab.texts(css(".score strong")) == ["3"]
+    expect scores(tab) == ["3 of 11 readings differ"]
     tab.drag("Move *", role(:list, name: "Level 2"))
-    expect tab.count(css(".board .level")) == 1 and tab.texts(css(".score strong")) == ["5"]
+    expect tab.count(css(".board .level")) == 1 and scores(tab) == ["5 of 11 readings differ"]
   })
 }
 
@@ -172,9 +173,9 @@ test "the editor improves a table a move at a time, and can undo that" with test
     tab = ann.open_tab("/propose?from={school_id}")
     tab.click("Improve it")
     expect tab.is_visible("Grouped ^ from the left, for 1 fewer surprise.")
-    expect tab.texts(css(".score strong")) == ["3"]
+    expect scores(tab) == ["3 of 11 readings differ"]
     tab.click("Undo")
-    expect tab.texts(css(".score strong")) == ["4"] and not tab.is_visible("Undo")
+    expect scores(tab) == ["4 of 11 readings differ"] and not tab.is_visible("Undo")
     tab.click("Improve it")
     tab.click("Improve it")
     expect tab.is_visible("No single move would lower the score.")
@@ -188,7 +189,7 @@ test "the editor finds an improvement that takes moving a whole level" with test
     give_reading(ann, posted(inventor, "a + b * c - d ^ e"), usual)
     tab = ann.open_tab("/propose?from={proposed(ann, "Upside down", "left + -; left * ^")}")
     tab.click("Improve it")
-    expect tab.texts(css(".score strong")) == ["0"]
+    expect scores(tab) == ["0 of 1 reading differ"]
     expect tab.texts(css(".adviser span")) == ["Moved * ^ to just above + -, for 1 fewer surprise."]
   })
 }
@@ -200,13 +201,13 @@ test "the editor stops saying that no move helps once there are new readings" wi
     tab.click("Improve it")
     expect tab.is_visible("No single move would lower the score.")
     for reader in [bo, joined("ed")] { give_reading(reader, power, rightward) }
-    expect becomes_true(15s, () => tab.texts(css(".score strong")) == ["5"])
+    expect becomes_true(15s, () => scores(tab) == ["5 of 13 readings differ"])
     expect not tab.is_visible("No single move would lower the score.")
 
     // A move that was made can still be undone.
     tab.click("Improve it")
     give_reading(joined("flo"), power, rightward)
-    expect becomes_true(15s, () => tab.texts(css(".score")) == ["4 of 14 readings differ"])
+    expect becomes_true(15s, () => scores(tab) == ["4 of 14 readings differ"])
     expect tab.is_visible("Undo")
   })
 }
@@ -231,7 +232,7 @@ test "an unsaved arrangement outlasts its tab" with test_tabs {
     tab.type("Name", "Mine")
     tab.close()
     again = ann.open_tab("/propose")
-    expect again.texts(css(".score strong")) == ["3"] and again.value("Name") == "Mine"
+    expect scores(again) == ["3 of 11 readings differ"] and again.value("Name") == "Mine"
   })
 }
 
@@ -263,11 +264,11 @@ test "each editor comes back as it was left, and saves that" with test_tabs {
     tab.click(button)
     expect tab.texts(css("h1")) == ["Mine"] and tab.is_visible("It reads well.")
     expect tab.texts(css(".ladder .symbol")) == arranged + ["|>"]
-    expect tab.texts(css(".score strong")) == ["3"]
+    expect scores(tab) == split_score("3 of 11 readings differ", "3 of 11", "no readings")
 
     // What's been saved isn't offered again.
     tab.visit("/propose")
-    expect tab.value("Name") == "" and tab.texts(css(".score strong")) == ["5"]
+    expect tab.value("Name") == "" and scores(tab) == ["5 of 11 readings differ"]
   })
 }
 
@@ -279,18 +280,18 @@ test "a draft doesn't come back after Cancel, or in place of another starting ta
     tab.set_allowed(:dialogs, true)
     tab.click("Improve it")
     tab.visit("/propose?from={school_id}")
-    expect tab.texts(css(".score strong")) == ["4"]
+    expect scores(tab) == ["4 of 11 readings differ"]
 
     tab.visit("/tables/{school_id}/revise")
     tab.set_allowed(:dialogs, false)
     tab.click("Improve it")
     tab.click("Cancel")
     tab.press("escape")
-    expect tab.texts(css(".score strong")) == ["3"]
+    expect scores(tab) == ["3 of 11 readings differ"]
     tab.click("Cancel")
     tab.click("Discard them")
     tab.click("Revise")
-    expect tab.texts(css(".score strong")) == ["4"]
+    expect scores(tab) == ["4 of 11 readings differ"]
   })
 }
 

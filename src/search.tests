@@ -6,7 +6,7 @@ import ./expressions
 import ./main { play }
 import ./operators
 import ./standings
-import ./scenes/screens { arrangement, score, search_in }
+import ./scenes/screens { arrangement, scores, search_in, split_score }
 import ./scenes/steps { give_reading, inventor_of, leftward, posted, proposed, rightward }
 import ./scenes/stories { Circle, circle }
 
@@ -22,17 +22,17 @@ test "the search fills the editor, saves nothing, and can be undone" with test_t
     tab = ann.open_tab("/propose")
     tab.type("Name", "Mine")
     tab.type("Why this order? (optional)", "It reads well.")
-    expect score(tab) == "1 of 1 reading differs"
+    expect scores(tab) == ["1 of 1 reading differs"]
 
     search_in(tab)
-    expect score(tab) == "0 of 1 reading differ"
+    expect scores(tab) == ["0 of 1 reading differ"]
       and remark(tab) == "No table scores lower than 0. Undo"
     expect tab.value("Name") == "Mine"
       and tab.value("Why this order? (optional)") == "It reads well."
     expect ann.send(Server.standings.all()).entries.is_empty()
 
     tab.click("Undo")
-    expect arrangement(tab) == "left + - * ^" and score(tab) == "1 of 1 reading differs"
+    expect arrangement(tab) == "left + - * ^" and scores(tab) == ["1 of 1 reading differs"]
     expect remark(tab) == ""
   })
 }
@@ -42,9 +42,9 @@ test "where the majorities can't all be pleased, it gives up the smallest" with 
     ann = circle().ann
     flat_id = proposed(ann, "Flat", "left + * ^")
     tab = ann.open_tab(each("/propose", "/tables/{flat_id}/revise"))
-    expect score(tab) == "5 of 9 readings differ"
+    expect scores(tab) == ["5 of 9 readings differ"]
     search_in(tab)
-    expect score(tab) == "2 of 9 readings differ"
+    expect scores(tab) == ["2 of 9 readings differ"]
       and remark(tab) == "No table scores lower than 2. Undo"
     expect tab.texts(css(".outcome code")) == ["a + (b * c)", "(a * b) ^ c", "(a + b) ^ c"]
     tab.click("Improve it")
@@ -54,14 +54,14 @@ test "where the majorities can't all be pleased, it gives up the smallest" with 
 
 test "how others read an expression makes no difference until you've read it" with test_tabs {
   play(() => {
-    Circle { ann, cy, .. } = circle(power: each(rightward, leftward))
+    Circle { ann, cy, .. } = circle(is_closed: each(true, false))
 
     // These tie for Cy, and Ann and Bo's hidden readings decide which is better.
     _ = (proposed(ann, "One", "right ^; right + *"), proposed(ann, "Other", "right *; right + ^"))
     tab = cy.open_tab("/propose")
-    expect score(tab) == "3 of 7 readings differ"
+    expect scores(tab) == ["3 of 7 readings differ"]
     search_in(tab)
-    expect score(tab) == "0 of 7 readings differ"
+    expect scores(tab) == ["0 of 7 readings differ"]
       and remark(tab) == "No table scores lower than 0. Undo"
     expect arrangement(tab) == "left *; left + ^"
     expect tab.is_visible("This table guesses at 5 of 9 pairs")
@@ -81,7 +81,7 @@ test "an arrangement that can't be beaten stays, and a new reading ends the rema
     expect remark(tab) == "No table scores lower than 2."
 
     give_reading(di, ann.send(Server.expressions.list())[0].id, leftward)
-    expect becomes_true(15s, () => score(tab) == "3 of 10 readings differ") and remark(tab) == ""
+    expect becomes_true(15s, () => scores(tab) == ["3 of 10 readings differ"]) and remark(tab) == ""
   })
 }
 
@@ -94,7 +94,7 @@ test "operators that nobody has been asked about still group among themselves as
     tab = ann.open_tab(
       "/propose?from={proposed(ann, "Mine", "left +; left *; right ??; left and or")}"
     )
-    expect score(tab) == "1 of 1 reading differs"
+    expect scores(tab) == ["1 of 1 reading differs"]
     search_in(tab)
     expect arrangement(tab) == "left *; left +; right ??; left and or"
   })
@@ -159,7 +159,7 @@ test "the answer takes in a reading that arrives while it's working" with test_t
     for _ in 0..100 {
       tab.click("Find the best table")
       while remark(tab) == "Searching…" {
-        if score(tab) == "7 of 11 readings differ" { arrived_meanwhile = true }
+        if scores(tab) == ["7 of 11 readings differ"] { arrived_meanwhile = true }
         wait(1ms)
       }
 
@@ -168,7 +168,7 @@ test "the answer takes in a reading that arrives while it's working" with test_t
     }
 
     // The answer for the earlier readings would now score 4.
-    expect arrived_meanwhile and score(tab) == "3 of 11 readings differ"
+    expect arrived_meanwhile and scores(tab) == ["3 of 11 readings differ"]
     expect remark(tab) == "No table scores lower than 3. Undo"
   })
 }
@@ -187,7 +187,7 @@ test "a search doesn't follow you to another editor, or undo what you type meanw
     tab.type("Name", "Mine")
     expect remark(tab) == "Searching…"
     wait(15s)
-    expect score(tab) == "2 of 9 readings differ" and tab.value("Name") == "Mine"
+    expect scores(tab) == ["2 of 9 readings differ"] and tab.value("Name") == "Mine"
   })
 }
 
@@ -202,7 +202,8 @@ test "a table that's saved while it's working is the one that was on the screen"
     tab.click("Save")
     tab.set_network(:ok)
     wait(15s)
-    expect tab.address() == "/tables/{id}" and score(tab) == "5 of 9 readings differ"
+    expect tab.address() == "/tables/{id}"
+    expect scores(tab) == split_score("5 of 9 readings differ", "5 of 9", "no readings")
     tab.click("Revise")
     expect arrangement(tab) == "left + * ^"
   })

@@ -9,8 +9,8 @@ import ./main { play }
 import ./operators
 import ./proposals
 import ./standings { Split }
-import ./scenes/old_data { returning }
-import ./scenes/screens { arrangement, figures, lines, move_by_keys, sides }
+import ./scenes/old_data { play_on, returning, unnumbered_data }
+import ./scenes/screens { arrangement, move_by_keys, scores, sides, split_score }
 import ./scenes/steps { details, give_reading, inventor_of, leftward, posted, proposed, rightward }
 import ./scenes/stories { SchoolScene, school_is_saved, school_is_tested, small_school }
 
@@ -24,8 +24,8 @@ test "a table that has just been saved has no later readings" {
   play(() => {
     scene = school_is_saved()
     for viewer in [copy scene.ann, copy scene.bo, copy scene.cy] {
-      expect figures(scene.school_for(viewer))
-        == lines("1 of 3 readings differs", "1 of 3", "no readings")
+      expect scores(scene.school_for(viewer))
+        == split_score("1 of 3 readings differs", "1 of 3", "no readings")
     }
   })
 }
@@ -35,9 +35,9 @@ test "the lines keep up with new readings" {
     scene = school_is_saved()
     tab = scene.school_for(scene.ann)
     di = scene.two_more_read()
-    wanted = lines("2 of 5 readings differ", "1 of 3", "1 of 2")
-    expect becomes_true(15s, () => figures(tab) == wanted)
-    expect figures(scene.school_for(di)) == wanted
+    wanted = split_score("2 of 5 readings differ", "1 of 3", "1 of 2")
+    expect becomes_true(15s, () => scores(tab) == wanted)
+    expect scores(scene.school_for(di)) == wanted
   })
 }
 
@@ -50,8 +50,8 @@ test "readings of a later expression are later ones, and a restart changes nothi
     }
 
     for viewer in [copy scene.ann, copy scene.bo] {
-      expect figures(scene.school_for(viewer))
-        == lines("3 of 7 readings differ", "1 of 3", "2 of 4")
+      expect scores(scene.school_for(viewer))
+        == split_score("3 of 7 readings differ", "1 of 3", "2 of 4")
     }
   })
 }
@@ -59,16 +59,16 @@ test "readings of a later expression are later ones, and a restart changes nothi
 test "the lines leave out what you haven't read, as the score does" {
   play(() => {
     scene = school_is_tested()
-    expect figures(scene.school_for(scene.cy))
-      == lines("2 of 5 readings differ", "1 of 3", "1 of 2")
+    expect scores(scene.school_for(scene.cy))
+      == split_score("2 of 5 readings differ", "1 of 3", "1 of 2")
     tab = scene.school_for(scene.inventor)
-    expect figures(tab) == lines("No score yet", "no readings", "no readings")
+    expect scores(tab) == split_score("No score yet", "no readings", "no readings")
 
     // Their own reading is a later one, and it opens the earlier ones.
     give_reading(scene.inventor, scene.sum, leftward)
     expect becomes_true(
       15s,
-      () => figures(tab) == lines("3 of 6 readings differ", "1 of 3", "2 of 3"),
+      () => scores(tab) == split_score("3 of 6 readings differ", "1 of 3", "2 of 3"),
     )
   })
 }
@@ -82,12 +82,12 @@ test "a new name and reason aren't a saving, but a new side is" {
     tab.type("Why this order? (optional)", "It's what we were taught.")
     tab.click("Save")
     expect tab.texts(css("h1")) == ["Old school"]
-    expect figures(tab) == lines("3 of 7 readings differ", "1 of 3", "2 of 4")
+    expect scores(tab) == split_score("3 of 7 readings differ", "1 of 3", "2 of 4")
 
     tab.click("Revise")
     tab.click("Group level 1 from the right")
     tab.click("Save")
-    expect figures(tab) == lines("3 of 7 readings differ", "3 of 7", "no readings")
+    expect scores(tab) == split_score("3 of 7 readings differ", "3 of 7", "no readings")
   })
 }
 
@@ -98,9 +98,9 @@ test "a table that's started from another is a new one" {
     tab.click("Start from this")
     tab.type("Name", "Bo's")
     tab.click("Propose this table")
-    expect figures(tab) == lines("3 of 7 readings differ", "3 of 7", "no readings")
+    expect scores(tab) == split_score("3 of 7 readings differ", "3 of 7", "no readings")
     tab.visit("/tables/{scene.school_id}")
-    expect figures(tab) == lines("3 of 7 readings differ", "1 of 3", "2 of 4")
+    expect scores(tab) == split_score("3 of 7 readings differ", "1 of 3", "2 of 4")
   })
 }
 
@@ -109,8 +109,8 @@ test "leaving a new operator where the editor put it isn't a saving, but moving 
     scene = school_is_tested()
     scene.inventor.send(Server.operators.add("??", "or else"))
     tab = scene.school_for(scene.ann)
-    unchanged = lines("3 of 7 readings differ", "1 of 3", "2 of 4")
-    expect figures(tab) == unchanged
+    unchanged = split_score("3 of 7 readings differ", "1 of 3", "2 of 4")
+    expect scores(tab) == unchanged
 
     is_moved = each(false, true)
     tab.click("Revise")
@@ -118,8 +118,12 @@ test "leaving a new operator where the editor put it isn't a saving, but moving 
     if is_moved { tab.click("Tighten level 3") }
     tab.click("Save")
     expect tab.texts(css("h1")) == ["Renamed"]
-    expect figures(tab)
-      == if is_moved { lines("3 of 7 readings differ", "3 of 7", "no readings") } else { unchanged }
+    expect scores(tab)
+      == if is_moved {
+        split_score("3 of 7 readings differ", "3 of 7", "no readings")
+      } else {
+        unchanged
+      }
   })
 }
 
@@ -129,12 +133,12 @@ fn save_with_long_name(editor: BrowserTab) {
   expect editor.is_visible("Enter a name of up to 40 characters.")
 }
 
-// Returns the figures that the table then has.
+// Returns the scores that the table then has.
 fn saved_as_renamed(editor: BrowserTab) -> List<Text> {
   editor.type("Name", "Renamed")
   editor.click("Save")
   expect editor.texts(css("h1")) == ["Renamed"]
-  figures(editor)
+  scores(editor)
 }
 
 test "a refused Save, or a flip and a flip back, doesn't part operators that were listed later" {
@@ -151,7 +155,7 @@ test "a refused Save, or a flip and a flip back, doesn't part operators that wer
 
     scene.list_or_remove("|>", tab)
     expect arrangement(tab) == "left *; left +; left ?? |>"
-    expect saved_as_renamed(tab) == lines("3 of 7 readings differ", "1 of 3", "2 of 4")
+    expect saved_as_renamed(tab) == split_score("3 of 7 readings differ", "1 of 3", "2 of 4")
   })
 }
 
@@ -164,7 +168,7 @@ test "parting those operators herself is a saving" {
     scene.list_or_remove("|>", tab)
     move_by_keys(tab, "|>", ["down"])
     expect arrangement(tab) == "left *; left +; left ??; left |>"
-    expect saved_as_renamed(tab) == lines("3 of 7 readings differ", "3 of 7", "no readings")
+    expect saved_as_renamed(tab) == split_score("3 of 7 readings differ", "3 of 7", "no readings")
   })
 }
 
@@ -262,7 +266,7 @@ fn expect_no_saving(steps: [Idle]) {
     }
 
     while flip_back(tab) {}
-    expect saved_as_renamed(tab) == lines("2 of 4 readings differ", "1 of 3", "1 of 1")
+    expect saved_as_renamed(tab) == split_score("2 of 4 readings differ", "1 of 3", "1 of 1")
   })
 }
 
@@ -290,8 +294,8 @@ test "dropping a removed operator, or reordering a level, isn't a saving" {
     inventor.send(Server.operators.remove("^"))
     revision = Edit.of(details("Flat", "right ^; left + *"), details("Flat", "left * +"))
     _ = ann.send(Server.proposals.revise(id, revision))
-    expect figures(ann.open_tab("/tables/{id}"))
-      == lines("1 of 1 reading differs", "no readings", "1 of 1")
+    expect scores(ann.open_tab("/tables/{id}"))
+      == split_score("1 of 1 reading differs", "no readings", "1 of 1")
   })
 }
 
@@ -302,11 +306,11 @@ test "a table can be saved before anything has been read" {
     tab = ann.open_tab("/propose")
     tab.type("Name", "Flat")
     tab.click("Propose this table")
-    expect figures(tab) == lines("No score yet", "no readings", "no readings")
+    expect scores(tab) == split_score("No score yet", "no readings", "no readings")
     give_reading(ann, sum, rightward)
     expect becomes_true(
       15s,
-      () => figures(tab) == lines("1 of 1 reading differs", "no readings", "1 of 1"),
+      () => scores(tab) == split_score("1 of 1 reading differs", "no readings", "1 of 1"),
     )
   })
 }
@@ -324,8 +328,8 @@ test "the order is kept if the clock stands still or goes back" {
     id = proposed(ann, "School", small_school)
     move_clock(jump)
     give_reading(bo, sum, leftward)
-    expect figures(ann.open_tab("/tables/{id}"))
-      == lines("1 of 2 readings differs", "0 of 1", "1 of 1")
+    expect scores(ann.open_tab("/tables/{id}"))
+      == split_score("1 of 2 readings differs", "0 of 1", "1 of 1")
   })
 }
 
@@ -370,38 +374,30 @@ fn is_revised(viewer: TestClient) -> Bool {
   viewer.send(Server.standings.all()).entries[0].details.levels.size == 2
 }
 
-// The last server that didn't number its readings wrote these, for the steps of `school_is_saved`.
-const old_snapshot: [u8] = embed "../test/unnumbered_data/state.0"
-const old_log: [u8] = embed "../test/unnumbered_data/state.1"
-const old_end: [u8] = embed "../test/unnumbered_data/state.end"
-
 test "an older server's table has neither line until it's saved afresh, and its readings are earlier" {
-  play(
-    files: [("data/state.0", old_snapshot), ("data/state.1", old_log), ("data/state.end", old_end)],
-    () => {
-      (ann, bo) = (returning("ann"), returning("bo"))
-      tab = ann.open_tab("/tables")
-      tab.click("School")
-      expect figures(tab) == ["1 of 3 readings differs"]
+  play_on(unnumbered_data, () => {
+    (ann, bo) = (returning("ann"), returning("bo"))
+    tab = ann.open_tab("/tables")
+    tab.click("School")
+    expect scores(tab) == ["1 of 3 readings differs"]
 
-      flat = bo.open_tab("/propose")
-      flat.type("Name", "Flat")
-      flat.click("Propose this table")
-      expect figures(flat) == lines("2 of 3 readings differ", "2 of 3", "no readings")
-      give_reading(joined("di"), bo.send(Server.expressions.list())[0].id, leftward)
-      expect becomes_true(
-        15s,
-        () => figures(flat) == lines("2 of 4 readings differ", "2 of 3", "0 of 1"),
-      )
+    flat = bo.open_tab("/propose")
+    flat.type("Name", "Flat")
+    flat.click("Propose this table")
+    expect scores(flat) == split_score("2 of 3 readings differ", "2 of 3", "no readings")
+    give_reading(joined("di"), bo.send(Server.expressions.list())[0].id, leftward)
+    expect becomes_true(
+      15s,
+      () => scores(flat) == split_score("2 of 4 readings differ", "2 of 3", "0 of 1"),
+    )
 
-      tab.click("Revise")
-      tab.type("Name", "Old school")
-      tab.click("Save")
-      expect tab.texts(css("h1")) == ["Old school"] and figures(tab) == ["2 of 4 readings differ"]
-      tab.click("Revise")
-      tab.click("Group level 1 from the right")
-      tab.click("Save")
-      expect figures(tab) == lines("2 of 4 readings differ", "2 of 4", "no readings")
-    },
-  )
+    tab.click("Revise")
+    tab.type("Name", "Old school")
+    tab.click("Save")
+    expect tab.texts(css("h1")) == ["Old school"] and scores(tab) == ["2 of 4 readings differ"]
+    tab.click("Revise")
+    tab.click("Group level 1 from the right")
+    tab.click("Save")
+    expect scores(tab) == split_score("2 of 4 readings differ", "2 of 4", "no readings")
+  })
 }

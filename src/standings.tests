@@ -5,6 +5,7 @@ import ./expressions
 import ./main { play }
 import ./operators
 import ./people { id_of }
+import ./scenes/screens { scores, split_score }
 import ./scenes/steps {
   details, give_reading, inventor_of_arithmetic, leftward, posted, posted_and_read, proposed,
   rightward, withdraw_as,
@@ -18,7 +19,7 @@ test "someone who has read everything sees the full scores, lowest first" with t
     tab = debate().ann.open_tab("/tables")
     expect tab.texts(css(".ranking h3")) == ["School", "Smalltalk", "APL"]
     expect tab.texts(css(".place")) == ["1", "2", "3"]
-    expect tab.texts(css(".score")) == [4, 5, 6].map(score => "{score} of 11 readings differ")
+    expect scores(tab) == [4, 5, 6].map(score => "{score} of 11 readings differ")
     expect tab.texts(css(".in-line")) == ["^ right › * › + -", "+ - * ^", "+ - * ^ right"]
     expect tab.texts(css(".ranking .badge")) == ["Fewest surprises"] and tab.is_visible("by ann")
     expect tab.count(css(".partial")) == 0
@@ -31,12 +32,12 @@ test "scores leave out what you haven't read, say so, and catch up when you have
     tab = bo.open_tab("/tables")
     expect tab.texts(css(".ranking h3")) == ["School", "APL", "Smalltalk"]
     expect tab.texts(css(".place")) == ["1", "2", "2"]
-    expect tab.texts(css(".score")) == [2, 4, 4].map(score => "{score} of 8 readings differ")
+    expect scores(tab) == [2, 4, 4].map(score => "{score} of 8 readings differ")
     expect tab.has_text(css(".partial"), "They leave out 3 readings of 1 expression")
 
     give_reading(bo, power, leftward)
     expect becomes_true(15s, () => tab.count(css(".partial")) == 0)
-    expect tab.texts(css(".score strong")) == ["5", "5", "7"]
+    expect scores(tab) == [5, 5, 7].map(score => "{score} of 12 readings differ")
     expect tab.texts(css(".ranking h3")) == ["Smalltalk", "School", "APL"]
     expect tab.count(css(".badge", text: "Tied for fewest surprises")) == 2
   })
@@ -46,7 +47,7 @@ test "someone who has read nothing sees no scores and no leader" with test_tabs 
   play(() => {
     tab = debate().inventor.open_tab("/tables")
     expect tab.texts(css(".ranking h3")) == ["APL", "Smalltalk", "School"]
-    expect tab.count(css(".score", text: "No score yet")) == 3 and tab.count(css(".badge")) == 0
+    expect scores(tab) == List.filled(3, Text("No score yet")) and tab.count(css(".badge")) == 0
     expect tab.has_text(css(".partial"), "They leave out 11 readings of 3 expressions")
   })
 }
@@ -70,7 +71,7 @@ test "a disabled account's readings still count, and its table stays" with test_
     tab = ann.open_tab("/tables")
     expect tab.texts(css(".ranking h3")) == ["School", "Smalltalk", "APL"]
       and tab.is_visible("by cy")
-    expect tab.texts(css(".score")) == [4, 5, 6].map(score => "{score} of 11 readings differ")
+    expect scores(tab) == [4, 5, 6].map(score => "{score} of 11 readings differ")
     tab.visit("/expressions/{power}")
     expect tab.texts(css(".camp .names")) == ["ann, di", "cy"]
     expect tab.texts(css(".camp .tables"))
@@ -96,7 +97,7 @@ test "an operator that's listed later is loosest in the older tables" with test_
     tab.reload()
     expect tab.texts(css(".in-line")) == ["+ - * right › |>"]
     expect tab.texts(css(".unplaced")) == ["Not placed yet, so loosest and from the left: |>"]
-    expect tab.texts(css(".score")) == ["1 of 3 readings differs"]
+    expect scores(tab) == ["1 of 3 readings differs"]
   })
 }
 
@@ -193,7 +194,7 @@ test "a table's own screen has its levels, and its worst surprises first" with t
     tab = debate().ann.open_tab("/tables")
     tab.click("School")
     expect tab.is_visible("Proposed by ann · Place 1 of 3")
-    expect tab.texts(css(".score")) == ["4 of 11 readings differ"]
+    expect scores(tab) == split_score("4 of 11 readings differ", "4 of 11", "no readings")
     expect tab.texts(css(".ladder .symbol")) == ["^", "*", "+", "-"]
     expect tab.texts(css(".ladder li small"))
       == ["from the right", "from the left", "from the left"]

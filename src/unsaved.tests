@@ -8,7 +8,7 @@ import ./main { play }
 import ./operators
 import ./proposals
 import ./standings
-import ./scenes/screens { arrangement, figures, lines }
+import ./scenes/screens { arrangement, scores, split_score }
 import ./scenes/steps { details, proposed, withdraw_as }
 import ./scenes/stories { SchoolScene, school_is_tested, small_school }
 
@@ -47,7 +47,7 @@ test "a table that was started from a withdrawn one comes back, and overwrites n
     tab.click("Propose this table")
     expect tab.is_disabled("Carry on with Flat")
     expect becomes_true(15s, () => tab.texts(css("h1")) == ["Mine"])
-    expect figures(tab) == lines("3 of 7 readings differ", "3 of 7", "no readings")
+    expect scores(tab) == split_score("3 of 7 readings differ", "3 of 7", "no readings")
 
     tab.click("Tables")
     tab.click("Propose a table")
@@ -70,7 +70,7 @@ test "a revision of a withdrawn table carries on as a new table" {
     expect contents(tab) == ("left *; right +", "Second", "")
     tab.click("Propose this table")
     expect tab.texts(css("h1")) == ["Second"]
-    expect figures(tab) == lines("3 of 7 readings differ", "3 of 7", "no readings")
+    expect scores(tab) == split_score("3 of 7 readings differ", "3 of 7", "no readings")
     tab.visit("/propose")
     expect offered(tab).is_empty()
   })

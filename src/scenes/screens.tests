@@ -2,25 +2,25 @@
 import test_tabs { BrowserTab, css }
 import server/scenarios { becomes_true }
 
-pub fn score(tab: BrowserTab) -> Text { tab.texts(css(".score")).join("") }
+// Every score on the screen, in order. A table's own screen follows its score with the two parts.
+pub fn scores(tab: BrowserTab) -> List<Text> { tab.texts(css(".score, .score-parts p")) }
 
-// The score, and the lines under it.
-pub fn figures(tab: BrowserTab) -> List<Text> { tab.texts(css(".score, .score-parts p")) }
-
-pub fn lines(score: Str, when_saved: Str, later: Str) -> List<Text> {
-  [Text(score), "Score when saved: {when_saved}", "Score on later readings: {later}"]
+// What `scores` should give on a table's own screen.
+pub fn split_score(whole: Str, when_saved: Str, later: Str) -> List<Text> {
+  [Text(whole), "Score when saved: {when_saved}", "Score on later readings: {later}"]
 }
 
 // ## The editor
 
-pub fn sides(editor: BrowserTab) -> List<Text> { editor.texts(css(".level [aria-pressed=true]")) }
+// The side that each level groups from.
+pub fn sides(tab: BrowserTab) -> List<Text> { tab.texts(css(".board .level [aria-pressed=true]")) }
 
 // The editor's table, as `levels_from` reads one.
 pub fn arrangement(tab: BrowserTab) -> Text {
-  sides = tab.texts(css(".board .level [aria-pressed=true]"))
-  levels = List.filled_by(sides.size, at => {
-    "{sides[at]} {tab.texts(css(".board .level:nth-child({2 * at + 3}) code")).join(" ")}"
-  })
+  var levels = sides(tab)
+  for at, edit level in levels {
+    level.add(" {tab.texts(css(".board .level:nth-child({2 * at + 3}) code")).join(" ")}")
+  }
 
   levels.join("; ")
 }

@@ -38,6 +38,7 @@ pub fn give_reading(reader: TestClient, id: Str, grouping: Grouping) {
   reader.send(Server.readings.give(id, grouping))
 }
 
+// Those in `lefts` read it leftward, and then those in `rights` read it rightward.
 pub fn posted_and_read(
   inventor: TestClient,
   text: Str,

@@ -1,7 +1,6 @@
 // Languages that have been read and argued over, whose scores were worked out by hand.
 import test_tabs { BrowserTab }
 import server/scenarios { TestClient, becomes_true }
-import ../../share/grouping { Grouping }
 import ../account { joined }
 import ../operators
 import ./steps {
@@ -101,17 +100,12 @@ pub data Circle { inventor: TestClient, ann: TestClient, cy: TestClient, di: Tes
 
 // Most readers put * above +, and + above ^. Ann and Bo close the circle if they read `a * b ^ c`
 // rightward. Cy and Di haven't read that one.
-pub fn circle(power: Grouping = rightward) -> Circle {
+pub fn circle(is_closed: Bool = true) -> Circle {
   inventor = inventor_of("+ * ^")
   people = ["ann", "bo", "cy", "di"].map(name => joined(name))
-  for (text, count, grouping) in [
-    ("a + b * c", 3, rightward),
-    ("a * b ^ c", 2, power),
-    ("a + b ^ c", 4, leftward),
-  ] {
-    id = posted(inventor, text)
-    for reader in people[..count] { give_reading(reader, id, grouping) }
-  }
-
+  _ = posted_and_read(inventor, "a + b * c", [], people[..3])
+  (lefts, rights) = if is_closed { (people[..0], people[..2]) } else { (people[..2], people[..0]) }
+  _ = posted_and_read(inventor, "a * b ^ c", lefts, rights)
+  _ = posted_and_read(inventor, "a + b ^ c", people, [])
   Circle { inventor, ann: people[0], cy: people[2], di: people[3] }
 }
