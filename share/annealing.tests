@@ -1,4 +1,5 @@
-import ./poll { Debates, most_polls, most_symbols, polls_picked, random_table, score, some_symbols }
+import ./poll { Debates, most_polls, most_symbols, polls_picked, random_table, score }
+import ./precedence { some_symbols }
 import ./questions { questions_of }
 import ./rungs { levels_of }
 

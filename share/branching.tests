@@ -1,5 +1,5 @@
-import ./poll { Debates, Poll, poll_of, polls_picked, score, some_symbols }
-import ./precedence { every_table }
+import ./poll { Debates, Poll, poll_of, polls_picked, score }
+import ./precedence { every_table, some_symbols }
 import ./questions { questions_of }
 import ./rungs { levels_of }
 

@@ -1,7 +1,7 @@
 import random
 import ./expression
 import ./grouping { all_groupings }
-import ./precedence { Pick, Side, by_hand, levels_from, levels_picked }
+import ./precedence { Pick, Side, by_hand, levels_from, levels_picked, some_symbols }
 
 // `counts` says how many people gave each grouping, going from `a + (b + c)` to `(a + b) + c`.
 pub fn poll_of(typed: Str, counts: [Int]) -> Poll {
@@ -56,9 +56,7 @@ pub fn poll_with(operators: [Text], readings: [Grouping]) -> Poll {
   }
 }
 
-// Expressions over the first few of these operators, each read in a few ways by a few people.
-pub const some_symbols: List<Text> = ["+", "-", "*", "^", "|>", "??"]
-
+// Expressions over the first few of `some_symbols`, each read in a few ways by a few people.
 pub type Camps = List<(u8, Pick)> where it.size <= 4
 pub type Used = List<Pick> where 2 <= it.size <= 5
 pub type Debates = List<(Used, Camps)> where it.size <= 10

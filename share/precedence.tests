@@ -9,10 +9,13 @@ pub fn levels_from(text: Str) -> List<Level> {
   })
 }
 
-const symbols: List<Text> = ["+", "-", "*", "^", "|>", "??"]
+// The operators that generated tests pick from.
+pub const some_symbols: List<Text> = ["+", "-", "*", "^", "|>", "??"]
+
+pub type Pick = Int where 0 <= it <= 5
 
 fn bracketed(table_text: Str, typed: Str) -> Text {
-  parsed = expression.parse(typed, symbols)
+  parsed = expression.parse(typed, some_symbols)
   bracket(levels_from(table_text), parsed.operators).text(parsed)
 }
 
@@ -45,14 +48,12 @@ pub fn by_hand(levels: [Level], operators: [Text]) -> Grouping {
   grouping.parts_after(operators.size, order)[0]
 }
 
-pub type Pick = Int where 0 <= it <= 5
-
 pub fn levels_picked(picks: [(List<Pick>, Side)]) -> List<Level> {
-  picks.map(((chosen, side)) => Level { symbols: chosen.map(pick => symbols[pick]), side })
+  picks.map(((chosen, side)) => Level { symbols: chosen.map(pick => some_symbols[pick]), side })
 }
 
 test "any table brackets as it would by hand" (picks: List<(List<Pick>, Side)>, used: List<Pick>) {
-  (levels, operators) = (levels_picked(picks), used.map(pick => symbols[pick]))
+  (levels, operators) = (levels_picked(picks), used.map(pick => some_symbols[pick]))
   expect bracket(levels, operators) == by_hand(levels, operators)
 }
 
@@ -76,4 +77,4 @@ pub fn every_table(listed: [Text]) -> List<List<Level>> {
   found
 }
 
-expect every_table(symbols[..2]).size == 10 and every_table(symbols[..5]).size == 9002
+expect every_table(some_symbols[..2]).size == 10 and every_table(some_symbols[..5]).size == 9002

@@ -1,9 +1,8 @@
 import random
 import ./poll {
   Debates, counted, most_polls, most_symbols, poll_of, poll_with, polls_picked, random_table,
-  some_symbols,
 }
-import ./precedence { by_hand, every_table, levels_from }
+import ./precedence { by_hand, every_table, levels_from, some_symbols }
 
 fn found_from(table_text: Str, polls: [Poll], listed: [Text]) -> Finding {
   find_best(levels_from(table_text), [], polls, listed, :full)

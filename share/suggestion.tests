@@ -1,7 +1,7 @@
 import ./expression { Expression }
 import ./levels { places_just }
 import ./poll { poll_of, tally }
-import ./precedence { Pick, Side, bracket, levels_from }
+import ./precedence { Pick, Side, bracket, levels_from, some_symbols }
 
 test "the change that helps the most readers is suggested" {
   polls = [poll_of("a + b * c", [5, 1]), poll_of("a ^ b ^ c", [3, 1])]
@@ -42,12 +42,10 @@ test "suggestions keep every operator, and stop only when no one move helps" (
   }
 }
 
-const symbols: List<Text> = ["+", "-", "*", "^", "|>", "??"]
-
 // Every table that one drag or one press in the editor can make from this one.
 fn one_step_from(start: [Level]) -> List<List<Level>> {
   var found = List<List<Level>>()
-  for symbol in symbols {
+  for symbol in some_symbols {
     for slot in 0..=2 * start.size { found.push(moved(start, symbol, slot)) }
   }
 
@@ -76,15 +74,15 @@ test "if one step in the editor would please every reader, so does the suggestio
 ) {
   start = List
     .filled_by(3, at => Level {
-      symbols: symbols.filter(
-        symbol => places[symbols.find(symbol) else panic("listed")] % 3 == at
+      symbols: some_symbols.filter(
+        symbol => places[some_symbols.find(symbol) else panic("listed")] % 3 == at
       ),
       side: sides[at],
     })
     .filter(level => not level.symbols.is_empty())
 
   for wanted in one_step_from(start) {
-    polls = read_as(wanted, used.map(pick => symbols[pick]))
+    polls = read_as(wanted, used.map(pick => some_symbols[pick]))
     expect score(suggest(start, polls)?.levels else start, polls) == 0
   }
 }
