@@ -62,7 +62,7 @@ These hold for any input and any saved data. An expression *counts* for you once
 - That the search answers within ten seconds. At 24 operators and 300 expressions, it took 0.6 seconds in Chromium with 12 readers (test/full_size.py), and under 2 as plain JavaScript with 200 who read at random. Its work is counted and not timed, so a slow device takes longer.
 - That the page sends the brackets that it shows, and the names and titles in the standings.
 - That nothing changes a reading or moves an operator while its save waits, over generated presses, drags and keys (src/readings.tests, src/waiting.tests).
-- That a table which wasn't rearranged isn't saved afresh, over generated flips, failed Saves, reloads and changes to the operators (src/split.tests).
+- That a table which wasn't rearranged isn't saved afresh, over generated flips, failed Saves, reloads and changes to the operators (src/operator_changes.tests).
 - That every unsaved table can be got back as it was left, over generated drafts, withdrawals, sign-outs and a wait of five months (src/unsaved.tests). Erasing one after six is left to Stet.
 - That "Ask" fills in an expression that's accepted, and which letters it uses (src/guesses.tests). It's proved only that none of them is an operator.
 - That a repeated expression or operator is refused however it's encoded, and that data which already has one still opens (src/expressions.tests).

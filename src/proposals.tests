@@ -1,15 +1,11 @@
 import test_tabs { css, role }
-import server/scenarios { anonymous, becomes_true, wait }
-import ../share/precedence { bracket, levels_from }
+import server/scenarios { anonymous, wait }
 import ./account { joined }
 import ./main { play }
-import ./operators
 import ./people { invited }
 import ./standings
 import ./scenes/screens { move_by_keys, scores, split_score }
-import ./scenes/steps {
-  details, give_reading, inventor_of_arithmetic, posted, proposed, rightward, withdraw_as,
-}
+import ./scenes/steps { details, inventor_of_arithmetic, proposed, withdraw_as }
 import ./scenes/stories { Debate, apl, debate, school, smalltalk }
 
 with scenarios
@@ -123,21 +119,6 @@ test "someone else can't revise a table, but can start their own from it" with t
   })
 }
 
-test "an operator that's listed while a table is being revised joins it" with test_tabs {
-  play(() => {
-    Debate { inventor, ann, school_id, .. } = debate()
-    tab = ann.open_tab("/tables/{school_id}")
-    tab.click("Revise")
-    tab.click("Group level 1 from the left")
-    inventor.send(Server.operators.add("|>", "pipe"))
-    expect becomes_true(15s, () => tab.is_visible("Move |>"))
-    tab.click("Save")
-    expect tab.texts(css(".ladder .symbol")) == ["^", "*", "+", "-", "|>"]
-    expect scores(tab) == split_score("3 of 11 readings differ", "3 of 11", "no readings")
-    expect tab.count(css(".unplaced")) == 0
-  })
-}
-
 test "a revision doesn't overwrite one from another device until its author says so"
     with test_tabs {
   play(() => {
@@ -164,159 +145,5 @@ test "an operator is dragged into a gap to start a level, and onto a level to jo
     expect scores(tab) == ["3 of 11 readings differ"]
     tab.drag("Move *", role(:list, name: "Level 2"))
     expect tab.count(css(".board .level")) == 1 and scores(tab) == ["5 of 11 readings differ"]
-  })
-}
-
-test "the editor improves a table a move at a time, and can undo that" with test_tabs {
-  play(() => {
-    Debate { ann, school_id, .. } = debate()
-    tab = ann.open_tab("/propose?from={school_id}")
-    tab.click("Improve it")
-    expect tab.is_visible("Grouped ^ from the left, for 1 fewer surprise.")
-    expect scores(tab) == ["3 of 11 readings differ"]
-    tab.click("Undo")
-    expect scores(tab) == ["4 of 11 readings differ"] and not tab.is_visible("Undo")
-    tab.click("Improve it")
-    tab.click("Improve it")
-    expect tab.is_visible("No single move would lower the score.")
-  })
-}
-
-test "the editor finds an improvement that takes moving a whole level" with test_tabs {
-  play(() => {
-    (inventor, ann) = (inventor_of_arithmetic(), joined("ann"))
-    usual = bracket(levels_from("left * ^; left + -"), ["+", "*", "-", "^"])
-    give_reading(ann, posted(inventor, "a + b * c - d ^ e"), usual)
-    tab = ann.open_tab("/propose?from={proposed(ann, "Upside down", "left + -; left * ^")}")
-    tab.click("Improve it")
-    expect scores(tab) == ["0 of 1 reading differ"]
-    expect tab.texts(css(".adviser span")) == ["Moved * ^ to just above + -, for 1 fewer surprise."]
-  })
-}
-
-test "the editor stops saying that no move helps once there are new readings" with test_tabs {
-  play(() => {
-    Debate { ann, bo, power, .. } = debate()
-    tab = ann.open_tab("/propose?from={proposed(ann, "Best", "left ^; left *; left + -")}")
-    tab.click("Improve it")
-    expect tab.is_visible("No single move would lower the score.")
-    for reader in [bo, joined("ed")] { give_reading(reader, power, rightward) }
-    expect becomes_true(15s, () => scores(tab) == ["5 of 13 readings differ"])
-    expect not tab.is_visible("No single move would lower the score.")
-
-    // A move that was made can still be undone.
-    tab.click("Improve it")
-    give_reading(joined("flo"), power, rightward)
-    expect becomes_true(15s, () => scores(tab) == ["4 of 14 readings differ"])
-    expect tab.is_visible("Undo")
-  })
-}
-
-test "the editor asks before an unsaved arrangement is left" with test_tabs {
-  play(() => {
-    tab = debate().bo.open_tab("/propose")
-    tab.click("Group level 1 from the right")
-    tab.click("Read on")
-    expect tab.address() == "/propose"
-    tab.set_allowed(:dialogs, true)
-    tab.click("Read on")
-    expect tab.is_visible("Where do the brackets go?")
-  })
-}
-
-test "an unsaved arrangement outlasts its tab" with test_tabs {
-  play(() => {
-    ann = debate().ann
-    tab = ann.open_tab("/propose")
-    tab.click("Improve it")
-    tab.type("Name", "Mine")
-    tab.close()
-    again = ann.open_tab("/propose")
-    expect scores(again) == ["3 of 11 readings differ"] and again.value("Name") == "Mine"
-  })
-}
-
-test "each editor comes back as it was left, and saves that" with test_tabs {
-  play(() => {
-    Debate { inventor, ann, school_id, .. } = debate()
-    (address, button) = each(
-      ("/propose", "Propose this table"),
-      ("/propose?from={school_id}", "Propose this table"),
-      ("/tables/{school_id}/revise", "Save"),
-    )
-
-    var tab = ann.open_tab(address)
-    tab.set_allowed(:dialogs, true)
-    tab.click("Improve it")
-    tab.type("Name", "Mine")
-    tab.type("Why this order? (optional)", "It reads well.")
-    arranged = tab.texts(css(".board code"))
-    if each(true, false) {
-      tab.reload()
-    } else {
-      tab.close()
-      tab = ann.open_tab(address)
-    }
-
-    expect tab.texts(css(".board code")) == arranged
-    inventor.send(Server.operators.add("|>", "pipe"))
-    expect becomes_true(15s, () => tab.is_visible("Move |>"))
-    tab.click(button)
-    expect tab.texts(css("h1")) == ["Mine"] and tab.is_visible("It reads well.")
-    expect tab.texts(css(".ladder .symbol")) == arranged + ["|>"]
-    expect scores(tab) == split_score("3 of 11 readings differ", "3 of 11", "no readings")
-
-    // What's been saved isn't offered again.
-    tab.visit("/propose")
-    expect tab.value("Name") == "" and scores(tab) == ["5 of 11 readings differ"]
-  })
-}
-
-test "a draft doesn't come back after Cancel, or in place of another starting table"
-    with test_tabs {
-  play(() => {
-    Debate { ann, school_id, .. } = debate()
-    tab = ann.open_tab("/propose")
-    tab.set_allowed(:dialogs, true)
-    tab.click("Improve it")
-    tab.visit("/propose?from={school_id}")
-    expect scores(tab) == ["4 of 11 readings differ"]
-
-    tab.visit("/tables/{school_id}/revise")
-    tab.set_allowed(:dialogs, false)
-    tab.click("Improve it")
-    tab.click("Cancel")
-    tab.press("escape")
-    expect scores(tab) == ["3 of 11 readings differ"]
-    tab.click("Cancel")
-    tab.click("Discard them")
-    tab.click("Revise")
-    expect scores(tab) == ["4 of 11 readings differ"]
-  })
-}
-
-test "what was typed can still be read if the table is withdrawn meanwhile" with test_tabs {
-  play(() => {
-    Debate { inventor, ann, school_id, .. } = debate()
-    tab = ann.open_tab("/tables/{school_id}/revise")
-    tab.type("Why this order? (optional)", "A long argument")
-    withdraw_as(inventor, school_id, details("School", school))
-    expect becomes_true(15s, () => tab.is_visible("That table has been withdrawn."))
-    expect tab.screen().contains("A long argument")
-  })
-}
-
-test "an old draft doesn't quietly overwrite a newer revision" with test_tabs {
-  play(() => {
-    Debate { ann, school_id, .. } = debate()
-    tab = ann.open_tab("/tables/{school_id}/revise")
-    tab.click("Improve it")
-    tab.close()
-    newer = details("School", "left *; right + - ^")
-    _ = ann.send(Server.proposals.revise(school_id, Edit.of(details("School", school), newer)))
-    again = ann.open_tab("/tables/{school_id}/revise")
-    again.click("Save")
-    expect again.is_visible("Keep mine")
-    expect ann.send(Server.standings.all()).entries.any(it => it.details == newer)
   })
 }

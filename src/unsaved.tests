@@ -10,7 +10,7 @@ import ./proposals
 import ./standings
 import ./scenes/screens { arrangement, scores, split_score }
 import ./scenes/steps { details, proposed, withdraw_as }
-import ./scenes/stories { SchoolScene, school_is_tested, small_school }
+import ./scenes/stories { Debate, SchoolScene, debate, school, school_is_tested, small_school }
 
 with scenarios, test_tabs
 
@@ -22,6 +22,118 @@ fn contents(tab: BrowserTab) -> (Text, Text, Text) {
 }
 
 fn offered(tab: BrowserTab) -> List<Text> { tab.texts(css(".unsaved strong")) }
+
+// ## In the editor that it was begun in
+
+test "the editor asks before an unsaved arrangement is left" {
+  play(() => {
+    tab = debate().bo.open_tab("/propose")
+    tab.click("Group level 1 from the right")
+    tab.click("Read on")
+    expect tab.address() == "/propose"
+    tab.set_allowed(:dialogs, true)
+    tab.click("Read on")
+    expect tab.is_visible("Where do the brackets go?")
+  })
+}
+
+test "an unsaved arrangement outlasts its tab" {
+  play(() => {
+    ann = debate().ann
+    tab = ann.open_tab("/propose")
+    tab.click("Improve it")
+    tab.type("Name", "Mine")
+    tab.close()
+    again = ann.open_tab("/propose")
+    expect scores(again) == ["3 of 11 readings differ"] and again.value("Name") == "Mine"
+  })
+}
+
+test "each editor comes back as it was left, and saves that" {
+  play(() => {
+    Debate { inventor, ann, school_id, .. } = debate()
+    (address, button) = each(
+      ("/propose", "Propose this table"),
+      ("/propose?from={school_id}", "Propose this table"),
+      ("/tables/{school_id}/revise", "Save"),
+    )
+
+    var tab = ann.open_tab(address)
+    tab.set_allowed(:dialogs, true)
+    tab.click("Improve it")
+    tab.type("Name", "Mine")
+    tab.type(reason_label, "It reads well.")
+    arranged = tab.texts(css(".board code"))
+    if each(true, false) {
+      tab.reload()
+    } else {
+      tab.close()
+      tab = ann.open_tab(address)
+    }
+
+    expect tab.texts(css(".board code")) == arranged
+    inventor.send(Server.operators.add("|>", "pipe"))
+    expect becomes_true(15s, () => tab.is_visible("Move |>"))
+    tab.click(button)
+    expect tab.texts(css("h1")) == ["Mine"] and tab.is_visible("It reads well.")
+    expect tab.texts(css(".ladder .symbol")) == arranged + ["|>"]
+    expect scores(tab) == split_score("3 of 11 readings differ", "3 of 11", "no readings")
+
+    // What's been saved isn't offered again.
+    tab.visit("/propose")
+    expect tab.value("Name") == "" and scores(tab) == ["5 of 11 readings differ"]
+  })
+}
+
+test "a draft doesn't come back after Cancel, or in place of another starting table" {
+  play(() => {
+    Debate { ann, school_id, .. } = debate()
+    tab = ann.open_tab("/propose")
+    tab.set_allowed(:dialogs, true)
+    tab.click("Improve it")
+    tab.visit("/propose?from={school_id}")
+    expect scores(tab) == ["4 of 11 readings differ"]
+
+    tab.visit("/tables/{school_id}/revise")
+    tab.set_allowed(:dialogs, false)
+    tab.click("Improve it")
+    tab.click("Cancel")
+    tab.press("escape")
+    expect scores(tab) == ["3 of 11 readings differ"]
+    tab.click("Cancel")
+    tab.click("Discard them")
+    tab.click("Revise")
+    expect scores(tab) == ["4 of 11 readings differ"]
+  })
+}
+
+test "what was typed can still be read if the table is withdrawn meanwhile" {
+  play(() => {
+    Debate { inventor, ann, school_id, .. } = debate()
+    tab = ann.open_tab("/tables/{school_id}/revise")
+    tab.type(reason_label, "A long argument")
+    withdraw_as(inventor, school_id, details("School", school))
+    expect becomes_true(15s, () => tab.is_visible("That table has been withdrawn."))
+    expect tab.screen().contains("A long argument")
+  })
+}
+
+test "an old draft doesn't quietly overwrite a newer revision" {
+  play(() => {
+    Debate { ann, school_id, .. } = debate()
+    tab = ann.open_tab("/tables/{school_id}/revise")
+    tab.click("Improve it")
+    tab.close()
+    newer = details("School", "left *; right + - ^")
+    _ = ann.send(Server.proposals.revise(school_id, Edit.of(details("School", school), newer)))
+    again = ann.open_tab("/tables/{school_id}/revise")
+    again.click("Save")
+    expect again.is_visible("Keep mine")
+    expect ann.send(Server.standings.all()).entries.any(it => it.details == newer)
+  })
+}
+
+// ## From "Propose a table"
 
 test "a table that was started from a withdrawn one comes back, and overwrites no other" {
   play(() => {

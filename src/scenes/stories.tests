@@ -1,8 +1,6 @@
 // Languages that have been read and argued over, whose scores were worked out by hand.
-import test_tabs { BrowserTab }
-import server/scenarios { TestClient, becomes_true }
+import server/scenarios { TestClient }
 import ../account { joined }
-import ../operators
 import ./steps {
   give_reading, inventor_of, inventor_of_arithmetic, leftward, posted, posted_and_read, proposed,
   rightward,
@@ -80,18 +78,6 @@ pub fn school_is_tested() -> SchoolScene {
   give_reading(scene.ann, product, leftward)
   give_reading(scene.bo, product, rightward)
   scene
-}
-
-// The inventor lists the operator, or removes it if it's listed, and the editor hears of that.
-pub fn SchoolScene.list_or_remove(self, symbol: Str, editor: BrowserTab) {
-  was_listed = editor.is_visible("Move {symbol}")
-  if was_listed {
-    @inventor.send(Server.operators.remove(symbol))
-  } else {
-    @inventor.send(Server.operators.add(symbol, "something"))
-  }
-
-  expect becomes_true(15s, () => editor.is_visible("Move {symbol}") != was_listed)
 }
 
 // ## The circle
