@@ -3,7 +3,7 @@ import ./precedence { some_symbols }
 import ./questions { questions_of }
 import ./rungs { levels_of }
 
-test "it keeps the true score of the table that it finds" (debates: Debates) {
+test "annealing keeps the true score of the table that it finds" (debates: Debates) {
   polls = polls_picked(debates, 6)
   var best = Best { rungs: [0, 0, 0, 0, 0, 0], score: score([], polls) }
   anneal(questions_of(polls, some_symbols), edit best, 1)
@@ -11,7 +11,7 @@ test "it keeps the true score of the table that it finds" (debates: Debates) {
   expect best.score <= score([], polls)
 }
 
-test "it does as well as a table that only a fifth of the readers follow" {
+test "annealing does as well as a table that only a fifth of the readers follow" {
   var rng = random.new(each(1..4))
   hidden = random_table(edit rng, most_symbols)
   polls = most_polls(edit rng, most_symbols, [copy hidden, copy hidden], 8)

@@ -24,7 +24,7 @@ test "a grouping that no table gives surprises its readers under all of them" {
   expect explored([poll_of("a - b - c - d", [1, 0, 7, 0, 0])], 100) == (7, 7)
 }
 
-test "it finds the score that trying every table does" (debates: Debates, steps: u8) {
+test "branching finds the score that trying every table does" (debates: Debates, steps: u8) {
   polls = polls_picked(debates, 4)
   lowest = every_table(some_symbols[..4]).map(it => score(it, polls)).min() else panic("no tables")
   expect explored(polls, 1_000) == (lowest, lowest)

@@ -10,7 +10,7 @@ test "an expression is split into its values and its operators" {
     == Expression { values: ["price", "1.5", "tax_rate"], operators: ["+", "*"] }
 }
 
-test "spacing makes no difference" {
+test "an expression's spacing makes no difference" {
   expect parse(each("a**b*c", " a ** b\t* c ", "a\u{a0}**b *c"), listed).text() == "a ** b * c"
   expect parse("1..2.5|>sum", listed).text() == "1 .. 2.5 |> sum"
   expect parse("f∘g and android", listed).text() == "f ∘ g and android"
@@ -33,7 +33,7 @@ test "a point is part of a value only if it's a number's decimal point" {
   expect mistake_in("1.2.3 + b * c") == "“.” isn't one of the language's operators."
 }
 
-test "each mistake is explained" {
+test "each mistake in an expression is explained" {
   expect mistake_in("a / b + c") == "“/” isn't one of the language's operators."
   expect mistake_in("a b + c") == "“b” isn't one of the language's operators."
   expect mistake_in("a + b *") == "Put a value after “*”."

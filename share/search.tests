@@ -15,7 +15,7 @@ fn leftover(polls: [Poll]) -> Int {
   counted(polls) - polls.sum(poll => poll.tallies.map(it => it.count).max() else 0)
 }
 
-test "it finds a table that no single move leads to" {
+test "the search finds a table that no single move leads to" {
   operators: List<Text> = ["+", "*", "-", "^"]
   reading = by_hand(levels_from("left * ^; left + -"), operators)
   polls = [poll_with(operators, [copy reading])]
@@ -78,7 +78,7 @@ fn lowest_of_all(polls: [Poll], listed: [Text]) -> Int {
   every_table(listed).map(it => score(it, polls)).min() else panic("there's always a table")
 }
 
-test "it's certain of the score that trying every table gives" (
+test "the search is certain of the score that trying every table gives" (
   debates: Debates,
   seed: u16,
   effort: Effort,
@@ -91,7 +91,7 @@ test "it's certain of the score that trying every table gives" (
   expect finding.floor == finding.score and finding.score == lowest_of_all(polls, listed[..4])
 }
 
-test "it's certain with five operators, even if 300 expressions are read at random" {
+test "the search is certain with five operators, even if 300 expressions are read at random" {
   set_time_limit(2m)
   var rng = random.new(1)
   polls = most_polls(edit rng, most_symbols[..5], [], each(1, 40))
@@ -99,7 +99,7 @@ test "it's certain with five operators, even if 300 expressions are read at rand
   expect finding.floor == finding.score and finding.score == lowest_of_all(polls, most_symbols[..5])
 }
 
-test "it's certain if some table agrees with most readers of each expression" {
+test "the search is certain if some table agrees with most readers of each expression" {
   set_time_limit(2m)
   var rng = random.new(each(1..4))
   (hidden, other) = (random_table(edit rng, most_symbols), random_table(edit rng, most_symbols))
@@ -108,7 +108,7 @@ test "it's certain if some table agrees with most readers of each expression" {
   expect finding.floor == finding.score and finding.score == score(hidden, polls)
 }
 
-test "when it isn't certain, it gives the readings that are left after the commonest" {
+test "a search that isn't certain gives the readings that are left after the commonest" {
   set_time_limit(2m)
   var rng = random.new(1)
   instincts = List.filled_by(5, _ => random_table(edit rng, most_symbols))

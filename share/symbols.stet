@@ -43,7 +43,7 @@ test "a symbol is a short word or a short run of punctuation" {
   expect is_symbol(each("+", "|>", "<=>", "..", "∘", "and", "is_not", "größer", "********"))
 }
 
-test "anything else isn't a symbol" {
+test "a symbol can't be blank, long or mixed, or have a bracket, a quote or a hidden character" {
   expect not is_symbol(each("", " ", "+ ", "not in", "a+", "2", "_", "(", "+]", "'", "*********"))
   expect not is_symbol(each("a\u{200d}", "\u{202e}", "+\n"))
 }

@@ -83,7 +83,7 @@ test "nothing tells someone how an expression was read until they've read it" wi
 
 // Fifteen people have read a long expression in three ways, one of them is disabled, and Ann breaks
 // the tie. The outsiders have each role, and each has a table whose place she decides.
-test "nor does it with a long expression, a crowd of readers, or a moderator looking"
+test "a reading stays hidden with a long expression, a crowd of readers, or a moderator looking"
     with scenarios {
   set_time_limit(5m)
   two_worlds.run(play, except: ["POST /_calls/readings/give"], worlds => {

@@ -66,7 +66,8 @@ test "every screen draws an expression in the order that it was written" with te
 }
 
 // Between two right-to-left words, `<` would also be mirrored into `>`.
-test "so does every list of operators" with test_tabs {
+test "every list of operators is drawn in its own order, even with Hebrew words in it"
+    with test_tabs {
   play(() => {
     (inventor, ann) = (inventor_of_arithmetic(), joined("ann"))
     _ = proposed(ann, "Early", "left + - * ^")

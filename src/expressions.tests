@@ -43,7 +43,7 @@ test "someone who's looking at an expression is told when it's removed, and can'
   })
 }
 
-test "a mistake or a repeat is explained, and what was typed stays" with test_tabs {
+test "a mistaken or repeated expression is explained, and what was typed stays" with test_tabs {
   play(() => {
     inventor = inventor_of_arithmetic()
     _ = posted(inventor, "a + b * c")
@@ -116,7 +116,7 @@ fn is_refused(inventor: TestClient, text: Str, reason: Str) -> Bool {
   false
 }
 
-test "a server whose data has both keeps them, with their readings" {
+test "older data that has an expression in two encodings keeps both, with their readings" {
   play_on(twice_posted_data, () => {
     inventor = returning("inventor")
     expect posted(inventor, each(composed, decomposed)) fails e and e.message == already_posted
@@ -128,7 +128,7 @@ test "a server whose data has both keeps them, with their readings" {
   })
 }
 
-test "nobody else can post or remove an expression" {
+test "only the inventor can post or remove an expression" {
   play(() => {
     id = posted(inventor_of_arithmetic(), "a + b * c")
     for other in [joined("ann"), invited("mo", :moderator).0] {
@@ -148,7 +148,8 @@ test "a language has up to 300 expressions, of a modest length" {
   })
 }
 
-test "the list shows your own readings, and agreement only where you've read" with test_tabs {
+test "the list of expressions shows your own readings, and agreement only where you've read"
+    with test_tabs {
   play(() => {
     (inventor, ann, bo) = (inventor_of_arithmetic(), joined("ann"), joined("bo"))
     (sum, power) = (posted(inventor, "a + b * c"), posted(inventor, "a ^ b ^ c"))
@@ -169,7 +170,7 @@ test "the list shows your own readings, and agreement only where you've read" wi
   })
 }
 
-test "the list can be searched for an operator" with test_tabs {
+test "the list of expressions can be searched for an operator" with test_tabs {
   play(() => {
     inventor = inventor_of_arithmetic()
     for text in ["a + b * c", "a ^ b ^ c", "a * b - c"] { _ = posted(inventor, text) }

@@ -88,7 +88,7 @@ test "only the inventor is offered to ask about a guess, and only if it isn't po
   })
 }
 
-test "the figure follows each move in the editor" with test_tabs {
+test "the number of guesses follows each move in the editor" with test_tabs {
   play(() => {
     Language { ann, table_id, .. } = two_expressions_read()
     tab = ann.open_tab("/propose?from={table_id}")

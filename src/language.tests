@@ -22,7 +22,7 @@ test "the inventor describes the language, and everyone sees that" with test_tab
   })
 }
 
-test "nobody else can describe it" {
+test "only the inventor can describe the language" {
   play(() => {
     for other in [joined("ann"), invited("mo", :moderator).0] {
       change =
@@ -44,7 +44,7 @@ test "the first screen offers the next expression, and gives nothing away about 
   })
 }
 
-test "it shows the three best tables, and the closest splits first" with test_tabs {
+test "the first screen shows the three best tables, and the closest splits first" with test_tabs {
   play(() => {
     Debate { inventor, ann, .. } = debate()
     _ = proposed(ann, "Another APL", apl)

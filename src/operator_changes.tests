@@ -68,7 +68,7 @@ test "a refused Save, or a flip and a flip back, doesn't part operators that wer
   })
 }
 
-test "parting those operators herself is a saving" {
+test "a table is saved afresh if its author parts operators that were listed later" {
   play(() => {
     scene = school_is_tested()
     scene.inventor.send(Server.operators.add("??", "or else"))
@@ -184,7 +184,7 @@ test "a table that its author hasn't rearranged is never saved afresh" (steps: I
   expect_no_saving(steps)
 }
 
-test "nor is it if the operators change between a flip and the flip back" {
+test "a table isn't saved afresh if the operators change between a flip and the flip back" {
   expect_no_saving(
     each(
       [Idle.flip(0), :refused_save, :list_or_remove(2), :refused_save].list(),

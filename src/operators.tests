@@ -40,7 +40,7 @@ test "a symbol that's taken or malformed is explained" with test_tabs {
   })
 }
 
-test "nobody else can change the operators, and a visitor can't see them" {
+test "only the inventor can change the operators, and a visitor can't see them" {
   play(() => {
     for other in [joined("ann"), invited("mo", :moderator).0] {
       expect other.send(Server.operators.add("+", "add")) fails e
@@ -96,7 +96,7 @@ test "rewording doesn't undo a newer change, or bring back a removed operator" {
   })
 }
 
-test "the map shows how each pair was settled, but only where you've read" with test_tabs {
+test "the map of pairs shows how each pair was settled, but only where you've read" with test_tabs {
   play(() => {
     tab = debate().bo.open_tab("/operators")
     expect tab.is_visible("Expressions cover 3 of the 16 pairs.")

@@ -37,7 +37,7 @@ test "the search fills the editor, saves nothing, and can be undone" with test_t
   })
 }
 
-test "where the majorities can't all be pleased, it gives up the smallest" with test_tabs {
+test "where the majorities can't all be pleased, the search gives up the smallest" with test_tabs {
   play(() => {
     ann = circle().ann
     flat_id = proposed(ann, "Flat", "left + * ^")
@@ -52,7 +52,7 @@ test "where the majorities can't all be pleased, it gives up the smallest" with 
   })
 }
 
-test "how others read an expression makes no difference until you've read it" with test_tabs {
+test "the search ignores how others read an expression until you've read it" with test_tabs {
   play(() => {
     Circle { ann, cy, .. } = circle(is_closed: each(true, false))
 
@@ -68,7 +68,8 @@ test "how others read an expression makes no difference until you've read it" wi
   })
 }
 
-test "an arrangement that can't be beaten stays, and a new reading ends the remark" with test_tabs {
+test "the search leaves an arrangement that it can't beat, and a new reading ends its remark"
+    with test_tabs {
   play(() => {
     Circle { inventor, ann, di, .. } = circle()
     tab = ann.open_tab("/propose?from={proposed(ann, "Mine", "left *; left ^ +")}")
@@ -85,8 +86,7 @@ test "an arrangement that can't be beaten stays, and a new reading ends the rema
   })
 }
 
-test "operators that nobody has been asked about still group among themselves as they did"
-    with test_tabs {
+test "after a search, unused operators still group among themselves as they did" with test_tabs {
   play(() => {
     (inventor, ann) = (inventor_of("+ * ?? and or"), joined("ann"))
     give_reading(ann, posted(inventor, "a + b * c"), rightward)
@@ -100,7 +100,8 @@ test "operators that nobody has been asked about still group among themselves as
   })
 }
 
-test "the remark goes for good when the arrangement or the operators change" with test_tabs {
+test "the search's remark goes for good when the arrangement or the operators change"
+    with test_tabs {
   play(() => {
     Circle { inventor, ann, .. } = circle()
     tab = ann.open_tab("/propose")
@@ -132,7 +133,7 @@ test "a search can still be undone after a new reading" with test_tabs {
   })
 }
 
-test "it shows that it's working, and a move in the meantime stops it" with test_tabs {
+test "the search shows that it's working, and a move in the meantime stops it" with test_tabs {
   play(() => {
     tab = circle().ann.open_tab("/propose")
     tab.click("Find the best table")
@@ -146,7 +147,7 @@ test "it shows that it's working, and a move in the meantime stops it" with test
   })
 }
 
-test "the answer takes in a reading that arrives while it's working" with test_tabs {
+test "the search takes in a reading that arrives while it's working" with test_tabs {
   play(() => {
     Circle { ann, cy, di, .. } = circle()
     power = ann.send(Server.expressions.list())[1].id
@@ -191,7 +192,7 @@ test "a search doesn't follow you to another editor, or undo what you type meanw
   })
 }
 
-test "a table that's saved while it's working is the one that was on the screen" with test_tabs {
+test "a table that's saved during a search is the one that was on the screen" with test_tabs {
   play(() => {
     ann = circle().ann
     id = proposed(ann, "Mine", "right + * ^")

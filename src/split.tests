@@ -30,7 +30,7 @@ test "a table that has just been saved has no later readings" {
   })
 }
 
-test "the lines keep up with new readings" {
+test "a score's two parts keep up with new readings" {
   play(() => {
     scene = school_is_saved()
     tab = scene.school_for(scene.ann)
@@ -56,7 +56,7 @@ test "readings of a later expression are later ones, and a restart changes nothi
   })
 }
 
-test "the lines leave out what you haven't read, as the score does" {
+test "a score's two parts leave out what you haven't read, as the score does" {
   play(() => {
     scene = school_is_tested()
     expect scores(scene.school_for(scene.cy))
@@ -160,7 +160,7 @@ fn split_for(viewer: TestClient, id: Str) -> Split {
   viewer.send(Server.standings.with_split(id)).split else panic("it has no split")
 }
 
-test "the order is kept if the clock stands still or goes back" {
+test "readings stay earlier or later than a saving if the clock stands still or goes back" {
   play(() => {
     (inventor, ann, bo) = (inventor_of("+ *"), joined("ann"), joined("bo"))
     (sum, jump) = (posted(inventor, "a + b * c"), each(0s, -1h))
@@ -215,7 +215,7 @@ fn is_revised(viewer: TestClient) -> Bool {
   viewer.send(Server.standings.all()).entries[0].details.levels.size == 2
 }
 
-test "an older server's table has neither line until it's saved afresh, and its readings are earlier" {
+test "an older server's table has no split until it's saved afresh, and its readings are earlier" {
   play_on(unnumbered_data, () => {
     (ann, bo) = (returning("ann"), returning("bo"))
     tab = ann.open_tab("/tables")

@@ -224,7 +224,7 @@ test "a score is full if all that you haven't read has no readings" with test_ta
   })
 }
 
-test "an even split is called one" with test_tabs {
+test "an expression whose readers are evenly split is called a tie" with test_tabs {
   play(() => {
     Debate { bo, power, .. } = debate()
     give_reading(bo, power, rightward)

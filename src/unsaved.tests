@@ -188,7 +188,7 @@ test "a revision of a withdrawn table carries on as a new table" {
   })
 }
 
-test "the list says where each came from, and discards just the one that's chosen" {
+test "the list of unsaved tables says where each came from, and discards just the one that's chosen" {
   play(() => {
     scene = school_is_tested()
     for beginning in Beginning.all { _ = abandoned(scene, beginning, :name_only) }
@@ -285,7 +285,7 @@ test "two people who share a browser each keep their own unsaved tables" {
   })
 }
 
-test "picking one up keeps the one that was in the editor, with its latest changes" {
+test "picking up an unsaved table keeps the one that was in the editor, with its latest changes" {
   play(() => {
     scene = school_is_tested()
     waiting = abandoned(scene, each(Beginning.from_school, Beginning.revision), :everything)
@@ -364,7 +364,7 @@ test "a withdrawn table's revision carries on as it was last shown, after anothe
   })
 }
 
-test "a revision whose Save arrives after the withdrawal carries on too" {
+test "a revision whose Save arrives after its table's withdrawal carries on as a new table" {
   play(() => {
     scene = school_is_tested()
     tab = scene.ann.open_tab("/tables/{scene.school_id}/revise")
@@ -463,7 +463,7 @@ test "every unsaved table stays within reach, just as it was left" (begun: Begun
   expect_within_reach(begun, events)
 }
 
-test "that includes the parts of a withdrawn table that its author hadn't changed" {
+test "an unsaved table keeps the parts of a withdrawn table that its author hadn't changed" {
   change = each(Change.arrangement_only, Change.name_only, Change.reason_only)
   expect_within_reach(
     [(:blank, change), (:from_school, change), (:revision, change)],

@@ -108,7 +108,7 @@ test "whatever is tried while a table waits, the arrangement on show is the one 
   expect_no_move(editor, attempts)
 }
 
-test "that goes for drags and every button, however long it has waited" {
+test "no drag or button moves an operator while a table waits, however long that is" {
   set_time_limit(2m)
   presses = List.filled_by(26, at => Attempt.press(u8(at)))
   expect_no_move(
