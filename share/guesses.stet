@@ -8,11 +8,12 @@ import ./rungs { Win, levels_of, number_of, rungs_of, stands_for, wins_in }
 // `a x b y c` the other way.
 spec fn is_guess(levels: [Level], polls: [Poll], x: Text, y: Text) -> Bool {
   any other: List<Level> {
-    bracket_alike(other, levels, polls) and goes_first(other, x, y) != goes_first(levels, x, y)
+    agree_where_counted(other, levels, polls)
+      and goes_first(other, x, y) != goes_first(levels, x, y)
   }
 }
 
-spec fn bracket_alike(one: [Level], other: [Level], polls: [Poll]) -> Bool {
+spec fn agree_where_counted(one: [Level], other: [Level], polls: [Poll]) -> Bool {
   every poll in polls {
     if poll.mine is not none {
       bracket(one, poll.expression.operators) == bracket(other, poll.expression.operators)
@@ -61,7 +62,7 @@ pub fn settled_by(levels: List<Level>, polls: [Poll], listed: [Text]) -> Known {
   for at, poll in polls {
     invariant settles(known, levels, polls[..at], listed)
 
-    if poll.mine is none { continue }
+    if not poll.counts() { continue }
     wins = wins_in(poll.grouping_under(levels), poll.expression.operators, listed)
     prove known.allows_with(wins, own)
     known = known.given_all(wins)
@@ -75,7 +76,7 @@ pub fn settled_by(levels: List<Level>, polls: [Poll], listed: [Text]) -> Known {
 pub spec fn settles(known: Known, levels: [Level], polls: [Poll], listed: [Text]) -> Bool {
   known.size() == listed.size and every other: List<Level>, rungs: List<Size> {
     if stands_for(rungs, other, listed) {
-      known.allows(rungs) == bracket_alike(other, levels, polls)
+      known.allows(rungs) == agree_where_counted(other, levels, polls)
     }
   }
 }
@@ -99,11 +100,13 @@ proof fn open_pairs_are_guesses(
     // This builds the other table.
     rungs = known.given(if win.holds(own) { win.reversed() } else { win }).rungs()
     other = levels_of(rungs, listed)
-    prove bracket_alike(other, levels, polls)
+    prove agree_where_counted(other, levels, polls)
       and goes_first(other, x, y) != goes_first(levels, x, y)
   } else {
     prove every other: List<Level> {
-      if bracket_alike(other, levels, polls) { goes_first(other, x, y) == goes_first(levels, x, y) }
+      if agree_where_counted(other, levels, polls) {
+        goes_first(other, x, y) == goes_first(levels, x, y)
+      }
     } by {
       prove known.allows(rungs_of(other, listed))
     }

@@ -15,6 +15,10 @@ pub data Poll {
   tallies: List<Tally>,
 }
 
+// An expression counts once the person has read it. Their scores, their guesses and their search go
+// by just those that do.
+pub fn Poll.counts(self) -> Bool { @mine is not none }
+
 pub fn tally(readings: [Grouping]) -> List<Tally> {
   claim is_tally_of(result, readings)
   claim result.size <= readings.size

@@ -9,6 +9,7 @@ import ./precedence { Level }
 import ./questions { Question, questions_of, rung_score }
 import ./rungs { Win, levels_of, number_of, rungs_of, stands_for }
 import ./suggestion { suggest }
+import ./symbols { max_listed_operators }
 
 // No table scores lower than `floor`. That's `score` itself if the search is certain.
 pub data Finding { levels: List<Level>, score: Int, floor: Int }
@@ -63,8 +64,8 @@ fn lowest(first: List<Level>, others: [List<Level>], polls: [Poll]) -> List<Leve
 }
 
 // The first branch gives each expression its commonest grouping, if one table can give them all. It
-// takes at most a step for each pair of 24 operators, and one more.
-const steps_for_one_branch = 24 * 24 + 1
+// takes at most a step for each pair of operators, and one more.
+const steps_for_one_branch = max_listed_operators * max_listed_operators + 1
 
 // The example has 19 pairs of operators within its expressions. Those can be settled in at most
 // 2^19 ways, and five operators have 9,002 tables. Each way or table takes at most two steps.
@@ -152,5 +153,5 @@ fn wins_among(symbols: [Text], rungs: [Size], listed: [Text]) -> List<Win> {
 }
 
 fn are_counted(polls: [Poll], listed: [Text]) -> Bool {
-  polls.all(poll => poll.mine is not none and poll.expression.operators.all(it => listed.has(it)))
+  polls.all(poll => poll.counts() and poll.expression.operators.all(it => listed.has(it)))
 }

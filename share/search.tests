@@ -84,7 +84,7 @@ test "the search is certain of the score that trying every table gives" (
   effort: Effort,
 ) {
   var rng = random.new(seed)
-  polls = polls_picked(debates, 4).filter(it => it.mine is not none)
+  polls = polls_picked(debates, 4).filter(it => it.counts())
   listed = some_symbols + most_symbols[..4]
   (arrangement, rival) = (random_table(edit rng, listed), random_table(edit rng, listed[2..]))
   finding = checked(arrangement, rival, polls, listed, effort)

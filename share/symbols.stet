@@ -1,7 +1,8 @@
-// What an operator's symbol may be.
+// What an operator's symbol may be, and how many a language may list.
 import unicode
 
 pub const max_symbol_length = 8
+pub const max_listed_operators = 24
 
 pub type Symbol = Text
   where is_symbol(it),

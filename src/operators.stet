@@ -1,15 +1,13 @@
 // The language's operators. Everyone sees the list, and the inventor keeps it.
 import calls { Edit }
 import server/backend { Tx, User }
-import ../share/symbols { Symbol, as_listed }
+import ../share/symbols { Symbol, as_listed, max_listed_operators }
 import ./access
 import ./state { State }
 
 pub type Meaning = state.Meaning
 
 pub data Operator { key symbol: Text, meaning: Meaning, is_in_use: Bool }
-
-const max_operators = 24
 
 pub fn in_order(db: State) -> List<Operator> {
   claim is_permutation(
@@ -33,8 +31,8 @@ export mutation add(edit db: State, edit tx: Tx, symbol: Symbol, meaning: Meanin
     fail calls.invalid("{symbol} is already on the list.", field: "symbol")
   }
 
-  if db.operators.size() >= max_operators {
-    fail calls.invalid("A language can have up to {max_operators} operators.")
+  if db.operators.size() >= max_listed_operators {
+    fail calls.invalid("A language can have up to {max_listed_operators} operators.")
   }
 
   last_position = db.operators.all().map(row => row.value().position).max() else 0

@@ -29,7 +29,7 @@ pub view Adviser(table_levels: List<Level>, standings: Standings, on.change: Lis
   live situation = Situation {
     levels: table_levels,
     symbols: standings.symbols,
-    polls: standings.polls.filter(poll => poll.mine is not none),
+    polls: standings.polls.filter(poll => poll.counts()),
   }
 
   // No other saved table scores lower than the first.

@@ -26,7 +26,7 @@ pub view Comparison(polls: List<Poll>, contenders: List<Contender>) {
   live table = data_table.table(@rows, row => row.text, columns(contenders))
 
   <div class="row">
-    if polls.any(poll => poll.mine is none) {
+    if polls.any(poll => not poll.counts()) {
       <label>
         <input type="checkbox" role="switch" checked={edit @shows_unread}/>
         "Show brackets for expressions that I haven't read"
@@ -93,7 +93,7 @@ view Outcome(poll: Poll, table_levels: List<Level>) {
   live surprised = poll.surprised_by(table_levels)
 
   <div class="cell outcome">
-    if poll.mine is none and not @shows_unread {
+    if not poll.counts() and not @shows_unread {
       <small class="muted">"Hidden until you've read it"</small>
     } else {
       <Bracketed expression={poll.expression} grouping={poll.grouping_under(table_levels)}/>

@@ -27,9 +27,9 @@ view ExpressionsScreen(suggested: Text = "") at "/expressions" in Shell {
   <header>
     <hgroup>
       <h1>"Expressions"</h1>
-      <p>"You've read {@polls.count(poll => poll.mine is not none)} of {@polls.size}."</p>
+      <p>"You've read {@polls.count(poll => poll.counts())} of {@polls.size}."</p>
     </hgroup>
-    if @polls.first_where(poll => poll.mine is none) is some(unread) {
+    if @polls.first_where(poll => not poll.counts()) is some(unread) {
       <a class="button primary" href="/expressions/{unread.id}">"Read the next one"</a>
     }
   </header>
@@ -53,7 +53,7 @@ view PollTable(polls: List<Poll>, is_inventor: Bool) {
 }
 
 fn row_for(poll: Poll, position: Int) -> Row {
-  share = if poll.mine is none { none } else { some(agreement(poll)) }
+  share = if poll.counts() { some(agreement(poll)) } else { none }
   Row { position, text: poll.expression.text(), readers: poll.reader_count, agreement: share }
 }
 

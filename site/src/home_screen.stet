@@ -58,10 +58,10 @@ view HomeScreen() at "/" in Shell {
 }
 
 view UpNext(polls: List<Poll>) {
-  live done = polls.count(poll => poll.mine is not none)
+  live done = polls.count(poll => poll.counts())
 
   <div class="card up-next">
-    if polls.first_where(poll => poll.mine is none) is some(next) {
+    if polls.first_where(poll => not poll.counts()) is some(next) {
       <h2>"How would you read this?"</h2>
       <p class="next"><Unbracketed expression={next.expression}/></p>
       <a class="button primary" href="/expressions/{next.id}">

@@ -59,7 +59,7 @@ pub view Score(score: Int, total: Int) {
 
 // Says which readings the scores on this screen leave out, if any.
 pub view PartialScoreNote(polls: List<Poll>) {
-  live hidden = polls.filter(poll => poll.mine is none and poll.reader_count > 0)
+  live hidden = polls.filter(poll => not poll.counts() and poll.reader_count > 0)
 
   if @hidden.first() is some(next) {
     <div class="partial">

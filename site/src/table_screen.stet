@@ -69,7 +69,7 @@ view TableScreen(id: Text) at "/tables/{id}" in Shell {
       <h2>"Where it surprises people"</h2>
       <Comparison
         polls={@all.polls.sorted_by(
-          poll => (poll.mine is none, -poll.surprised_by(details.levels))
+          poll => (not poll.counts(), -poll.surprised_by(details.levels))
         )}
         contenders={[Contender { id, title: "This table", levels: details.levels }]}
       />
