@@ -27,20 +27,6 @@ pub fn contests(polls: [Poll]) -> Map<(Text, Text), Contest> {
   found
 }
 
-const letters = "abcdefghijklmnopqrstuvwxyzABCDEFGHIJKLMNOPQRSTUVWXYZ"
-
-// The three values to write out a pair with. A letter that's an operator can't be one.
-pub fn plain_values(symbols: [Text]) -> List<Text> {
-  claim result.size == 3 and result.all(value => not symbols.has(value))
-
-  free = letters.chars.list().map(letter => "{letter}").filter(letter => not symbols.has(letter))
-  if free.size < 3 {
-    panic("a language has far fewer operators than there are letters")
-  }
-
-  free[..3].list()
-}
-
 // Whether the operator `at` takes the value that it shares with the next one.
 fn goes_left(grouping: Grouping, at: Int) -> Bool {
   :pair(left, right) = grouping else panic("a reading has all of its expression's operators")

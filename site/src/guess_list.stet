@@ -2,10 +2,11 @@
 import browser
 import ../../share/expression { Expression }
 import ../../share/guesses { guesses }
-import ../../share/pairs { plain_values }
+import ../../share/plain_pairs { plain_pair, plain_values }
 import ../../share/poll { Poll }
 import ../../share/precedence { Level }
 import ./brackets { Unbracketed }
+import ./pair_links { link_to_ask, link_to_read }
 
 // Up to this many can be taken in at a glance.
 const few_guesses = 25
@@ -86,7 +87,7 @@ view Groups(rows: List<List<Text>>, polls: List<Poll>, symbols: List<Text>, may_
               for second in rows[at] {
                 <li>
                   <Guess
-                    plain={Expression { values: @values, operators: [first, second] }}
+                    plain={plain_pair(first, second, @values)}
                     poll_id={@posted.get((first, second))}
                     may_post={may_post}
                   />
@@ -112,16 +113,14 @@ fn earliest_posts(polls: [Poll]) -> Map<(Text, Text), Text> {
 
 view Guess(plain: Expression, poll_id: Text?, may_post: Bool) {
   if poll_id is some(id) {
-    <a class="guess posted" href="/expressions/{id}" aria-label="Read {plain.text()}">
+    link = link_to_read(plain, id)
+    <a class="guess posted" href={link.address} aria-label={link.label}>
       <Unbracketed expression={plain}/>
       <small>"Read"</small>
     </a>
   } else if may_post {
-    <a
-      class="guess"
-      href="/expressions?suggested={plain.text()}"
-      aria-label="Ask about {plain.text()}"
-    >
+    link = link_to_ask(plain)
+    <a class="guess" href={link.address} aria-label={link.label}>
       <Unbracketed expression={plain}/>
       <small>"Ask"</small>
     </a>

@@ -4,9 +4,13 @@ import fields
 import icons { Icon }
 import extra/data_table
 import widgets/tooltips
-import ../../share/pairs { Contest, contests, plain_values }
+import ../../share/expression { Expression }
+import ../../share/grouping { Grouping }
+import ../../share/pairs { Contest, contests }
+import ../../share/plain_pairs { plain_pair, plain_values }
 import ../../share/poll { Poll }
 import ./figures { percent }
+import ./pair_links { link_to_ask, link_to_read }
 
 data Row { symbol: Text }
 
@@ -36,9 +40,7 @@ pub view PairMap(symbols: List<Text>, polls: List<Poll>, may_post: Bool) {
       view cell(row, field) {
         if field.to_int() is some(column) and symbols.get(column) is some(right) {
           <Square
-            left={row.symbol}
-            right={right}
-            values={@values}
+            plain={plain_pair(row.symbol, right, @values)}
             contest={@found.get((row.symbol, right))}
             may_post={may_post}
           />
@@ -61,13 +63,13 @@ fn columns(symbols: [Text]) -> List<data_table.Column> {
   shown
 }
 
-view Square(left: Str, right: Str, values: [Text], contest: Contest?, may_post: Bool) {
-  (a, b, c) = (values[0], values[1], values[2])
-  plain = "{a} {left} {b} {right} {c}"
+// The groupings in which the operator on the left, or the one on the right, takes the middle value.
+const left_wins: Grouping = :pair(:pair(:value, :value), :value)
+const right_wins: Grouping = :pair(:value, :pair(:value, :value))
 
+view Square(plain: Expression, contest: Contest?, may_post: Bool) {
   if contest is some(asked) and asked.left + asked.right > 0 {
-    story =
-      "({a} {left} {b}) {right} {c}: {asked.left}, and {a} {left} ({b} {right} {c}): {asked.right}"
+    story = "{left_wins.text(plain)}: {asked.left}, and {right_wins.text(plain)}: {asked.right}"
     <a
       class="square"
       class.left={asked.left > asked.right}
@@ -79,21 +81,18 @@ view Square(left: Str, right: Str, values: [Text], contest: Contest?, may_post: 
       {verdict(asked)}
     </a>
   } else if contest is some(asked) {
+    link = link_to_read(plain, asked.poll_id)
     <a
       class="square"
-      href="/expressions/{asked.poll_id}"
+      href={link.address}
       data-tip="Hidden until you've read it"
-      aria-label="Read {plain}"
+      aria-label={link.label}
     >
       <Icon name={icons.eye_off}/>
     </a>
   } else if may_post {
-    <a
-      class="square unasked"
-      href="/expressions?suggested={plain}"
-      data-tip="Ask about {plain}"
-      aria-label="Ask about {plain}"
-    >
+    link = link_to_ask(plain)
+    <a class="square unasked" href={link.address} data-tip={link.label} aria-label={link.label}>
       <Icon name={icons.plus}/>
     </a>
   } else {

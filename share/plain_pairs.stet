@@ -1,0 +1,21 @@
+// How a pair of operators is written out, as `a X b Y c`.
+import ./expression { Expression }
+
+const letters = "abcdefghijklmnopqrstuvwxyzABCDEFGHIJKLMNOPQRSTUVWXYZ"
+
+// The three values to write out a pair with. A letter that's an operator can't be one.
+pub fn plain_values(symbols: [Text]) -> List<Text> {
+  claim result.size == 3 and result.all(value => not symbols.has(value))
+
+  free = letters.chars.list().map(letter => "{letter}").filter(letter => not symbols.has(letter))
+  if free.size < 3 {
+    panic("a language has far fewer operators than there are letters")
+  }
+
+  free[..3].list()
+}
+
+// `values` are from `plain_values`, which a screen calls once for all of its pairs.
+pub fn plain_pair(first: Text, second: Text, values: List<Text>) -> Expression {
+  Expression { values, operators: [first, second] }
+}
