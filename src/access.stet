@@ -58,6 +58,11 @@ fn rows_of(db: State, expression_id: Str) -> List<((Text, Text), Private<Reading
   rows
 }
 
+// Everyone who is signed in may see every table.
+pub fn visible_proposal(db: State, id: Str) -> Proposal {
+  db.proposals.get(id) else fail calls.not_found("That table has been withdrawn.")
+}
+
 pub type ProposalAction = revise | withdraw
 
 // Returns why this person may not do that to the table, or none if they may. The standings ask this
@@ -78,7 +83,7 @@ table proposal_rules(action: ProposalAction, is_author: Bool, is_staff: Bool) ->
 }
 
 pub fn proposal(db: State, tx: Tx, id: Str, action: ProposalAction) -> Proposal {
-  saved = db.proposals.get(id) else fail calls.not_found("That table has been withdrawn.")
+  saved = visible_proposal(db, id)
   if proposal_refusal(tx.user_id, tx.role, saved, action) is some(reason) {
     fail calls.forbidden(reason)
   }

@@ -53,9 +53,6 @@ pub fn polls(db: State, user: User) -> List<Poll> {
 fn poll_of(db: State, user: User, id: Str, posted: Expression) -> Poll {
   claim result.id == id and result.expression == posted
   claim has_true_counts(result, db, user.id)
-  claim if db.readings.row((id, user.id)) is none {
-    result.tallies.is_empty() and result.mine is none
-  }
 
   readings = access.readings(db, user, id) else []
   Poll {

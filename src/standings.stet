@@ -1,6 +1,5 @@
 // The tables, in order of how few readers they surprise. A score counts only the readings that the
 // user may see, since one that counted the rest would give them away.
-import calls
 import server/backend { User }
 import ../share/grouping { Grouping }
 import ../share/poll { Poll, score }
@@ -43,12 +42,12 @@ export query all(user: User, db: State) -> Standings {
   standings_for(db, user)
 }
 
-// The same, for a screen about one table, which is refused once that has been withdrawn.
+// The same, for Revise, which needs no split but has to be refused once its table is withdrawn.
 export query including(user: User, db: State, id: Text) -> Standings {
   claim succeeds == (db.proposals.row(id) is not none)
   claim if succeeds { are_the_standings(result, db, user.id) }
 
-  if not db.proposals.has(id) { fail calls.not_found("That table has been withdrawn.") }
+  _ = access.visible_proposal(db, id)
   standings_for(db, user)
 }
 
@@ -61,7 +60,7 @@ export query with_split(user: User, db: State, id: Text) -> TableStandings {
       and is_the_split(result.split, db, user.id, saved)
   }
 
-  saved = db.proposals.get(id) else fail calls.not_found("That table has been withdrawn.")
+  saved = access.visible_proposal(db, id)
   TableStandings { standings: standings_for(db, user), split: split_of(db, user, saved) }
 }
 
