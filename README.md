@@ -1,29 +1,41 @@
 # Where the Brackets Go
 
-A design tool for a hobby programming language. Its inventor lists the operators, and posts short expressions such as `count ?? 0 + 1`. Contributors bracket each one by instinct, and only then see how everyone else did. Anyone can propose a table of which operators bind tightest and from which side, and the app shows which table surprises the fewest readers.
+This is a web app for choosing a hobby programming language's order of operators, by testing it against how people really read. The language's inventor lists its operators, and posts short expressions such as `count ?? 0 + 1`. Contributors bracket each one by instinct, which is called giving a *reading*, and only then see how everyone else did. Anyone can propose a *table* of which operators bind tightest and from which side. A table's *score* is the number of readings that differ from it, so the lowest score surprises the fewest readers.
 
-A score would give away the readings behind it, so the scores that you see count only the expressions that you've read. NOTES.md has that rule and the others.
-
-## The best table, and guesses
-"Find the best table", in the editor, looks for the table that scores lowest on the expressions that you've read. It's certain if those come from the example or use at most five different operators, if some table agrees with more than half the readers of each, or if its table gives each one a commonest grouping. **Otherwise it may not be certain, and a better table may exist.** It then says "Best found", and gives a score that no table is below.
-
-A low score can leave most of a table untested. So a table's screen and the editor list the pairs of operators that it guesses at, which are the ones to read or ask about next.
-
-A table that was fitted to the readings in hand may do worse on new ones. So its own screen splits its score in two: "Score when saved" and "Score on later readings". Like the score, both count only the expressions that you've read.
-
-## Unsaved tables
-A table that you've begun or revised, and haven't saved, is kept on your device. "Propose a table" offers each one, to carry on with or discard, even if the table that it came from has been withdrawn.
-
-## Starting it
-You need Stet, and Node 22.15 or later.
+## A first visit
+You need Stet, and Node 22.15 or later. Start the server from this folder, where it keeps its data in data/:
 
     ADMIN_EMAIL=you@example.com ADMIN_PASSWORD=choose-a-password stet run --watch
 
-Open http://127.0.0.1:8081 and sign in with those, as the inventor. List your operators, or press "Start from an example". Anyone else can join with a mailed code, which `stet run` prints. To allow only invited people, change share/joining.stet.
+1. Once it prints "Open http://127.0.0.1:8081", go there, and sign in with that email address and password. You're the inventor.
+2. Press "Start from an example". That lists ten operators and posts ten expressions.
+3. Press "Put the brackets in" to read `a + b * c`. Pick the `*`, which gives `a + (b * c)`, and press "Make it final".
+4. Go to "Tables", and press "Propose a table". All the operators start on one level, which would give `(a + b) * c`, so the editor says "1 of 1 reading differs".
+5. Drag `*` into the gap above that level, and the score drops to 0.
+6. Type the name School, and press "Propose this table". Its screen then says:
 
-    stet prove --thorough             # proves the claims
-    stet test --thorough --scripts    # runs the tests, some of them in Chromium
-    stet accept                       # records the saved types, after they change
+       0 of 1 reading differ
+       Score when saved: 0 of 1
+       Score on later readings: no readings
+       This table guesses at 99 of 100 pairs
+
+Other people join with "Create an account" and a mailed code, which `stet run` prints in place of sending it. To allow only invited people, change share/joining.stet.
+
+## Judging a table
+**Scores count only the expressions that you've read,** since they would otherwise give away the readings behind them. NOTES.md has that rule and the others.
+
+**A table that was fitted to the readings in hand may do worse on new ones.** So its own screen splits its score into "Score when saved" and "Score on later readings".
+
+**A low score can leave most of a table untested.** So a table's screen and the editor list the pairs of operators that it guesses at, which are the ones to read or ask about next.
+
+**The editor can look for a better table.** "Improve it" makes the one move that helps most, and "Find the best table" looks for the lowest score of all. That search is certain in each of these cases:
+- The expressions that you've read come from the example, or use at most five different operators.
+- Some table agrees with more than half the readers of each one.
+- The table that it finds gives each one a commonest grouping.
+
+Otherwise it may not be certain, and a better table may exist. It then says "Best found", and gives a score that no table is below.
+
+**A table that you haven't saved is kept on your device.** "Propose a table" offers each one, to carry on with or discard, even if the table that it came from has been withdrawn.
 
 ## What's proved
 These hold for every change that anyone can make, and are checked again as it's saved (src/state.stet):
@@ -55,38 +67,53 @@ These hold for any input and any saved data. An expression *counts* for you once
 - "Improve it" checks on every press that its move lowers the score. It tries each step that the editor offers, which is only tested. It looks just one step ahead, so it can stop short of the best table.
 
 ## What's only tested
-- That nothing else hints at a hidden reading. Code that can't open readings could still compare two saved ones, and giving one could leave a copy elsewhere. Two scenes are each played twice, with one reading changed, and all that the others are sent is compared. One has five operators, sixteen readers and an outsider in each role (src/access.tests).
-- Everything that the page shows, including the brackets, the trees and the map of pairs. Each screen's scores and brackets under a table, and the editor's score before and after saving, are read back at 24 levels and 300 expressions (src/full_size.tests).
-- That the search is certain in the cases above, that F is what's left after the commonest groupings, and that unused operators group as they did. It's compared with trying every table, at four operators and at five (share/search.tests).
-- That a late answer overwrites nothing, that Undo works, and that the remark goes when it should (src/search.tests).
-- That the search answers within ten seconds. At 24 operators and 300 expressions, it took 0.6 seconds in Chromium with 12 readers (test/full_size.py), and under 2 as plain JavaScript with 200 who read at random. Its work is counted and not timed, so a slow device takes longer.
-- That the page sends the brackets that it shows, and the names and titles in the standings.
-- That nothing changes a reading or moves an operator while its save waits, over generated presses, drags and keys (src/readings.tests, src/waiting.tests).
-- That a table which wasn't rearranged isn't saved afresh, over generated flips, failed Saves, reloads and changes to the operators (src/operator_changes.tests).
-- That every unsaved table can be got back as it was left, over generated drafts, withdrawals, sign-outs and a wait of five months (src/unsaved.tests). Erasing one after six is left to Stet.
-- That "Ask" fills in an expression that's accepted, and which letters it uses (src/guesses.tests). It's proved only that none of them is an operator.
-- That a repeated expression or operator is refused however it's encoded, and that data which already has one still opens (src/expressions.tests).
-- That the guesses open if they're pressed before the page's script has come (test/slow_script.py).
-- That Hebrew and Arabic words keep their order, and that long names and 576 guesses fit a phone (src/drawing.tests).
-- That valid tables are accepted, that withdrawing and removing take effect, and that each refusal says why. The server is also compared with plain lists over generated steps by three people (src/model.tests).
-- That data from before scores were split still opens, with neither line on its tables and its readings as earlier ones. test/unnumbered_data has what that server wrote, for made-up accounts (src/split.tests).
-- Races, lost replies, stale screens and crashes.
-- Reading an expression from text, the limits in NOTES.md, the order of tied tables, and accounts. One scene follows a disabled account's readings and table through to the screen.
-- The scores of the built server at 24 operators, 300 expressions, 3,600 readings and 60 tables, and the split scores of two of those, against a separate parser (test/full_size.py).
+These hold on the inputs that the tests try. A *scene* is a test that runs the real page against the real server.
+
+### Secrecy
+- Nothing else hints at a hidden reading. Code that can't open readings could still compare two saved ones, and giving one could leave a copy elsewhere. So two scenes are each played twice, with one reading changed, and all that the others are sent is compared. One has five operators, sixteen readers and an outsider in each role (src/access.tests).
 
 Nothing stops one person from making a second account, and then peeking or reading twice. The owner has chosen to leave joining open. Whoever holds the data folder can see every reading.
 
+### The server
+- Valid tables are accepted, withdrawing and removing take effect, and each refusal says why. The server is also compared with plain lists, over generated steps by three people (src/model.tests).
+- Text is read as the right expression, the limits in NOTES.md hold, tied tables keep their order, and accounts work. One scene follows a disabled account's readings and table through to the screen.
+- A repeated expression or operator is refused however it's encoded (src/expressions.tests).
+- The right thing is saved, and just once, in the races, lost replies, stale screens and crashes that the scenes play.
+- The built server's scores match a separate parser's at 24 operators, 300 expressions, 3,600 readings and 60 tables, and so do the split scores of two of those tables (test/full_size.py).
+- Older data still opens. That's tried on what two earlier servers wrote for made-up accounts, one from before scores were split and one with an expression in two encodings (src/scenes/old_data.tests).
+
+### What the screens show
+- The page shows the right brackets, trees, names, titles and map of pairs. Each screen's scores and brackets under a table, and the editor's score before and after saving, are read back at 24 levels and 300 expressions (src/full_size.tests).
+- Hebrew and Arabic words keep their order, and long names and 576 guesses fit a phone (src/drawing.tests).
+- "Ask" fills in an expression that's accepted, with the letters that NOTES.md gives (src/guesses.tests). It's proved only that none of them is an operator.
+- The guesses open if they're pressed before the page's script has come (test/slow_script.py).
+- The first visit above goes as it says, from step 2 on (src/example.tests).
+
+### Saving and unsaved tables
+- The page sends the brackets that it shows. Nothing changes a reading or moves an operator while its save waits, over generated presses, drags and keys (src/readings.tests, src/waiting.tests).
+- A table that wasn't rearranged isn't saved afresh, over generated flips, failed Saves, reloads and changes to the operators (src/operator_changes.tests).
+- Every unsaved table can be got back as it was left, over generated drafts, withdrawals, sign-outs and a wait of five months (src/unsaved.tests). Erasing one after six is left to Stet.
+
+### The search
+- The search is certain in the cases above. When it isn't, the score that it says no table is below is the one that NOTES.md gives. Unused operators group as they did. It's compared with trying every table, at four operators and at five (share/search.tests).
+- A late answer overwrites nothing, Undo works, and the search's remark goes when it should (src/search.tests).
+- It answers within ten seconds. At 24 operators and 300 expressions, it took 0.6 seconds in Chromium with 12 readers (test/full_size.py), and under 2 as plain JavaScript with 200 who read at random. Five operators that were read at random took up to 8 seconds. Its work is counted and not timed, so a slow device can miss the ten.
+
 ## The code
+    stet prove --thorough             # proves the claims
+    stet test --thorough --scripts    # runs the tests, some of them in Chromium
+    stet accept                       # records the saved types, after they change
+
 - share/ has the rules that the server and the page both use. Start with grouping.stet and precedence.stet. search.stet and guesses.stet both build on deductions.stet, which works out what follows from some groupings.
-- src/ is the server. state.stet has the saved data and its rules, and access.stet says who may see and do what. meaning.stet and secrecy.stet are only for proofs. The .tests files beside them open the real page as several people.
+- src/ is the server. state.stet has the saved data and its rules, and access.stet says who may see and do what. meaning.stet and secrecy.stet are only for proofs. The .tests files beside them open the real page as several people, with the helpers in src/scenes/.
 - site/ is the page, which starts in site/src/app.stet. It uses Stet's look, data_table, sortable, code_view, dialog, toasts, tooltips, drafts, storage and icons.
 
 Some of Stet's parts were left out. tree_view draws an outline to open and select from, so a grouping's tree is a small SVG. code_view has no way to tint nested brackets or put buttons in a line, so it draws only the Bison declarations. diff_view compares two texts, where this app compares several tables with their readers. The ranking is a list of cards and not a data_table, since it has only one order, and the list of people is the starter's own. The unsaved tables are a plain list, since there are few and they have no columns to sort. It takes the place of drafts' own list on that screen, which can only quote a draft whose form isn't there. The guesses aren't a data_table either. Its groups have a row for each item, and 576 short expressions are easier to scan several to a row.
 
 ## Putting it online
-Stet's pages are experimental, and `stet doc KNOWN.pages` lists their known bugs.
+Stet's pages are experimental, so try the app in your contributors' browsers first. Its tests use no browser but Chromium, and none of them covers the steps below.
 
-For a hosting service, run `stet release --verify --target x86_64-linux-gnu` and then `stet deploy docker`, which adds a Dockerfile and out/backup. Ship everything in out/, and give it these settings. `stet doc DEPLOY BACKUPS` has the rest.
+For a hosting service, run `stet release --verify --target x86_64-linux-gnu` and then `stet deploy docker`, which adds a Dockerfile and out/backup, and says what to do with them. Ship everything in out/, and give it these settings:
 - HOST=0.0.0.0 serves other machines, and PORT is 8080 by default. HOSTS lists the names that people call it by, separated by commas, such as notes.example.com or a router's nas.lan or nas.fritz.box. The server refuses any other, apart from an address or a local name such as localhost.
 - STET_BEHIND_PROXY=https says that a proxy in front of it handles TLS. With no proxy, as on a local network, set it to `none`. Passwords and cookies then travel unencrypted.
 - DATA is the folder that it saves in, which has to be on a disk that lasts. After the first start, set DATA_THERE=1, so that it won't start empty if that disk is missing. Back it up with `out/backup --from FOLDER --to NEW_FOLDER`, and never with cp. A release from before scores were split refuses data that this one has added readings or tables to, so back up before you upgrade.

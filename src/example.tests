@@ -1,5 +1,5 @@
 import random
-import test_tabs { css }
+import test_tabs { css, role }
 import server/scenarios
 import ../share/expression
 import ../share/grouping { all_groupings }
@@ -8,6 +8,7 @@ import ../share/search { find_best, is_small }
 import ../share/levels { fitted }
 import ./account { joined, signed_in }
 import ./main { play }
+import ./scenes/screens { scores, split_score }
 
 with scenarios
 
@@ -19,6 +20,29 @@ test "a new inventor starts from the example" with test_tabs {
     expect tab.texts(css(".next")) == ["a + b * c"]
       and tab.is_visible("You've read 0 of 10 expressions.")
     expect inventor.send(Server.operators.list()).size == 10
+  })
+}
+
+test "README.md's first visit goes as it says" with test_tabs {
+  play(() => {
+    tab = signed_in("admin").open_tab("/")
+    tab.resize(1280, 1400)
+    tab.click("Start from an example")
+    tab.click("Put the brackets in")
+    tab.click("Bracket b * c")
+    expect tab.texts(css(".stage")) == ["a + (b * c)"]
+    tab.click("Make it final")
+    expect tab.is_visible("You're the first to read this one.")
+
+    tab.click("Tables")
+    tab.click("Propose a table")
+    expect scores(tab) == ["1 of 1 reading differs"]
+    tab.drag("Move *", role(:list, name: "A new level above level 1"))
+    expect scores(tab) == ["0 of 1 reading differ"]
+    tab.type("Name", "School")
+    tab.click("Propose this table")
+    expect scores(tab) == split_score("0 of 1 reading differ", "0 of 1", "no readings")
+    expect tab.is_visible("This table guesses at 99 of 100 pairs")
   })
 }
 
