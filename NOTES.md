@@ -57,7 +57,7 @@ Tables:
 - One person can have up to 10 tables at a time. Two tables may have the same name or the same levels.
 - The two parts of a score read "Score when saved: D of T" and "Score on later readings: D of T", with "no readings" where T is 0. A table from before scores were split has neither until it's saved afresh, and readings from before then are earlier than any such saving.
 - An operator that's removed drops out of every table. If it's listed again, it goes back to its place in those that haven't been revised since.
-- An operator that's listed while the editor is open goes on a new last level if the extra level has been placed. Starting a new table places it. In Revise, moving its operators or turning it to the right does, and so does a change by "Improve it" or the search. The operator rejoins it if that's undone, unless its own level has been changed too.
+- An operator that's listed while the editor is open goes on a new last level if the extra level has been placed. A new table places it from the start. A revision does once its operators are moved, it's turned to the right, or "Improve it" or the search changes the table. In a revision the operator rejoins it if that's undone, unless its own level has been changed too.
 - An unsaved revision carries on in Revise, or as a new table if its own has been withdrawn. In that case, one that was last opened before "Propose a table" listed them has only the parts that were changed, and may ask once whether to keep them. If two unsaved tables were begun in the same editor, as in two tabs, it opens one and offers "Continue here" for the other.
 
 The search:
