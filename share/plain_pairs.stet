@@ -19,3 +19,8 @@ pub fn plain_values(symbols: [Text]) -> List<Text> {
 pub fn plain_pair(first: Text, second: Text, values: List<Text>) -> Expression {
   Expression { values, operators: [first, second] }
 }
+
+test "a pair is written with the first three letters that aren't operators" {
+  expect plain_pair("*", "+", plain_values(["+", "*"])).text() == "a * b + c"
+  expect plain_pair("b", "+", plain_values(["+", "b"])).text() == "a b c + d"
+}
